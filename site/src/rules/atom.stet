@@ -1,0 +1,46 @@
+// One atom, and what it takes for two of them to bond.
+import ./geometry { Point, Tilt, spacing, steps }
+
+pub type Kind = pure | impurity
+
+pub type State =
+  // It's on its way down, and is cold.
+  | falling
+  // It has been shaken loose, and is jostling for a new site.
+  | molten
+  // It's part of the solid, and doesn't move.
+  | settled(Tilt)
+  // It's floating up to the lid.
+  | rising
+  // It's stuck to the lid for good.
+  | caught
+
+pub data Atom { kind: Kind = :pure, at: Point, state: State }
+
+// Settled atoms this close are neighbors, whether or not they line up.
+pub const touching_distance: Int = spacing * 5 / 4
+
+pub fn Atom.is_settled(self) -> Bool { @state is :settled(_) }
+
+pub fn Atom.is_moving(self) -> Bool { @state is :falling | :molten | :rising }
+
+// The angle of the lattice that this atom is part of. Only a pure, settled atom is part of one.
+pub fn Atom.lattice_tilt(self) -> Tilt? {
+  if @kind == :pure and @state is :settled(tilt) { tilt } else { none }
+}
+
+pub fn Atom.touches(self, other: Atom) -> Bool {
+  @is_settled() and other.is_settled() and @at.is_within(touching_distance, other.at)
+}
+
+// Two pure atoms bond when they're turned the same way and meet exactly face to face.
+pub fn are_bonded(a: Atom, b: Atom) -> Bool {
+  tilt = a.lattice_tilt() else return false
+  b.lattice_tilt() == tilt and a.touches(b) and are_one_step_apart(a.at, b.at, tilt)
+}
+
+fn are_one_step_apart(a: Point, b: Point, tilt: Tilt) -> Bool {
+  steps(tilt).any(step => a.plus(step) == b or b.plus(step) == a)
+}
+
+pub proof fn bonds_are_mutual(a: Atom, b: Atom) { claim are_bonded(a, b) == are_bonded(b, a) }

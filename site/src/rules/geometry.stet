@@ -1,0 +1,60 @@
+// Places in the chamber, and the honeycomb that atoms lock into. Lengths are whole thousandths of
+// the distance between bonded atoms, so "exactly in line" needs no tolerance. The floor is at y =
+// 0, and y points up.
+
+pub const spacing = 1000
+pub const row_height = 866
+
+// The chamber is a square, just wide enough for staggered rows of this many atoms.
+pub const row_length = 30
+pub const side: Int = row_length * spacing + spacing / 2
+
+pub data Point { x: Int = 0, y: Int = 0 }
+
+pub fn Point.plus(self, other: Point) -> Point { Point { x: @x + other.x, y: @y + other.y } }
+pub fn Point.minus(self, other: Point) -> Point { Point { x: @x - other.x, y: @y - other.y } }
+
+pub fn Point.squared_distance(self, other: Point) -> Int {
+  (@x - other.x) * (@x - other.x) + (@y - other.y) * (@y - other.y)
+}
+
+pub fn Point.is_within(self, reach: Int, other: Point) -> Bool {
+  @squared_distance(other) <= reach * reach
+}
+
+// The nearest point at which a whole atom fits between the walls.
+pub fn Point.kept_inside(self) -> Point {
+  radius = spacing / 2
+  Point { x: @x.clamp(radius, side - radius), y: @y.clamp(radius, side - radius) }
+}
+
+pub fn Point.is_inside(self) -> Bool { self == @kept_inside() }
+
+// How far a hexagonal atom is turned, in degrees. After a sixth of a turn it looks the same again.
+pub type Tilt = Int where 0 <= it < 60
+
+const steps_by_tilt: List<[Point; 6]> = List.filled_by(60, tilt => work_out_steps(tilt))
+
+// The six offsets at which an atom with this tilt meets another face to face.
+pub fn steps(tilt: Tilt) -> [Point] { steps_by_tilt[tilt] }
+
+// Only two steps are rounded, and the rest are made from those. So any two ways of walking from
+// one site to another arrive at exactly the same point.
+fn work_out_steps(degrees: Int) -> [Point; 6] {
+  (first, second) = (heading(degrees), heading(degrees + 60))
+  third = second.minus(first)
+  [first, second, third, Point {}.minus(first), Point {}.minus(second), Point {}.minus(third)]
+}
+
+fn heading(degrees: Int) -> Point {
+  angle = F64(degrees).to_radians()
+  Point { x: to_length(angle.cos()), y: to_length(angle.sin()) }
+}
+
+fn to_length(spacings: F64) -> Int { (spacings * F64(spacing)).round().to_int_clamped() }
+
+// A site of the seed's own lattice. Rows count from the floor, and columns from the left wall.
+pub fn seed_site(column: Int, row: Int) -> Point {
+  stagger = row % 2 * spacing / 2
+  Point { x: spacing / 2 + column * spacing + stagger, y: spacing / 2 + row * row_height }
+}
