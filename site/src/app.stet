@@ -15,7 +15,7 @@ fn animate(canvas: HTMLCanvasElement) {
     // A hidden tab gets no frames, so a long gap counts as a short one.
     ticked_until = max(ticked_until, now - 250.0)
     while ticked_until < now {
-      @chamber.tick()
+      @chamber.tick(none)
       ticked_until += 1000.0 / F64(ticks_per_second)
     }
 

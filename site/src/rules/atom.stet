@@ -18,7 +18,7 @@ pub type State =
 pub data Atom { kind: Kind = :pure, at: Point, state: State }
 
 // Settled atoms this close are neighbors, whether or not they line up.
-pub const touching_distance: Int = spacing * 5 / 4
+pub const touching_distance: Int = spacing * 13 / 10
 
 pub fn Atom.is_settled(self) -> Bool { @state is :settled(_) }
 

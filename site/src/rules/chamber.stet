@@ -1,10 +1,12 @@
 // The whole simulation: a seed on the floor, the rain, and time passing in ticks.
 import random { Rng }
-import ./atom { Atom, Kind }
+import ./atom { Atom }
 import ./field { Field }
+import ./fingertip { Fingertip }
 import ./geometry { Point, row_length, seed_site, side, spacing }
+import ./heat { Heat, next_heat }
 import ./minerals { Mineral }
-import ./motion { Move }
+import ./motion { next_move }
 import ./rain { Drop, forecast }
 import ./skyline { Skyline }
 
@@ -13,13 +15,26 @@ pub const ticks_per_second = 60
 const seed_rows = 3
 pub const seed_size: Int = seed_rows * row_length
 
+// How long the fingertip still works after the last drop is let go.
+const last_call: Int = 6 * ticks_per_second
+
+// How long the melt is given to freeze after that. It's nearly always done much sooner.
+const longest_cooling: Int = 10 * ticks_per_second
+
 pub type Chamber {
   pub readonly mineral: Mineral,
   pub readonly field: Field,
+  pub readonly heats: List<Heat>,
+  pub readonly tip: Fingertip = Fingertip {},
   pub readonly ticks: Size = 0,
   rain: List<Drop>,
   rng: Rng,
 }
+  claim @heats.size == @field.atoms.size and @rain.size == @mineral.drops
+  // The number of atoms depends on the clock alone, so no heating adds or removes one.
+  claim @field.atoms.size == seed_size + drops_by(@mineral, @ticks)
+
+fn drops_by(mineral: Mineral, ticks: Size) -> Size { min(ticks / mineral.pace, mineral.drops) }
 
 // The same mineral and number always bring the same rain.
 pub fn Chamber.new(mineral: Mineral, rain_number: Int) -> Chamber {
@@ -29,22 +44,54 @@ pub fn Chamber.new(mineral: Mineral, rain_number: Int) -> Chamber {
   }
 
   rain = forecast(mineral, edit rng)
-  Chamber { mineral, field, rain, rng }
+  Chamber { mineral, field, heats: List.filled(seed_size, 0), rain, rng }
 }
 
-pub fn Chamber.tick(edit self) {
-  skyline = Skyline(@field.atoms)
-  for id in 0..@field.atoms.size {
-    atom = @field.atoms[id]
-    if atom.state != :falling { continue }
-    move = motion.fall(@field, atom.at, @rain[id - seed_size], edit @rng)
-    @field.put(id, move.to, move.state)
-  }
+pub fn Chamber.ticks_left(self) -> Size {
+  max(0, @mineral.drops * @mineral.pace + last_call - @ticks)
+}
 
-  @ticks += 1
+pub fn Chamber.is_finished(self) -> Bool {
+  overtime = @ticks - (@mineral.drops * @mineral.pace + last_call)
+  overtime >= longest_cooling or (overtime >= 0 and not @field.atoms.any(atom => atom.is_moving()))
+}
+
+// `press` is where the fingertip is pressed, and none while it's lifted.
+pub fn Chamber.tick(edit self, press: Point?) {
+  // Every atom that was here still is, and is the same kind of atom.
+  claim every id, before in old @field.atoms { @field.atoms.get(id)?.kind == before.kind }
+  claim @ticks == old @ticks + 1 and @mineral == old @mineral
+
+  skyline = Skyline(@field.atoms)
+  @tip = @tip.next(if @ticks_left() > 0 { press } else { none })
+  warm(edit @heats, @field, skyline, @tip)
+  move_atoms(edit @field, @heats, @rain, edit @rng)
+
   fallen = @field.atoms.size - seed_size
-  if fallen < min(@ticks / @mineral.pace, @rain.size) {
+  @ticks += 1
+  if fallen < drops_by(@mineral, @ticks) {
     @field.add(released(@rain[fallen], skyline))
+    @heats.push(0)
+  }
+}
+
+// The bottom row lies on the cold plate and never warms, so there's always a seed to grow from.
+fn warm(edit heats: List<Heat>, field: Field, skyline: Skyline, tip: Fingertip) {
+  claim heats.size == old heats.size
+
+  for id in row_length..field.atoms.size {
+    at = field.atoms[id].at
+    heats[id] = next_heat(heats[id], at, skyline.depth_of(at), tip)
+  }
+}
+
+fn move_atoms(edit field: Field, heats: [Heat], rain: [Drop], edit rng: Rng) {
+  claim field.atoms.size == old field.atoms.size
+  claim every id, before in old field.atoms { field.atoms[id].kind == before.kind }
+
+  for id in 0..field.atoms.size {
+    move = next_move(field, id, heats[id], rain.get(id - seed_size), edit rng) else continue
+    field.put(id, move.to, move.state)
   }
 }
 

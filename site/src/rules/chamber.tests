@@ -3,7 +3,7 @@ import ./grains { all_grains, largest_grain }
 
 fn left_alone(mineral: Mineral, rain_number: Int) -> Chamber {
   var chamber = Chamber(mineral, rain_number)
-  for _ in 0..mineral.drops * mineral.pace + 200 { chamber.tick() }
+  while not chamber.is_finished() { chamber.tick(none) }
   chamber
 }
 
@@ -25,4 +25,55 @@ test "left alone, all the rain settles, with every kind of flaw and several grai
 test "a number always brings the same crystal" {
   expect left_alone(:sapphire, 3).field.atoms == left_alone(:sapphire, 3).field.atoms
   expect left_alone(:sapphire, 3).field.atoms != left_alone(:sapphire, 4).field.atoms
+}
+
+// Each press is a place and a number of ticks. It may be outside the chamber, as a drag can be.
+type Coordinate = Int where -3000 <= it <= 34_000
+type Height = Int where -3000 <= it <= 7000
+type Ticks = Int where 0 <= it <= 120
+
+test "heating never changes which atoms there are, or lets one out of the chamber" (
+  presses: [(Coordinate, Height, Ticks); 3],
+) {
+  var heated = Chamber(:sapphire, 2), untouched = Chamber(:sapphire, 2)
+  for (x, y, ticks) in presses {
+    for _ in 0..ticks {
+      heated.tick(Point { x, y })
+      untouched.tick(none)
+    }
+  }
+
+  expect heated.field.atoms.map(atom => atom.kind) == untouched.field.atoms.map(atom => atom.kind)
+  expect heated.field.atoms.all(atom => atom.at.is_inside())
+}
+
+fn pressed_for(ticks: Int) -> Chamber {
+  var chamber = Chamber(:ice, 1)
+  for tick in 0..ticks + 200 {
+    chamber.tick(if tick < ticks { seed_site(15, 2) } else { none })
+  }
+
+  chamber
+}
+
+fn boiled(chamber: Chamber) -> Int {
+  chamber.field.atoms.count(atom => atom.kind == :pure and atom.state is :rising | :caught)
+}
+
+test "a dab costs nothing, but a long press boils good atoms away" {
+  expect boiled(pressed_for(30)) == 0 and boiled(pressed_for(190)) >= 8
+}
+
+test "the bottom row survives any heat" {
+  expect pressed_for(600).field.atoms[..30] == Chamber(:ice, 1).field.atoms[..30]
+}
+
+test "a round ends with everything at rest, even if the fingertip is never lifted" {
+  var chamber = Chamber(:sapphire, 9)
+  while not chamber.is_finished() {
+    x = chamber.ticks * 90 % side
+    chamber.tick(Point { x, y: Skyline(chamber.field.atoms).height_at(x) })
+  }
+
+  expect chamber.field.atoms.size == 750 and not chamber.field.atoms.any(atom => atom.is_moving())
 }

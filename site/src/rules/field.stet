@@ -4,7 +4,7 @@ import ./atom { Atom, State, are_bonded, touching_distance }
 import ./geometry { Point, side, spacing }
 
 // Two settled atoms are always further apart than this.
-pub const clearance: Int = spacing * 9 / 10
+pub const clearance: Int = spacing * 4 / 5
 
 const cell_size = 1500
 const cells_across: Int = side / cell_size + 1

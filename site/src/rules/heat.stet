@@ -1,15 +1,13 @@
 // How the fingertip warms atoms, and what it takes to shake one loose.
 import ./field { Field }
+import ./fingertip { Fingertip }
 import ./geometry { Point, spacing }
 
 pub const max_heat = 1000
 pub type Heat = Int where 0 <= it <= max_heat
 
-// A loose atom that's this hot boils away to the lid.
-pub const boiling_heat = 900
-
-pub const fingertip_radius: Int = spacing * 14 / 5
-const most_gain = 24
+// A loose atom that's hotter than this may boil away to the lid.
+pub const boiling_heat = 800
 
 // The cold plate draws heat out through the solid, so the fingertip fades between these depths.
 pub const shallow_depth: Int = spacing * 5 / 2
@@ -63,18 +61,15 @@ pub fn exposure(depth: Int) -> Int {
   (100 * (buried_depth - depth) / (buried_depth - shallow_depth)).clamp(0, 100)
 }
 
-// An atom's heat one tick later. The fingertip is none while it's lifted.
-pub fn next_heat(heat: Heat, at: Point, depth: Int, fingertip: Point?) -> Heat {
-  // Only the fingertip warms anything, and only what's under it and not yet buried.
-  spec is_reached =
-    fingertip is some(tip) and tip.is_within(fingertip_radius, at) and depth < buried_depth
-  claim is_reached or result < heat or result == 0
+// An atom's heat one tick later.
+pub fn next_heat(heat: Heat, at: Point, depth: Int, tip: Fingertip) -> Heat {
+  // An atom cools unless it's under a pressed fingertip and not yet buried.
+  spec is_under = tip.at is some(center) and center.is_within(fingertip.radius, at)
+  claim (is_under and depth < buried_depth) or result < heat or result == 0
 
-  gain = if fingertip is some(tip) { warmth(tip, at) * exposure(depth) / 100 } else { 0 }
-  (heat + gain - heat / 50 - 1).clamp(0, max_heat)
+  gain = tip.warmth_at(at) * exposure(depth) / 100
+  (heat + gain - heat / 36 - 1).clamp(0, max_heat)
 }
 
-fn warmth(fingertip: Point, at: Point) -> Int {
-  edge = fingertip_radius * fingertip_radius
-  most_gain * max(0, edge - fingertip.squared_distance(at)) / edge
-}
+// Whether a molten atom boils away on this tick.
+pub fn boils(heat: Heat, luck: Luck) -> Bool { luck < (heat - boiling_heat) / 3 }

@@ -25,19 +25,19 @@ test "an impurity goes first, then a corner, then the surface, and the bulk goes
 fn heat_after(ticks: Int, distance: Int, depth: Int) -> Heat {
   var heat: Heat = 0
   for _ in 0..ticks {
-    heat = next_heat(heat, Point { x: distance }, depth, Point {})
+    heat = next_heat(heat, Point { x: distance }, depth, Fingertip { at: Point {} })
   }
 
   heat
 }
 
-test "half a second loosens the surface but not the bulk, and two seconds boil it" {
-  expect grip(4) < heat_after(30, 0, 0) < grip(6)
-  expect heat_after(120, 0, 0) >= boiling_heat
+test "a third of a second loosens the surface but not the bulk, and one second boils it" {
+  expect grip(4) < heat_after(20, 0, 0) < grip(6)
+  expect heat_after(60, 0, 0) >= boiling_heat
 }
 
 test "heat fades toward the fingertip's edge, and with depth" {
-  expect heat_after(60, 0, 0) > heat_after(60, 2000, 0) > heat_after(60, fingertip_radius, 0) == 0
+  expect heat_after(60, 0, 0) > heat_after(60, 2000, 0) > heat_after(60, fingertip.radius, 0) == 0
   expect heat_after(60, 0, shallow_depth) == heat_after(60, 0, 0)
   expect heat_after(60, 0, 0) > heat_after(60, 0, 4500) > heat_after(60, 0, buried_depth) == 0
 }

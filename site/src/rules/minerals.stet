@@ -3,7 +3,7 @@
 // stick out over a gap, and that land at a wrong angle for no reason.
 pub table Mineral | title: Str | drops: Size | pace: Size | impure: Int | hasty: Int
     | twisted: Int {
-  ice      | "Ice"      | 600 | 6 | 2 | 3 | 1
-  emerald  | "Emerald"  | 630 | 5 | 3 | 4 | 1
-  sapphire | "Sapphire" | 630 | 4 | 4 | 5 | 2
+  ice      | "Ice"      | 600 | 6 | 2 | 2 | 1
+  emerald  | "Emerald"  | 630 | 5 | 2 | 3 | 1
+  sapphire | "Sapphire" | 660 | 4 | 3 | 3 | 1
 }

@@ -1,13 +1,23 @@
 // How one atom moves on one tick. These functions only propose a move, and the chamber makes it.
 import random { Rng }
-import ./atom { State }
+import ./atom { Atom, State }
 import ./field { Field }
 import ./flaws { neighbors_of }
 import ./geometry { Point, spacing }
+import ./heat { Heat, boils, grip, luck_range, shakes_loose }
 import ./rain { Drop }
 import ./sites { Site, cold_site, hasty_site, is_strained, open_sites, rolling_reach, warm_site }
 
+// Speeds are in lengths a tick.
 const falling_speed = 190
+const sinking_speed = 45
+const rising_speed = 170
+
+// A drop that has been warmed this much lands gently, whatever its temper.
+const gentle_heat = 100
+
+// How far a cold atom goes for a site when there's none within its rolling reach.
+const last_reach: Int = 4 * spacing
 
 // The percentage of cold atoms that land askew on a strained site.
 const strained_twists = 22
@@ -16,12 +26,25 @@ pub data Move { to: Point, state: State }
 
 fn settle_at(site: Site) -> Move { Move { to: site.at, state: :settled(site.tilt) } }
 
+// Returns none if the atom stays as it is. The seed's atoms were never drops.
+pub fn next_move(field: Field, id: Size, heat: Heat, drop: Drop?, edit rng: Rng) -> Move? {
+  atom = field.atoms[id]
+  match atom.state {
+    :falling => fall(field, atom.at, heat, try drop, edit rng)
+    :settled(_) => shake(field, id, heat, edit rng)
+    :molten => jostle(field, atom, heat, edit rng)
+    :rising => rise(atom.at, edit rng)
+    :caught => none
+  }
+}
+
 // A drop falls straight down until it meets the solid.
-pub fn fall(field: Field, from: Point, drop: Drop, edit rng: Rng) -> Move {
+fn fall(field: Field, from: Point, heat: Heat, drop: Drop, edit rng: Rng) -> Move {
   if neighbors_of(field, from).is_empty() {
     return Move { to: Point { ..from, y: from.y - falling_speed }.kept_inside(), state: :falling }
   }
 
+  if heat >= gentle_heat { return Move { to: from, state: :molten } }
   site = landing_site(field, from, drop) else return Move { to: from, state: :molten }
   is_askew =
     drop.temper == :twisted or (rng.below(100) < strained_twists and is_strained(field, site.at))
@@ -31,5 +54,62 @@ pub fn fall(field: Field, from: Point, drop: Drop, edit rng: Rng) -> Move {
 fn landing_site(field: Field, from: Point, drop: Drop) -> Site? {
   sites = open_sites(field, from, rolling_reach)
   if drop.temper == :hasty and hasty_site(sites) is some(site) { return site }
-  cold_site(field, from, sites) else warm_site(from, open_sites(field, from, 4 * spacing))
+  cold_site(field, from, sites) else warm_site(from, open_sites(field, from, last_reach))
+}
+
+fn shake(field: Field, id: Size, heat: Heat, edit rng: Rng) -> Move? {
+  // Nearly every atom is cold, and there's no need to count their bonds.
+  if heat == 0 or not shakes_loose(field, id, heat, rng.below(luck_range)) { return none }
+  Move { to: field.atoms[id].at, state: :molten }
+}
+
+// An impurity floats out of the melt. A pure atom stays in it until it finds a site that will hold
+// it, unless it boils first.
+fn jostle(field: Field, atom: Atom, heat: Heat, edit rng: Rng) -> Move {
+  if atom.kind == :impurity or boils(heat, rng.below(luck_range)) {
+    return Move { to: atom.at, state: :rising }
+  }
+
+  is_trying = rng.below(4) == 0 and not neighbors_of(field, atom.at).is_empty()
+  if is_trying and try_settling(field, atom.at, heat) is some(move) { return move }
+
+  tremble = 20 + heat / 8
+  drift = Point {
+    x: rng.between(-tremble, tremble),
+    y: rng.between(-tremble, tremble) - sinking_speed,
+  }
+
+  Move { to: atom.at.plus(drift).plus(shove_on(field, atom.at)).kept_inside(), state: :molten }
+}
+
+fn try_settling(field: Field, from: Point, heat: Heat) -> Move? {
+  reach = if heat == 0 { last_reach } else { rolling_reach }
+  site = warm_site(from, open_sites(field, from, reach)) else {
+    // It's walled in with nowhere to go, so it's squeezed out.
+    return if heat == 0 { Move { to: from, state: :rising } } else { none }
+  }
+
+  // A stray patch takes atoms back only when it's nearly cold, so the seed's lattice gets first
+  // pick.
+  holds = heat < if site.tilt == 0 { grip(site.bonds) } else { gentle_heat }
+  if holds { settle_at(site) } else { none }
+}
+
+// The push from the atoms that a molten one overlaps.
+fn shove_on(field: Field, at: Point) -> Point {
+  var shove = Point {}
+  for id in field.near(at, spacing) {
+    other = field.atoms[id]
+    if not (other.is_settled() or other.state == :molten) { continue }
+    (away, overlap) = (at.minus(other.at), spacing - at.squared_distance(other.at) / spacing)
+    shove =
+      shove.plus(Point { x: away.x * overlap / (4 * spacing), y: away.y * overlap / (4 * spacing) })
+  }
+
+  shove
+}
+
+fn rise(from: Point, edit rng: Rng) -> Move {
+  to = from.plus(Point { x: rng.between(-60, 60), y: rising_speed }).kept_inside()
+  Move { to, state: if to.y == from.y { :caught } else { :rising } }
 }

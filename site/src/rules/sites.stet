@@ -40,7 +40,7 @@ fn appeal(site: Site, from: Point) -> Int {
 pub fn cold_site(field: Field, from: Point, sites: [Site]) -> Site? {
   sites
     .filter(site => not is_roofed(field, site.at))
-    .max_by(site => appeal(site, from) + if site.tilt == 0 { 0 } else { 750 })
+    .max_by(site => appeal(site, from) + if site.tilt == 0 { 0 } else { 500 })
 }
 
 // A hasty atom sticks out over a gap, which leaves a hole below it.

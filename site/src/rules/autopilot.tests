@@ -1,0 +1,48 @@
+// These check the game's balance: that care pays, and that idling and scrubbing don't.
+import ./grains { largest_grain }
+import ./minerals { Mineral }
+
+type Style = idle | careful | scrubbing
+
+fn scrub(chamber: Chamber) -> Point {
+  swing = chamber.ticks % 110
+  x = side * min(swing, 110 - swing) / 55
+  Point { x, y: Skyline(chamber.field.atoms).height_at(x) }
+}
+
+// The percentage of the pure atoms that end in the largest grain, over three rains.
+fn typical_share(mineral: Mineral, style: Style) -> Int {
+  var total = 0
+  for rain_number in 0..3 {
+    var chamber = Chamber(mineral, rain_number), pilot = Autopilot()
+    while not chamber.is_finished() {
+      chamber.tick(match style {
+        :idle => none
+        :careful => pilot.steer(chamber)
+        :scrubbing => scrub(chamber)
+      })
+    }
+
+    total += 100 * largest_grain(chamber.field).size
+      / chamber.field.atoms.count(atom => atom.kind == :pure)
+  }
+
+  total / 3
+}
+
+test "careful play grows nearly perfect ice" {
+  set_time_limit(120s)
+  expect typical_share(:ice, :careful) >= 95
+}
+
+test "ice that's left alone, or scrubbed at blindly, is far from perfect" {
+  set_time_limit(120s)
+  expect typical_share(:ice, :idle) <= 50 and typical_share(:ice, :scrubbing) <= 75
+}
+
+test "each mineral is harder than the last" {
+  set_time_limit(120s)
+  expect typical_share(:ice, :careful)
+    > typical_share(:emerald, :careful)
+    > typical_share(:sapphire, :careful)
+}

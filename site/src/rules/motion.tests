@@ -1,0 +1,59 @@
+import ./geometry { seed_site }
+import ./heat { boiling_heat }
+import ./sketches { sketch }
+
+// Lets one atom move at a steady heat, and returns it once it has come to rest.
+fn at_rest(take start: Field, id: Size, heat: Heat, drop: Drop? = none) -> Atom {
+  var field = start, rng = random.new(5)
+  for _ in 0..1000 {
+    move = next_move(field, id, heat, drop, edit rng) else continue
+    field.put(id, move.to, move.state)
+    if not field.atoms[id].is_moving() { break }
+  }
+
+  field.atoms[id]
+}
+
+fn with_a_drop(picture: Str, column: Int) -> Field {
+  var field = sketch(picture)
+  field.add(Atom { at: seed_site(column, 8), state: :falling })
+  field
+}
+
+test "a twisted drop lands askew if it's cold, and in line if it has been warmed" {
+  drop = Drop { kind: :pure, temper: :twisted, aims: (0, 0), tilt: 25 }
+  expect at_rest(with_a_drop("o o o o o", 2), 5, 0, drop: drop).state == :settled(25)
+  expect at_rest(with_a_drop("o o o o o", 2), 5, gentle_heat, drop: drop).state == :settled(0)
+}
+
+test "a careful drop often lands askew on an impurity, and never on sound crystal" {
+  drop = Drop { kind: :pure, temper: :careful, aims: (0, 0), tilt: 25 }
+  (floor, least, most) = each(("o o x o o o", 25, 65), ("o o o o o o", 0, 0))
+  picture = " o . . o o\n{floor}"
+  var rng = random.new(1), askew = 0
+  for _ in 0..200 {
+    move = fall(sketch(picture), seed_site(1, 1), 0, drop, edit rng)
+    expect move.state is :settled(_)
+    if move.state == :settled(25) { askew += 1 }
+  }
+
+  expect least <= askew <= most
+}
+
+test "warmth turns a stray atom back into line" {
+  stray = """
+     o o / o o
+    o o o o o o
+    """
+  expect at_rest(sketch(stray), 8, 250) == Atom { at: seed_site(2, 1), state: :settled(0) }
+}
+
+test "warmth sends an impurity to the lid, and only boiling sends a pure atom there" {
+  row = """
+     o x o o o
+    o o o o o o
+    """
+  expect at_rest(sketch(row), 7, 200).state == :caught
+  expect at_rest(sketch(row), 9, boiling_heat).state == :molten
+  expect at_rest(sketch(row), 9, 1000).state == :caught
+}
