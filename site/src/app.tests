@@ -1,10 +1,113 @@
-import test_tabs { css, open_tab, wait }
+import test_tabs { css, open_tab, role, wait }
+import ./playing { number_in, pixel_of, press_at, started, tally }
+import ./rules/chamber { Chamber }
+import ./rules/geometry { seed_site }
+import ./rules/survey { Survey }
 
 with test_tabs
 
+const middle = seed_site(15, 2)
+
 test "the seed is drawn on the floor, under an empty chamber" {
-  tab = open_tab("/")
-  wait(100ms)
-  expect tab.color_at(css("canvas"), 12.0, 720.0).b > 200
-  expect tab.color_at(css("canvas"), 12.0, 400.0).b < 60
+  tab = started()
+  wait(500ms)
+  (x, y) = pixel_of(tab, middle)
+  expect tab.color_at(css("canvas"), x, y).b > 200
+  expect tab.color_at(css("canvas"), x, y - 100.0).b < 80
+}
+
+test "a round begins with the seed's 90 atoms, and the clock counts down" {
+  tab = started()
+  expect number_in(tab, css("#score")) == 90 and number_in(tab, role(:timer)) == 66
+  wait(5500ms)
+  expect number_in(tab, role(:timer)) == 61
+}
+
+test "the readout shows the chamber's own figures" {
+  tab = started()
+  wait(30s)
+  tab.click("Pause")
+  shown = (
+    number_in(tab, css("#score")),
+    tally(tab, "Mismatched atoms"),
+    tally(tab, "Impurities"),
+    tally(tab, "Holes"),
+  )
+
+  // The round's first frame comes a moment after the click, so its last survey is one of these.
+  var model = Chamber(:ice, 7), surveys = List<(Int, Int, Int, Int)>()
+  while model.ticks < 1800 {
+    model.tick(none)
+    if model.ticks < 1764 or model.ticks % 6 != 0 { continue }
+    survey = Survey(model.field)
+    surveys.push(
+      (
+        survey.score(),
+        survey.flaws.mismatches.size,
+        survey.flaws.impurities.size,
+        survey.flaws.holes.size,
+      )
+    )
+  }
+
+  expect surveys.has(shown) and Set.of([shown.0, shown.1, shown.2, shown.3]).size == 4
+}
+
+test "hovering is harmless, but a long press boils atoms out of the grain" {
+  tab = started()
+  (x, y) = pixel_of(tab, middle)
+  tab.point_at(css("canvas"), x, y)
+  wait(2500ms)
+  expect tally(tab, "Boiled away") == 0 and number_in(tab, css("#score")) >= 90
+  tab.pointer_down()
+  wait(2s)
+  expect tally(tab, "Boiled away") >= 5
+}
+
+test "a press that's let go outside the chamber is over" {
+  tab = started()
+  press_at(tab, middle)
+  tab.point_at(css("canvas"), 900.0, 700.0)
+  tab.pointer_up()
+  (x, y) = pixel_of(tab, middle)
+  tab.point_at(css("canvas"), x, y)
+  wait(3s)
+  expect tally(tab, "Boiled away") == 0
+}
+
+test "a touch heats until it's interrupted, and lifting an earlier finger doesn't end it" {
+  tab = started()
+  (x, y) = pixel_of(tab, middle)
+  tab.finger_down(css("canvas"), x, y)
+  tab.cancel_touch()
+  wait(2500ms)
+  expect tally(tab, "Boiled away") == 0
+
+  tab.finger_down(css("canvas"), 50.0, 50.0)
+  tab.finger_down(css("canvas"), x, y, finger: 2)
+  tab.finger_up()
+  wait(2500ms)
+  expect tally(tab, "Boiled away") >= 5
+}
+
+test "pausing stops the clock until the round is resumed" {
+  tab = started()
+  wait(1500ms)
+  tab.click("Pause")
+  wait(10s)
+  expect number_in(tab, role(:timer)) == 65
+  tab.click("Resume")
+  wait(2250ms)
+  expect number_in(tab, role(:timer)) == 63
+}
+
+test "leaving the tab pauses the round, and giving up starts the next one afresh" {
+  tab = started()
+  wait(8s)
+  tab.hide()
+  tab.show()
+  expect tab.is_visible("Paused")
+  tab.click("Give up")
+  tab.click("Start the rain")
+  expect number_in(tab, css("#score")) == 90 and number_in(tab, role(:timer)) == 66
 }

@@ -1,0 +1,67 @@
+// The round that's on the screen, and the clock that drives it.
+import ./hand
+import ./rules/chamber { Chamber, ticks_per_second }
+import ./rules/survey { Survey }
+
+pub type Phase = menu | playing | paused | finished
+
+const tick_ms: F64 = 1000.0 / F64(ticks_per_second)
+
+// After a stall, the round catches up by no more than this.
+const longest_frame_ms = 250.0
+
+// A survey looks at every atom, so it's only taken ten times a second.
+const ticks_per_survey = 6
+
+pub var phase = Phase.menu
+pub var chamber = Chamber(:ice, 0)
+pub var survey = Survey(Chamber(:ice, 0).field)
+
+pub live seconds_left = @chamber.ticks_left().ceil_div(ticks_per_second)
+
+pub fn start(rain_number: Int) {
+  @chamber = Chamber(:ice, rain_number)
+  @survey = Survey(@chamber.field)
+  resume()
+}
+
+pub fn pause() {
+  if @phase == :playing { @phase = :paused }
+}
+
+pub fn resume() {
+  hand.let_go()
+  @phase = :playing
+}
+
+pub fn quit() { @phase = :menu }
+
+task keep_time {
+  run while @phase == :playing
+
+  var ticked_until = await Window.next_frame()
+  while @phase == :playing {
+    now = await Window.next_frame()
+    ticked_until = max(ticked_until, now - longest_frame_ms)
+    while ticked_until < now and @phase == :playing {
+      tick()
+      ticked_until += tick_ms
+    }
+  }
+}
+
+fn tick() {
+  @chamber.tick(hand.press)
+  if @chamber.is_finished() { @phase = :finished }
+  if @phase == :finished or @chamber.ticks % ticks_per_survey == 0 {
+    @survey = Survey(@chamber.field)
+  }
+}
+
+// Nobody should come back from another window to find their crystal ruined.
+task pause_when_away {
+  loop {
+    await Window.wait_for(["blur", "visibilitychange"])
+    pause()
+  }
+}

@@ -1,0 +1,29 @@
+// Steps that the page tests share.
+import test_tabs { BrowserTab, css, open_tab }
+import ./rules/geometry { Point, side }
+
+// Four frames a second is the fewest at which the round keeps up with the clock.
+pub fn started(address: Str = "/?rain=7") -> BrowserTab {
+  tab = open_tab(address)
+  tab.set_frame_rate(4)
+  tab.click("Start the rain")
+  tab
+}
+
+// A point of the chamber, in pixels from the canvas's top left corner.
+pub fn pixel_of(tab: BrowserTab, point: Point) -> (F64, F64) {
+  scale = tab.bounding_box(css("canvas")).width / F64(side)
+  (F64(point.x) * scale, F64(side - point.y) * scale)
+}
+
+pub fn press_at(tab: BrowserTab, point: Point) {
+  (x, y) = pixel_of(tab, point)
+  tab.point_at(css("canvas"), x, y)
+  tab.pointer_down()
+}
+
+pub fn number_in(tab: BrowserTab, target: Str) -> Int {
+  tab.texts(target).first()?.to_int() else panic("{target} doesn't show a number")
+}
+
+pub fn tally(tab: BrowserTab, name: Str) -> Int { number_in(tab, test_tabs.in_row(name, css("b"))) }

@@ -1,0 +1,38 @@
+// The panel beside the chamber while a round is on.
+import icons { Icon }
+import widgets/dialog
+import ./game
+
+pub view Readout() {
+  live flaws = game.survey.flaws
+
+  <section class="panel" aria-label="This round">
+    <div class="figures">
+      <p class="figure">
+        <strong id="score">{game.survey.score()}</strong>"atoms in the largest grain"
+      </p>
+      <p class="figure clock"><strong role="timer">{game.seconds_left}</strong>"seconds left"</p>
+    </div>
+    <ul class="legend">
+      <Tally swatch="mismatch" name="Mismatched atoms" count={@flaws.mismatches.size}/>
+      <Tally swatch="impurity" name="Impurities" count={@flaws.impurities.size}/>
+      <Tally swatch="hole" name="Holes" count={@flaws.holes.size}/>
+      <Tally swatch="frost" name="Boiled away" count={game.survey.boiled}/>
+    </ul>
+    <button on.click={game.pause()}><Icon name={icons.pause}/>"Pause"</button>
+  </section>
+  if game.phase == :paused {
+    <dialog.Dialog aria-label="Paused" on.close={game.resume()}>
+      <h2>"Paused"</h2>
+      <p>"The rain will wait."</p>
+      <footer class="row">
+        <button class="primary" autofocus on.click={game.resume()}>"Resume"</button>
+        <button on.click={game.quit()}>"Give up"</button>
+      </footer>
+    </dialog.Dialog>
+  }
+}
+
+view Tally(swatch: Literal, name: Str, count: Int) {
+  <li><span class="swatch {swatch}"></span><span>{name}</span><b class="number">{count}</b></li>
+}

@@ -1,0 +1,43 @@
+// The canvas, which shows the chamber and hears the fingertip.
+import browser
+import ./game
+import ./hand
+import ./picture/gems { Stamps }
+import ./picture/scene
+
+pub view Stage() {
+  <div class="stage">
+    <canvas
+      id="chamber"
+      role="img"
+      aria-label="The chamber"
+      class.playing={game.phase == :playing}
+      on.mount={await animate(element)}
+      on.pointerdown={hand.pointer_down(event)}
+      on.pointermove={hand.pointer_move(event)}
+      on.pointerup={hand.pointer_up(event)}
+      on.pointercancel={hand.pointer_up(event)}
+      on.pointerleave={hand.pointer_leave()}
+      on.contextmenu={if game.phase == :playing { event.prevent_default() }}
+    ></canvas>
+  </div>
+}
+
+fn animate(canvas: HTMLCanvasElement) {
+  pen = canvas.get_context("2d", alpha: false) else return
+  var stamps = Stamps()
+  loop {
+    _ = await Window.next_frame()
+    fit_to_screen(canvas)
+    scene.draw(pen, edit stamps, game.chamber)
+  }
+}
+
+// More than two pixels for each of the page's would cost time, and nobody could tell.
+fn fit_to_screen(canvas: HTMLCanvasElement) {
+  pixels = (F64(canvas.client_width) * min(window.device_pixel_ratio, 2.0)).to_int_clamped(1, 4096)
+  if canvas.width != pixels or canvas.height != pixels {
+    canvas.width = pixels
+    canvas.height = pixels
+  }
+}
