@@ -6,14 +6,12 @@
   --radius: 10px;
   --font-heading: "Iowan Old Style", "Palatino Linotype", Palatino, Georgia, serif;
   --stray: hsl(310 74% 58%);
-  --impurity: hsl(66 95% 56%);
+  --impurity: hsl(76 95% 56%);
   --heat: hsl(24 100% 60%);
   --line: rgb(160 190 255 / 0.16);
 }
 
-body {
-  background: radial-gradient(120% 90% at 35% 100%, #101c38, #05070f 70%) fixed;
-}
+body { background: #05070f; }
 
 /* The chamber is as large a square as fits beside the panel. */
 .game {
@@ -25,6 +23,7 @@ body {
   min-height: 100dvh;
   max-width: none;
   padding: 1.5rem;
+  background: radial-gradient(120% 90% at 35% 100%, #111f40, #05070f 75%);
 }
 
 .game > header {
@@ -74,11 +73,11 @@ canvas.playing { cursor: crosshair; touch-action: none; }
 .swatch { flex: none; width: 1.15rem; height: 1.15rem; border-radius: 50%; }
 .swatch.mismatch {
   border-radius: 0;
-  background: var(--stray);
+  background: radial-gradient(circle, #fff 16%, var(--stray) 20%);
   clip-path: polygon(50% 0, 93% 25%, 93% 75%, 50% 100%, 7% 75%, 7% 25%);
   rotate: 20deg;
 }
-.swatch.impurity { background: radial-gradient(circle at 35% 30%, #fff, var(--impurity) 50%, #8a9400); }
+.swatch.impurity { background: radial-gradient(circle at 35% 30%, #fff, var(--impurity) 50%, #6d9400); }
 .swatch.hole { border: 2px solid #fff; scale: 0.85; }
 .swatch.frost { background: radial-gradient(circle at 35% 30%, #fff, #98a5b8 55%); scale: 0.75; }
 

@@ -3,7 +3,8 @@ import browser
 import ./game
 import ./hand
 import ./picture/gems { Stamps }
-import ./picture/scene
+import ./picture/ring
+import ./picture/scene { Scene }
 
 pub view Stage() {
   <div class="stage">
@@ -25,11 +26,16 @@ pub view Stage() {
 
 fn animate(canvas: HTMLCanvasElement) {
   pen = canvas.get_context("2d", alpha: false) else return
-  var stamps = Stamps()
+  var stamps = Stamps(), scene = Scene(), last_frame = 0.0
   loop {
-    _ = await Window.next_frame()
+    now = await Window.next_frame()
     fit_to_screen(canvas)
-    scene.draw(pen, edit stamps, game.chamber)
+    stamps.fit(canvas.width)
+    scene.follow(game.chamber, (now - last_frame) / 1000.0)
+    last_frame = now
+
+    scene.draw(pen, edit stamps, game.chamber, game.survey.flaws)
+    if hand.at is some(hover) { ring.draw(pen, edit stamps, game.chamber.tip, hover) }
   }
 }
 

@@ -5,11 +5,19 @@ import ../rules/minerals { Mineral }
 
 pub data Color { hue: Int, saturation: Int, lightness: Int }
 
-pub fn Color.css(self, lighter: Int = 0) -> Text {
-  "hsl({@hue} {@saturation}% {(@lightness + lighter).clamp(0, 100)}%)"
+pub fn Color.css(self, lighter: Int = 0, opacity: F64 = 1.0) -> Text {
+  "hsl({@hue} {@saturation}% {(@lightness + lighter).clamp(0, 100)}% / {opacity})"
 }
 
-pub const impurity = Color { hue: 66, saturation: 95, lightness: 56 }
+// Atoms vary a little, as the facets of a real stone do.
+pub fn Color.mottled(self, id: Size) -> Color {
+  Color { ..self, lightness: @lightness + (id * id * 31 + id * 7) % 11 % 3 * 3 - 3 }
+}
+
+pub const white = Color { hue: 0, saturation: 0, lightness: 100 }
+pub const gauge = Color { hue: 40, saturation: 100, lightness: 66 }
+pub const danger = Color { hue: 2, saturation: 100, lightness: 60 }
+pub const impurity = Color { hue: 76, saturation: 95, lightness: 56 }
 pub const warm = Color { hue: 22, saturation: 100, lightness: 56 }
 pub const scorched = Color { hue: 45, saturation: 100, lightness: 88 }
 pub const frost = Color { hue: 215, saturation: 18, lightness: 66 }
@@ -24,4 +32,10 @@ pub table of_mineral(mineral: Mineral) -> Color {
 pub fn of_tilt(mineral: Mineral, tilt: Tilt) -> Color {
   if tilt == 0 { return of_mineral(mineral) }
   Color { hue: 262 + tilt * 8 / 5, saturation: 74, lightness: 58 }
+}
+
+// The melt runs from dull red at 0 to bright orange at 1, in a few steps that can share stamps.
+pub fn of_melt(hotness: F64) -> Color {
+  step = (hotness * 6.0).to_int_clamped(0, 6)
+  Color { hue: 4 + 3 * step, saturation: 100, lightness: 48 + 3 * step }
 }

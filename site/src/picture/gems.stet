@@ -3,39 +3,47 @@ import browser
 import math { tau }
 import ../rules/geometry { Tilt }
 import ./colors { Color }
+import ./frame { Spot }
 
-pub type Look = gem(Color, Tilt) | bead(Color) | glow(Color)
+pub type Look = gem(Color, Tilt) | bead(Color) | glow(Color) | streak(Color)
 
-// A stamp is a square this many pixels across.
-const pixels = 64
+// A look is painted in a square that runs this far each way from its middle.
 const radius = 32.0
 
-pub type Stamps { painted: Map<Look, HTMLCanvasElement> = Map() }
+// `pixels` is a stamp's width.
+pub type Stamps { pixels: Int = 0, painted: Map<Look, HTMLCanvasElement> = Map() }
 
 pub fn Stamps.new() -> Stamps { Stamps {} }
+
+// Stamps look sharpest when they're a little larger than they're drawn.
+pub fn Stamps.fit(edit self, canvas_width: Int) {
+  pixels = 8 + canvas_width / 24
+  if pixels != @pixels { self = Stamps { pixels } }
+}
 
 pub fn Stamps.stamp(
   edit self,
   pen: CanvasRenderingContext2D,
   look: Look,
-  x: F64,
-  y: F64,
+  center: Spot,
   width: F64,
 ) {
-  if not @painted.has(look) { @painted[look] = paint(look) }
-  pen.draw_image(@painted[look], x - width / 2.0, y - width / 2.0, width, width)
+  if not @painted.has(look) { @painted[look] = paint(look, @pixels) }
+  pen.draw_image(@painted[look], center.x - width / 2.0, center.y - width / 2.0, width, width)
 }
 
-fn paint(look: Look) -> HTMLCanvasElement {
+fn paint(look: Look, pixels: Int) -> HTMLCanvasElement {
   canvas = document.create_element("canvas")
   canvas.width = pixels
   canvas.height = pixels
   pen = canvas.get_context("2d") else return canvas
-  pen.translate(radius, radius)
+  middle = F64(pixels) / 2.0
+  pen.set_transform(middle / radius, 0, 0, middle / radius, middle, middle)
   match look {
     :gem(color, tilt) => paint_gem(pen, color, tilt)
     :bead(color) => paint_bead(pen, color)
     :glow(color) => paint_glow(pen, color)
+    :streak(color) => paint_streak(pen, color)
   }
 
   canvas
@@ -80,9 +88,20 @@ fn paint_bead(pen: CanvasRenderingContext2D, color: Color) {
 fn paint_glow(pen: CanvasRenderingContext2D, color: Color) {
   haze = pen.create_radial_gradient(0, 0, 0, 0, 0, radius)
   for (stop, opacity) in [(0.0, 1.0), (0.3, 0.42), (0.65, 0.1), (1.0, 0.0)] {
-    haze.add_color_stop(stop, "hsl({color.hue} {color.saturation}% {color.lightness}% / {opacity})")
+    haze.add_color_stop(stop, color.css(opacity: opacity))
   }
 
   pen.fill_style = haze
-  pen.fill_rect(-radius, -radius, pixels, pixels)
+  pen.fill_rect(-radius, -radius, 2.0 * radius, 2.0 * radius)
+}
+
+// The trail above a falling drop.
+fn paint_streak(pen: CanvasRenderingContext2D, color: Color) {
+  fade = pen.create_linear_gradient(0, -radius, 0, radius)
+  fade.add_color_stop(0, color.css(opacity: 0.0))
+  fade.add_color_stop(1, color.css(opacity: 0.35))
+  pen.fill_style = fade
+  pen.begin_path()
+  for (x, y) in [(0.0, -radius), (6.0, radius), (-6.0, radius)] { pen.line_to(x, y) }
+  pen.fill()
 }

@@ -1,37 +1,161 @@
-// Draws the chamber while the crystal grows. One unit of the picture is one atom's spacing, and y
-// points down.
+// Draws the chamber while the crystal grows.
 import browser
 import ../rules/atom { Atom }
 import ../rules/chamber { Chamber }
-import ../rules/geometry { Point, side, spacing }
-import ../rules/minerals { Mineral }
-import ./colors
+import ../rules/flaws { Flaws }
+import ../rules/heat { Heat, boiling_heat, exposure }
+import ../rules/skyline { Skyline }
+import ./colors { Color }
+import ./frame { Spot, gem_width, spot_of, stroke_arc }
 import ./gems { Stamps }
 
-pub const width: F64 = F64(side) / F64(spacing)
+// An atom jumps to its site in one tick. Its sprite glides after it, and glints as it locks in.
+data Sprite { spot: Spot, glint: F64 = 0.0 }
 
-// A hexagon that's one unit across its faces is 1.155 across its corners. This leaves a hairline.
-const gem_width = 1.13
+const glide_seconds = 0.05
+const glint_seconds = 0.45
 
-pub fn place_of(point: Point) -> (F64, F64) {
-  (F64(point.x) / F64(spacing), F64(side - point.y) / F64(spacing))
-}
+pub type Scene { sprites: List<Sprite> = [] }
 
-pub fn draw(pen: CanvasRenderingContext2D, edit stamps: Stamps, chamber: Chamber) {
-  scale = F64(pen.canvas.width) / width
-  pen.set_transform(scale, 0, 0, scale, 0, 0)
-  pen.fill_style = "#070b18"
-  pen.fill_rect(0, 0, width, width)
-  for atom in chamber.field.atoms { draw_atom(pen, edit stamps, chamber.mineral, atom) }
-}
+pub fn Scene.new() -> Scene { Scene {} }
 
-fn draw_atom(pen: CanvasRenderingContext2D, edit stamps: Stamps, mineral: Mineral, atom: Atom) {
-  (x, y) = place_of(atom.at)
-  if atom.kind == :impurity {
-    stamps.stamp(pen, :bead(colors.impurity), x, y, 0.95)
-  } else if atom.state is :settled(tilt) {
-    stamps.stamp(pen, :gem(colors.of_tilt(mineral, tilt), tilt), x, y, gem_width)
-  } else {
-    stamps.stamp(pen, :gem(colors.of_mineral(mineral), 0), x, y, 0.7)
+// Moves the sprites on by this many seconds.
+pub fn Scene.follow(edit self, chamber: Chamber, seconds: F64) {
+  if chamber.field.atoms.size < @sprites.size { @sprites.clear() }
+  closing = 1.0 - (-seconds / glide_seconds).exp()
+  for id, atom in chamber.field.atoms {
+    if id == @sprites.size { @sprites.push(Sprite { spot: spot_of(atom.at) }) }
+    edit sprite = @sprites[id]
+    sprite.spot += (spot_of(atom.at) - sprite.spot) * closing
+    sprite.glint = if atom.is_moving() {
+      1.0
+    } else {
+      max(0.0, sprite.glint - seconds / glint_seconds)
+    }
   }
+}
+
+pub fn Scene.draw(
+  self,
+  pen: CanvasRenderingContext2D,
+  edit stamps: Stamps,
+  chamber: Chamber,
+  flaws: Flaws,
+) {
+  frame.clear(pen)
+  draw_lid(pen)
+  skyline = Skyline(chamber.field.atoms)
+  for id, atom in chamber.field.atoms {
+    if not atom.is_settled() { continue }
+    pen.global_alpha = brightness(skyline.depth_of(atom.at))
+    draw_settled(pen, edit stamps, chamber, id, @sprites[id])
+  }
+
+  @mark_flaws(pen, edit stamps, chamber, flaws, skyline)
+  for id, atom in chamber.field.atoms {
+    if not atom.is_settled() { draw_loose(pen, edit stamps, chamber, id, @sprites[id].spot) }
+  }
+
+  @draw_glow(pen, edit stamps, chamber.heats)
+}
+
+// The crystal dims just as the fingertip's heat fades, so what's bright can still be mended.
+fn brightness(depth: Int) -> F64 { 0.52 + 0.48 * F64(exposure(depth)) / 100.0 }
+
+fn draw_lid(pen: CanvasRenderingContext2D) {
+  mist = pen.create_linear_gradient(0, 0, 0, 5)
+  mist.add_color_stop(0, "#22345c")
+  mist.add_color_stop(0.2, "#121d3a")
+  mist.add_color_stop(1, "#070c1c")
+  pen.fill_style = mist
+  pen.fill_rect(0, 0, frame.width, 5)
+}
+
+fn draw_settled(
+  pen: CanvasRenderingContext2D,
+  edit stamps: Stamps,
+  chamber: Chamber,
+  id: Size,
+  sprite: Sprite,
+) {
+  tilt = chamber.field.atoms[id].lattice_tilt()
+    else return stamps.stamp(pen, :bead(colors.impurity), sprite.spot, 0.98)
+
+  color = colors.of_tilt(chamber.mineral, tilt)
+  stamps.stamp(pen, :gem(color.mottled(id), tilt), sprite.spot, gem_width)
+
+  // A stray atom keeps some of its color when it's hot, so that it can still be picked out.
+  blush = min(1.0, 1.8 * hotness(chamber.heats[id])) * if tilt == 0 { 0.9 } else { 0.5 }
+  for (tint, strength) in [(colors.warm, blush), (colors.white, 0.55 * sprite.glint)] {
+    if strength < 0.02 { continue }
+    pen.global_alpha = strength
+    stamps.stamp(pen, :gem(tint, tilt), sprite.spot, gem_width)
+  }
+}
+
+fn hotness(heat: Heat) -> F64 { min(1.0, F64(heat) / F64(boiling_heat)) }
+
+fn Scene.mark_flaws(
+  self,
+  pen: CanvasRenderingContext2D,
+  edit stamps: Stamps,
+  chamber: Chamber,
+  flaws: Flaws,
+  skyline: Skyline,
+) {
+  pen.stroke_style = "white"
+  pen.line_width = 0.1
+  for hole in flaws.holes {
+    pen.global_alpha = brightness(skyline.depth_of(hole)).powi(2)
+    stroke_arc(pen, spot_of(hole), 0.28)
+  }
+
+  for id in flaws.mismatches {
+    pen.global_alpha = brightness(skyline.depth_of(chamber.field.atoms[id].at)).powi(2)
+    stamps.stamp(pen, :bead(colors.white), @sprites[id].spot, 0.24)
+  }
+}
+
+fn draw_loose(
+  pen: CanvasRenderingContext2D,
+  edit stamps: Stamps,
+  chamber: Chamber,
+  id: Size,
+  spot: Spot,
+) {
+  atom = chamber.field.atoms[id]
+  color = loose_color(chamber, atom, chamber.heats[id])
+  if atom.state == :falling {
+    pen.global_alpha = 1
+    stamps.stamp(pen, :streak(color), spot - Spot { x: 0.0, y: 1.2 }, 2.4)
+  }
+
+  pen.global_alpha = 1
+  if atom.state == :falling and atom.kind == :pure {
+    tumble = (id * 7 + chamber.ticks) % 20 * 3
+    stamps.stamp(pen, :gem(color, tumble), spot, 0.72)
+  } else {
+    stamps.stamp(pen, :bead(color), spot, if atom.state == :molten { 0.9 } else { 0.7 })
+  }
+}
+
+fn loose_color(chamber: Chamber, atom: Atom, heat: Heat) -> Color {
+  if atom.kind == :impurity { return colors.impurity }
+  match atom.state {
+    :molten => colors.of_melt(hotness(heat))
+    :rising if heat > 200 => colors.scorched
+    :rising | :caught => colors.frost
+    else => colors.of_mineral(chamber.mineral)
+  }
+}
+
+fn Scene.draw_glow(self, pen: CanvasRenderingContext2D, edit stamps: Stamps, heats: [Heat]) {
+  pen.global_composite_operation = :lighter
+  for id, heat in heats {
+    if heat < 100 { continue }
+    pen.global_alpha = 0.16 * hotness(heat)
+    stamps.stamp(pen, :glow(colors.warm), @sprites[id].spot, 3.2)
+  }
+
+  pen.global_composite_operation = :source_over
 }

@@ -1,0 +1,51 @@
+import test_tabs { BrowserTab, TestColor, css, wait }
+import ./playing { pixel_of, press_at, started }
+import ./rules/chamber { Chamber }
+import ./rules/flaws { find_flaws }
+import ./rules/geometry { Point, seed_site }
+
+with test_tabs
+
+fn color_of(tab: BrowserTab, point: Point) -> TestColor {
+  (x, y) = pixel_of(tab, point)
+  tab.color_at(css("canvas"), x, y)
+}
+
+test "atoms glow under a pressed fingertip, and cool when it's lifted" {
+  tab = started()
+  site = seed_site(15, 1)
+  expect color_of(tab, site).b > color_of(tab, site).r
+  press_at(tab, site)
+  wait(500ms)
+  expect color_of(tab, site).r > color_of(tab, site).b
+  tab.pointer_up()
+  wait(3s)
+  expect color_of(tab, site).b > color_of(tab, site).r
+}
+
+test "each kind of flaw is drawn where it is, and buried crystal is dimmer" {
+  var model = Chamber(:ice, 7)
+  while model.ticks < 30 * 60 { model.tick(none) }
+  (atoms, flaws) = (model.field.atoms, find_flaws(model.field))
+  tab = started()
+  fresh = color_of(tab, seed_site(15, 0))
+  wait(32s)
+
+  expect color_of(tab, seed_site(15, 0)).b < fresh.b * 2 / 3
+  expect flaws.impurities.size > 0 and flaws.holes.size > 0
+  for id in flaws.impurities {
+    yellow = color_of(tab, atoms[id].at)
+    expect yellow.r > yellow.b + 40 and yellow.g > yellow.b + 40
+  }
+
+  // A hole is dark in the middle, inside a pale ring.
+  hole = flaws.holes[0]
+  expect color_of(tab, hole).r < 20 and color_of(tab, hole.plus(Point { x: 280 })).r > 40
+
+  for atom in atoms {
+    tilt = atom.lattice_tilt() else continue
+    if atom.at.x % 7 != 0 { continue }
+    face = color_of(tab, atom.at.plus(Point { x: 220 }))
+    expect (face.r > face.g) == (tilt != 0)
+  }
+}
