@@ -42,7 +42,7 @@ h1 em { color: var(--primary-text); }
   align-self: center;
   overflow: hidden;
   border-radius: 8px;
-  box-shadow: 0 0 0 1px var(--line), 0 1.5rem 5rem rgb(0 0 0 / 0.6);
+  box-shadow: 0 0 0 1px var(--line), 0 1rem 2rem rgb(0 0 0 / 0.5);
   user-select: none;
   -webkit-user-select: none;
 }
@@ -51,6 +51,11 @@ canvas { display: block; width: 100%; height: auto; aspect-ratio: 1; }
 canvas.playing { cursor: crosshair; touch-action: none; }
 
 .panel { grid-area: panel; display: flex; flex-direction: column; gap: 1.1rem; }
+
+.panel h2 { font-family: var(--font-heading); font-size: 1.7rem; font-weight: 500; outline: none; }
+
+.actions { display: grid; grid-template-columns: 1fr 1fr; gap: 0.5rem; }
+.actions button { min-height: 2.6rem; }
 
 .figures { display: flex; justify-content: space-between; gap: 1rem; }
 .figure { color: var(--muted-foreground); }
@@ -62,8 +67,8 @@ canvas.playing { cursor: crosshair; touch-action: none; }
   font-variant-numeric: tabular-nums;
   line-height: 1;
 }
-.clock { text-align: end; }
-.clock strong { color: var(--foreground); }
+.second { text-align: end; }
+.second strong { color: var(--foreground); }
 
 .legend { display: grid; margin: 0; padding: 0; list-style: none; }
 .legend li { display: flex; align-items: center; gap: 0.75rem; margin: 0; padding: 0.55rem 0; border-top: 1px solid var(--line); }
@@ -78,6 +83,7 @@ canvas.playing { cursor: crosshair; touch-action: none; }
   rotate: 20deg;
 }
 .swatch.impurity { background: radial-gradient(circle at 35% 30%, #fff, var(--impurity) 50%, #6d9400); }
+.swatch.grains { background: conic-gradient(#c9577a 33%, #c99a3c 0 66%, #8a5cc9 0); }
 .swatch.hole { border: 2px solid #fff; scale: 0.85; }
 .swatch.frost { background: radial-gradient(circle at 35% 30%, #fff, #98a5b8 55%); scale: 0.75; }
 

@@ -1,6 +1,7 @@
 // The round that's on the screen, and the clock that drives it.
 import ./hand
 import ./rules/chamber { Chamber, ticks_per_second }
+import ./rules/slice { Slice }
 import ./rules/survey { Survey }
 
 pub type Phase = menu | playing | paused | finished
@@ -14,13 +15,21 @@ const longest_frame_ms = 250.0
 const ticks_per_survey = 6
 
 pub var phase = Phase.menu
+pub var rain_number = 0
 pub var chamber = Chamber(:ice, 0)
 pub var survey = Survey(Chamber(:ice, 0).field)
 
+// This is none until the round has finished.
+pub var slice: Slice? = none
+
 pub live seconds_left = @chamber.ticks_left().ceil_div(ticks_per_second)
 
-pub fn start(rain_number: Int) {
-  @chamber = Chamber(:ice, rain_number)
+pub fn random_rain() -> Int { Random.below(1_000_000) }
+
+pub fn start(number: Int) {
+  @rain_number = number
+  @chamber = Chamber(:ice, number)
+  @slice = none
   @survey = Survey(@chamber.field)
   resume()
 }
@@ -52,10 +61,13 @@ task keep_time {
 
 fn tick() {
   @chamber.tick(hand.press)
-  if @chamber.is_finished() { @phase = :finished }
-  if @phase == :finished or @chamber.ticks % ticks_per_survey == 0 {
-    @survey = Survey(@chamber.field)
-  }
+  if @chamber.ticks % ticks_per_survey == 0 { @survey = Survey(@chamber.field) }
+  if @chamber.is_finished() { finish() }
+}
+
+fn finish() {
+  @slice = Slice(@chamber)
+  @phase = :finished
 }
 
 // Nobody should come back from another window to find their crystal ruined.

@@ -1,5 +1,7 @@
 // Steps that the page tests share.
-import test_tabs { BrowserTab, css, open_tab }
+import test_tabs { BrowserTab, TestColor, css, open_tab, wait }
+import ./rules/chamber { Chamber }
+import ./rules/slice { Slice }
 import ./rules/geometry { Point, side }
 
 // Four frames a second is the fewest at which the round keeps up with the clock.
@@ -27,3 +29,22 @@ pub fn number_in(tab: BrowserTab, target: Str) -> Int {
 }
 
 pub fn tally(tab: BrowserTab, name: Str) -> Int { number_in(tab, test_tabs.in_row(name, css("b"))) }
+
+pub fn color_of(tab: BrowserTab, point: Point) -> TestColor {
+  (x, y) = pixel_of(tab, point)
+  tab.color_at(css("canvas"), x, y)
+}
+
+// Plays Ice with rain number 7 to the end, without touching it.
+pub fn finished() -> BrowserTab {
+  tab = started()
+  wait(70s)
+  tab
+}
+
+// What that round should come to.
+pub fn untouched_slice() -> Slice {
+  var model = Chamber(:ice, 7)
+  while not model.is_finished() { model.tick(none) }
+  Slice(model)
+}

@@ -11,7 +11,7 @@ pub view Readout() {
       <p class="figure">
         <strong id="score">{game.survey.score()}</strong>"atoms in the largest grain"
       </p>
-      <p class="figure clock"><strong role="timer">{game.seconds_left}</strong>"seconds left"</p>
+      <p class="figure second"><strong role="timer">{game.seconds_left}</strong>"seconds left"</p>
     </div>
     <ul class="legend">
       <Tally swatch="mismatch" name="Mismatched atoms" count={@flaws.mismatches.size}/>
@@ -33,6 +33,6 @@ pub view Readout() {
   }
 }
 
-view Tally(swatch: Literal, name: Str, count: Int) {
+pub view Tally(swatch: Literal, name: Str, count: Int) {
   <li><span class="swatch {swatch}"></span><span>{name}</span><b class="number">{count}</b></li>
 }

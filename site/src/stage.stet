@@ -5,6 +5,7 @@ import ./hand
 import ./picture/gems { Stamps }
 import ./picture/ring
 import ./picture/scene { Scene }
+import ./picture/specimen { still_seconds }
 
 pub view Stage() {
   <div class="stage">
@@ -26,18 +27,27 @@ pub view Stage() {
 
 fn animate(canvas: HTMLCanvasElement) {
   pen = canvas.get_context("2d", alpha: false) else return
-  var stamps = Stamps(), scene = Scene(), last_frame = 0.0
+  var stamps = Stamps(), scene = Scene(), last_frame = 0.0, seconds_on_show = 0.0
   loop {
     now = await Window.next_frame()
+    seconds = (now - last_frame) / 1000.0
+    last_frame = now
     fit_to_screen(canvas)
     stamps.fit(canvas.width)
-    scene.follow(game.chamber, (now - last_frame) / 1000.0)
-    last_frame = now
 
-    scene.draw(pen, edit stamps, game.chamber, game.survey.flaws)
-    if hand.at is some(hover) { ring.draw(pen, edit stamps, game.chamber.tip, hover) }
+    if game.slice is some(slice) {
+      seconds_on_show = if prefers_stillness() { still_seconds } else { seconds_on_show + seconds }
+      specimen.draw(pen, edit stamps, slice, seconds_on_show)
+    } else {
+      seconds_on_show = 0.0
+      scene.follow(game.chamber, seconds)
+      scene.draw(pen, edit stamps, game.chamber, game.survey.flaws)
+      if hand.at is some(hover) { ring.draw(pen, edit stamps, game.chamber.tip, hover) }
+    }
   }
 }
+
+fn prefers_stillness() -> Bool { Window.matches_media("(prefers-reduced-motion: reduce)") }
 
 // More than two pixels for each of the page's would cost time, and nobody could tell.
 fn fit_to_screen(canvas: HTMLCanvasElement) {

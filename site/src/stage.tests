@@ -1,15 +1,10 @@
-import test_tabs { BrowserTab, TestColor, css, wait }
-import ./playing { pixel_of, press_at, started }
+import test_tabs { wait }
+import ./playing { color_of, press_at, started }
 import ./rules/chamber { Chamber }
 import ./rules/flaws { find_flaws }
 import ./rules/geometry { Point, seed_site }
 
 with test_tabs
-
-fn color_of(tab: BrowserTab, point: Point) -> TestColor {
-  (x, y) = pixel_of(tab, point)
-  tab.color_at(css("canvas"), x, y)
-}
 
 test "atoms glow under a pressed fingertip, and cool when it's lifted" {
   tab = started()

@@ -39,3 +39,9 @@ pub fn of_melt(hotness: F64) -> Color {
   step = (hotness * 6.0).to_int_clamped(0, 6)
   Color { hue: 4 + 3 * step, saturation: 100, lightness: 48 + 3 * step }
 }
+
+// In a finished slice, the lesser grains run from violet to amber, well clear of the largest. They
+// step through that range by the golden ratio, so the first few differ most.
+pub fn of_grain(rank: Size) -> Color {
+  Color { hue: (262 + (14 + rank * 87) % 141) % 360, saturation: 62, lightness: 54 - rank % 3 * 4 }
+}

@@ -1,0 +1,120 @@
+// Draws a finished slice, colored by grain. The largest grain lights up atom by atom as it's
+// counted.
+import browser
+import math { tau }
+import ../rules/geometry { Point, steps }
+import ../rules/slice { Slice }
+import ./colors { Color }
+import ./frame { Spot, gem_width, spot_of, stroke_arc }
+import ./gems { Stamps }
+
+// How long the count takes.
+const counting_seconds = 1.8
+
+// A moment at which the count is over and the outline is drawn, for a picture that doesn't move.
+pub const still_seconds = 3.0
+
+// `seconds` is how long the slice has been on show.
+pub fn draw(pen: CanvasRenderingContext2D, edit stamps: Stamps, slice: Slice, seconds: F64) {
+  frame.clear(pen)
+  draw_leftovers(pen, edit stamps, slice)
+  for rank, grain in slice.other_grains {
+    color = colors.of_grain(rank)
+    for id in grain { stamp_atom(pen, edit stamps, slice, id, color.mottled(id)) }
+  }
+
+  counted =
+    (F64(slice.survey.score()) * seconds / counting_seconds).to_int_clamped(0, slice.survey.score())
+  draw_largest(pen, edit stamps, slice, counted, seconds)
+  pen.global_alpha = ((seconds - counting_seconds) * 2.0).clamp(0.0, 1.0)
+  draw_outline(pen, slice)
+  draw_caption(pen, slice, counted)
+}
+
+fn draw_leftovers(pen: CanvasRenderingContext2D, edit stamps: Stamps, slice: Slice) {
+  for atom in slice.atoms {
+    if atom.lattice_tilt() is not none { continue }
+    color = if atom.kind == :impurity { colors.impurity } else { colors.frost }
+    stamps.stamp(pen, :bead(color), spot_of(atom.at), if atom.is_settled() { 0.9 } else { 0.7 })
+  }
+
+  pen.stroke_style = colors.white.css(opacity: 0.35)
+  pen.line_width = 0.08
+  for hole in slice.survey.flaws.holes { stroke_arc(pen, spot_of(hole), 0.24) }
+}
+
+fn stamp_atom(
+  pen: CanvasRenderingContext2D,
+  edit stamps: Stamps,
+  slice: Slice,
+  id: Size,
+  color: Color,
+) {
+  atom = slice.atoms[id]
+  tilt = atom.lattice_tilt() else panic("a grain has only atoms of a lattice")
+  stamps.stamp(pen, :gem(color, tilt), spot_of(atom.at), gem_width)
+}
+
+fn draw_largest(
+  pen: CanvasRenderingContext2D,
+  edit stamps: Stamps,
+  slice: Slice,
+  counted: Int,
+  seconds: F64,
+) {
+  color = colors.of_mineral(slice.mineral)
+  for order, id in slice.survey.grain {
+    pen.global_alpha = if order < counted { 1.0 } else { 0.35 }
+    stamp_atom(pen, edit stamps, slice, id, color.mottled(id))
+    shine = sheen(spot_of(slice.atoms[id].at), seconds)
+    if order < counted and shine > 0.02 {
+      pen.global_alpha = shine
+      stamp_atom(pen, edit stamps, slice, id, colors.white)
+    }
+  }
+}
+
+// A band of light drifts across the grain, as it would if the slice were being turned in the hand.
+fn sheen(spot: Spot, seconds: F64) -> F64 {
+  wave = ((spot.x + 0.6 * spot.y) / 7.0 - 0.9 * seconds).sin()
+  0.42 * max(0.0, wave).powi(14)
+}
+
+// Traces each face of the largest grain that has no bond on it.
+fn draw_outline(pen: CanvasRenderingContext2D, slice: Slice) {
+  members = Set.of(slice.survey.grain.map(id => slice.atoms[id].at))
+  pen.begin_path()
+  for id in slice.survey.grain {
+    atom = slice.atoms[id]
+    for step in steps(atom.lattice_tilt() else continue) {
+      if not members.has(atom.at.plus(step)) { trace_face(pen, atom.at, atom.at.plus(step)) }
+    }
+  }
+
+  pen.stroke_style = "white"
+  pen.line_width = 0.1
+  pen.line_cap = :round
+  pen.stroke()
+}
+
+// Adds the side that hexagons at these two sites would share.
+fn trace_face(pen: CanvasRenderingContext2D, inside: Point, outside: Point) {
+  across = spot_of(outside) - spot_of(inside)
+  middle = spot_of(inside) + across / 2.0
+  half_side = Spot { x: -across.y, y: across.x } * ((tau / 12.0).tan() / 2.0)
+  pen.move_to(middle.x - half_side.x, middle.y - half_side.y)
+  pen.line_to(middle.x + half_side.x, middle.y + half_side.y)
+}
+
+// Browsers won't set type that's one unit high, so the caption is drawn large and scaled down.
+fn draw_caption(pen: CanvasRenderingContext2D, slice: Slice, counted: Int) {
+  pen.save()
+  pen.translate(frame.width / 2.0, 3.4)
+  pen.scale(0.04, 0.04)
+  pen.global_alpha = 1
+  pen.text_align = :center
+  pen.font = "italic 40px 'Iowan Old Style', 'Palatino Linotype', Palatino, Georgia, serif"
+  pen.fill_style = colors.of_mineral(slice.mineral).css(lighter: 25)
+  pen.fill_text("{counted} atoms of {slice.mineral.name} in one grain", 0, 0)
+  pen.restore()
+}

@@ -1,0 +1,18 @@
+test "only a flawless crystal with every pure atom in it is perfect" {
+  expect Slice(Chamber(:ice, 1)).grade() == :perfect
+  expect grade_for(100, false) == :gem and grade_for(percent_of(689, 690), true) == :gem
+}
+
+test "each grade begins where it should" {
+  expect [95, 94, 85, 84, 70, 69, 50, 49].map(percent => grade_for(percent, false).name).join(" ")
+    == "gem clear clear veined veined cloudy cloudy rubble"
+}
+
+test "every pure atom of an untouched slice is in exactly one grain, and none beats the score" {
+  var chamber = Chamber(each(Mineral.all), 7)
+  while not chamber.is_finished() { chamber.tick(none) }
+  slice = Slice(chamber)
+  listed = slice.survey.grain + slice.other_grains.flat_map(grain => grain)
+  expect Set.of(listed).size == listed.size and listed.size == slice.survey.pure_atoms
+  expect slice.survey.score() >= slice.other_grains[0].size >= slice.other_grains[1].size
+}

@@ -1,0 +1,47 @@
+import test_tabs { css, role, wait }
+import ./playing { color_of, finished, number_in, tally, untouched_slice }
+
+with test_tabs
+
+test "the verdict gives the slice's figures, and they add up" {
+  set_time_limit(120s)
+  (tab, slice) = (finished(), untouched_slice())
+  (score, pure) = (slice.survey.score(), slice.atoms.count(atom => atom.kind == :pure))
+  expect number_in(tab, css("#score")) == score
+  expect tab.texts(css("#percent")) == ["{100 * score / pure}%"]
+  expect tab.has_text(css(".figures"), "of {pure} pure atoms")
+  expect tally(tab, "Atoms in other grains") == pure - score and tally(tab, "Boiled away") == 0
+  expect tally(tab, "Impurities left in") == 690 - pure
+  expect tally(tab, "Holes") == slice.survey.flaws.holes.size
+  expect tab.is_focused(role(:heading, slice.grade().title))
+}
+
+test "the slice is colored by grain, with the largest in the mineral's color" {
+  set_time_limit(120s)
+  (tab, slice) = (finished(), untouched_slice())
+  for id in slice.survey.grain.chunks(20).map(chunk => chunk[0]) {
+    color = color_of(tab, slice.atoms[id].at)
+    expect color.b > 210 and color.b > color.g > color.r
+  }
+
+  // Atoms vary a little within a grain, and much more between grains.
+  (first, second) = (slice.other_grains[0], slice.other_grains[1])
+  [a, also_a, b] = [first[0], first[first.size - 1], second[0]].map(
+    id => color_of(tab, slice.atoms[id].at)
+  ) else panic("three colors")
+  expect (a.r - also_a.r).abs() + (a.g - also_a.g).abs() + (a.b - also_a.b).abs() < 60
+  expect (a.r - b.r).abs() + (a.g - b.g).abs() + (a.b - b.b).abs() > 120
+}
+
+test "the same rain grows the same crystal again, and new rain doesn't" {
+  set_time_limit(180s)
+  tab = finished()
+  first = tab.texts(css(".panel li"))
+  tab.click("Same rain again")
+  expect number_in(tab, css("#score")) == 90
+  wait(70s)
+  expect tab.texts(css(".panel li")) == first
+  tab.click("Grow another")
+  wait(70s)
+  expect tab.texts(css(".panel li")) != first
+}
