@@ -7,9 +7,16 @@
   --font-heading: "Iowan Old Style", "Palatino Linotype", Palatino, Georgia, serif;
   --stray: hsl(310 74% 58%);
   --impurity: hsl(76 95% 56%);
-  --heat: hsl(24 100% 60%);
+  --hexagon: polygon(50% 0, 93% 25%, 93% 75%, 50% 100%, 7% 75%, 7% 25%);
   --line: rgb(160 190 255 / 0.16);
 }
+
+.ice { --mineral: hsl(192 78% 60%); }
+.emerald { --mineral: hsl(156 72% 48%); }
+.sapphire { --mineral: hsl(219 92% 68%); }
+
+.game button.primary { background: var(--mineral); color: #05070f; }
+.game button.primary:hover { filter: brightness(1.1); }
 
 body { background: #05070f; }
 
@@ -34,7 +41,7 @@ body { background: #05070f; }
 }
 
 h1 { font-size: 2.2rem; font-weight: 500; line-height: 1.08; }
-h1 em { color: var(--primary-text); }
+h1 em { color: var(--mineral); }
 
 .stage {
   grid-area: stage;
@@ -54,14 +61,46 @@ canvas.playing { cursor: crosshair; touch-action: none; }
 
 .panel h2 { font-family: var(--font-heading); font-size: 1.7rem; font-weight: 500; outline: none; }
 
+.heading { display: flex; flex-wrap: wrap; align-items: center; gap: 0.25rem 0.75rem; }
+
 .actions { display: grid; grid-template-columns: 1fr 1fr; gap: 0.5rem; }
 .actions button { min-height: 2.6rem; }
+
+.actions .whole { grid-column: 1 / -1; }
+
+.lead { font-size: 1.05rem; }
+.start { min-height: 3rem; font-size: 1.05rem; }
+
+.minerals { display: grid; grid-template-columns: repeat(3, 1fr); gap: 0.5rem; margin: 0; padding: 0; border: 0; }
+.minerals .mineral {
+  position: relative;
+  display: grid;
+  grid-template-columns: 1fr;
+  justify-items: center;
+  gap: 0.1rem;
+  padding: 0.75rem 0.25rem 0.6rem;
+  border: 1px solid var(--line);
+  border-radius: var(--radius);
+  cursor: pointer;
+}
+.mineral:hover { background: rgb(255 255 255 / 0.04); }
+.mineral:has(:checked) { border-color: var(--mineral); background: color-mix(in srgb, var(--mineral) 14%, transparent); }
+.mineral:has(:focus-visible) { outline: 2px solid var(--mineral); outline-offset: 2px; }
+.mineral input { position: absolute; inset: 0; z-index: 1; width: 100%; height: 100%; margin: 0; opacity: 0; cursor: pointer; }
+.mineral small { grid-column: 1; }
+.gem {
+  width: 2rem;
+  height: 2rem;
+  margin-bottom: 0.3rem;
+  background: conic-gradient(from -60deg, #fff6 120deg, #0004 0 240deg, #0000 0), var(--mineral);
+  clip-path: var(--hexagon);
+}
 
 .figures { display: flex; justify-content: space-between; gap: 1rem; }
 .figure { color: var(--muted-foreground); }
 .figure strong {
   display: block;
-  color: var(--primary-text);
+  color: var(--mineral);
   font-size: 3.6rem;
   font-weight: 300;
   font-variant-numeric: tabular-nums;
@@ -72,14 +111,16 @@ canvas.playing { cursor: crosshair; touch-action: none; }
 
 .legend { display: grid; margin: 0; padding: 0; list-style: none; }
 .legend li { display: flex; align-items: center; gap: 0.75rem; margin: 0; padding: 0.55rem 0; border-top: 1px solid var(--line); }
-.legend b { margin-inline-start: auto; }
+.guide li { color: var(--muted-foreground); }
+.guide b { color: var(--foreground); }
+.legend .number { margin-inline-start: auto; }
 
 /* Each swatch is a small copy of what the canvas draws. */
 .swatch { flex: none; width: 1.15rem; height: 1.15rem; border-radius: 50%; }
 .swatch.mismatch {
   border-radius: 0;
   background: radial-gradient(circle, #fff 16%, var(--stray) 20%);
-  clip-path: polygon(50% 0, 93% 25%, 93% 75%, 50% 100%, 7% 75%, 7% 25%);
+  clip-path: var(--hexagon);
   rotate: 20deg;
 }
 .swatch.impurity { background: radial-gradient(circle at 35% 30%, #fff, var(--impurity) 50%, #6d9400); }

@@ -1,6 +1,9 @@
 // The round that's on the screen, and the clock that drives it.
+import router
 import ./hand
+import ./records
 import ./rules/chamber { Chamber, ticks_per_second }
+import ./rules/minerals { Mineral }
 import ./rules/slice { Slice }
 import ./rules/survey { Survey }
 
@@ -15,20 +18,27 @@ const longest_frame_ms = 250.0
 const ticks_per_survey = 6
 
 pub var phase = Phase.menu
-pub var rain_number = 0
+
+// A link can name the mineral and the rain, so that two people can try the same round.
+pub var mineral = Mineral.from_name(router.query("mineral") else "") else Mineral.ice
+pub var rain_number = router.query("rain")?.to_int() else random_rain()
+
 pub var chamber = Chamber(:ice, 0)
 pub var survey = Survey(Chamber(:ice, 0).field)
 
 // This is none until the round has finished.
 pub var slice: Slice? = none
+pub var has_beaten_record = false
 
 pub live seconds_left = @chamber.ticks_left().ceil_div(ticks_per_second)
 
 pub fn random_rain() -> Int { Random.below(1_000_000) }
 
+pub fn choose(chosen: Mineral) { @mineral = chosen }
+
 pub fn start(number: Int) {
   @rain_number = number
-  @chamber = Chamber(:ice, number)
+  @chamber = Chamber(@mineral, number)
   @slice = none
   @survey = Survey(@chamber.field)
   resume()
@@ -43,7 +53,11 @@ pub fn resume() {
   @phase = :playing
 }
 
-pub fn quit() { @phase = :menu }
+pub fn quit() {
+  @rain_number = random_rain()
+  @slice = none
+  @phase = :menu
+}
 
 task keep_time {
   run while @phase == :playing
@@ -66,7 +80,9 @@ fn tick() {
 }
 
 fn finish() {
-  @slice = Slice(@chamber)
+  grown = Slice(@chamber)
+  @has_beaten_record = records.submit(grown.mineral, grown.survey.score())
+  @slice = grown
   @phase = :finished
 }
 

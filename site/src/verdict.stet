@@ -6,11 +6,15 @@ import ./rules/slice { Slice }
 pub view Verdict(slice: Slice) {
   <section class="panel" aria-label="Your crystal">
     // The heading takes the focus, so that a key that's still held can't press a button.
-    <h2 tabindex="-1" autofocus>{slice.grade().title}</h2>
+    <div class="heading">
+      <h2 tabindex="-1" autofocus>{slice.grade().title}</h2>
+      if game.has_beaten_record { <span class="badge primary">"New best"</span> }
+    </div>
     <Measurements slice={slice}/>
     <div class="actions">
       <button class="primary" on.click={game.start(game.random_rain())}>"Grow another"</button>
       <button on.click={game.start(game.rain_number)}>"Same rain again"</button>
+      <button class="ghost whole" on.click={game.quit()}>"Choose another mineral"</button>
     </div>
   </section>
 }
