@@ -49,13 +49,24 @@ h1 em { color: var(--mineral); }
   align-self: center;
   overflow: hidden;
   border-radius: 8px;
-  box-shadow: 0 0 0 1px var(--line), 0 1rem 2rem rgb(0 0 0 / 0.5);
+  box-shadow: 0 0 0 1px var(--line);
   user-select: none;
   -webkit-user-select: none;
 }
 
 canvas { display: block; width: 100%; height: auto; aspect-ratio: 1; }
 canvas.playing { cursor: crosshair; touch-action: none; }
+
+.advice { position: absolute; inset: 7% 0.5rem auto; display: flex; justify-content: center; pointer-events: none; }
+.advice p {
+  padding: 0.45rem 1.1rem;
+  border: 1px solid var(--line);
+  border-radius: 2rem;
+  background: rgb(7 12 28 / 0.8);
+  font-size: clamp(0.8rem, 2vmin, 1.05rem);
+  text-align: center;
+}
+.advice .hot { border-color: #ff5a52; background: rgb(90 14 12 / 0.85); }
 
 .panel { grid-area: panel; display: flex; flex-direction: column; gap: 1.1rem; }
 

@@ -2,20 +2,12 @@
 import router
 import ./hand
 import ./records
-import ./rules/chamber { Chamber, ticks_per_second }
+import ./rules/chamber { ticks_per_second }
 import ./rules/minerals { Mineral }
+import ./rules/round { Pacer, Round }
 import ./rules/slice { Slice }
-import ./rules/survey { Survey }
 
 pub type Phase = menu | playing | paused | finished
-
-const tick_ms: F64 = 1000.0 / F64(ticks_per_second)
-
-// After a stall, the round catches up by no more than this.
-const longest_frame_ms = 250.0
-
-// A survey looks at every atom, so it's only taken ten times a second.
-const ticks_per_survey = 6
 
 pub var phase = Phase.menu
 
@@ -23,14 +15,13 @@ pub var phase = Phase.menu
 pub var mineral = Mineral.from_name(router.query("mineral") else "") else Mineral.ice
 pub var rain_number = router.query("rain")?.to_int() else random_rain()
 
-pub var chamber = Chamber(:ice, 0)
-pub var survey = Survey(Chamber(:ice, 0).field)
+pub var round = Round(:ice, 0)
 
 // This is none until the round has finished.
 pub var slice: Slice? = none
 pub var has_beaten_record = false
 
-pub live seconds_left = @chamber.ticks_left().ceil_div(ticks_per_second)
+pub live seconds_left = @round.chamber.ticks_left().ceil_div(ticks_per_second)
 
 pub fn random_rain() -> Int { Random.below(1_000_000) }
 
@@ -38,9 +29,8 @@ pub fn choose(chosen: Mineral) { @mineral = chosen }
 
 pub fn start(number: Int) {
   @rain_number = number
-  @chamber = Chamber(@mineral, number)
+  @round = Round(@mineral, number)
   @slice = none
-  @survey = Survey(@chamber.field)
   resume()
 }
 
@@ -62,25 +52,17 @@ pub fn quit() {
 task keep_time {
   run while @phase == :playing
 
-  var ticked_until = await Window.next_frame()
-  while @phase == :playing {
+  var pacer = Pacer { ticked_until: await Window.next_frame() }
+  while not @round.chamber.is_finished() {
     now = await Window.next_frame()
-    ticked_until = max(ticked_until, now - longest_frame_ms)
-    while ticked_until < now and @phase == :playing {
-      tick()
-      ticked_until += tick_ms
-    }
+    for _ in 0..pacer.ticks_due(now) { @round.tick(hand.press) }
   }
-}
 
-fn tick() {
-  @chamber.tick(hand.press)
-  if @chamber.ticks % ticks_per_survey == 0 { @survey = Survey(@chamber.field) }
-  if @chamber.is_finished() { finish() }
+  finish()
 }
 
 fn finish() {
-  grown = Slice(@chamber)
+  grown = Slice(@round.chamber)
   @has_beaten_record = records.submit(grown.mineral, grown.survey.score())
   @slice = grown
   @phase = :finished

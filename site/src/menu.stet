@@ -4,8 +4,8 @@ import ./records
 import ./rules/minerals { Mineral }
 
 table weather(mineral: Mineral) -> Str {
-  :ice      => "A steady rain"
-  :emerald  => "A shower"
+  :ice      => "A drizzle"
+  :emerald  => "A steady rain"
   :sapphire => "A downpour"
 }
 

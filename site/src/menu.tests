@@ -27,7 +27,7 @@ test "a score is kept only if it's that mineral's best, and outlasts a reload" {
   wait(70s)
   expect tab.is_visible("New best") == (earlier < score)
   tab.click("Choose another mineral")
-  expected = ["Best: {max(score, earlier)}", "A shower", "Best: 12"]
+  expected = ["Best: {max(score, earlier)}", "A steady rain", "Best: 12"]
   expect tab.texts(css(".mineral small")) == expected
   tab.reload()
   expect tab.texts(css(".mineral small")) == expected
@@ -38,5 +38,5 @@ test "a round that's given up sets no record" {
   wait(5s)
   tab.click("Pause")
   tab.click("Give up")
-  expect tab.texts(css(".mineral small")) == ["A steady rain", "A shower", "A downpour"]
+  expect tab.texts(css(".mineral small")) == ["A drizzle", "A steady rain", "A downpour"]
 }

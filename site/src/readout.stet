@@ -4,12 +4,12 @@ import widgets/dialog
 import ./game
 
 pub view Readout() {
-  live flaws = game.survey.flaws
+  live flaws = game.round.survey.flaws
 
   <section class="panel" aria-label="This round">
     <div class="figures">
       <p class="figure">
-        <strong id="score">{game.survey.score()}</strong>"atoms in the largest grain"
+        <strong id="score">{game.round.survey.score()}</strong>"atoms in the largest grain"
       </p>
       <p class="figure second"><strong role="timer">{game.seconds_left}</strong>"seconds left"</p>
     </div>
@@ -17,7 +17,7 @@ pub view Readout() {
       <Tally swatch="mismatch" name="Mismatched atoms" count={@flaws.mismatches.size}/>
       <Tally swatch="impurity" name="Impurities" count={@flaws.impurities.size}/>
       <Tally swatch="hole" name="Holes" count={@flaws.holes.size}/>
-      <Tally swatch="frost" name="Boiled away" count={game.survey.boiled}/>
+      <Tally swatch="frost" name="Boiled away" count={game.round.survey.boiled}/>
     </ul>
     <button on.click={game.pause()}><Icon name={icons.pause}/>"Pause"</button>
   </section>

@@ -1,11 +1,18 @@
 // The canvas, which shows the chamber and hears the fingertip.
 import browser
+import ./coach { Advice, advice_for }
+import ./demo { prefers_stillness }
 import ./game
 import ./hand
 import ./picture/gems { Stamps }
-import ./picture/ring
 import ./picture/scene { Scene }
 import ./picture/specimen { still_seconds }
+
+live advice: Advice? = match game.phase {
+  :menu => :demo
+  :playing => advice_for(game.round.chamber)
+  :paused | :finished => none
+}
 
 pub view Stage() {
   <div class="stage">
@@ -15,6 +22,7 @@ pub view Stage() {
       aria-label="The chamber"
       class.playing={game.phase == :playing}
       on.mount={await animate(element)}
+      on.click={if game.phase == :menu { game.start(game.rain_number) }}
       on.pointerdown={hand.pointer_down(event)}
       on.pointermove={hand.pointer_move(event)}
       on.pointerup={hand.pointer_up(event)}
@@ -22,6 +30,9 @@ pub view Stage() {
       on.pointerleave={hand.pointer_leave()}
       on.contextmenu={if game.phase == :playing { event.prevent_default() }}
     ></canvas>
+    <div class="advice" role="status">
+      if @advice is some(shown) { <p class.hot={shown.is_warning}>{shown.text}</p> }
+    </div>
   </div>
 }
 
@@ -40,14 +51,14 @@ fn animate(canvas: HTMLCanvasElement) {
       specimen.draw(pen, edit stamps, slice, seconds_on_show)
     } else {
       seconds_on_show = 0.0
-      scene.follow(game.chamber, seconds)
-      scene.draw(pen, edit stamps, game.chamber, game.survey.flaws)
-      if hand.at is some(hover) { ring.draw(pen, edit stamps, game.chamber.tip, hover) }
+      if game.phase == :menu {
+        scene.show(pen, edit stamps, demo.round, demo.pilot.at, seconds)
+      } else {
+        scene.show(pen, edit stamps, game.round, hand.at, seconds)
+      }
     }
   }
 }
-
-fn prefers_stillness() -> Bool { Window.matches_media("(prefers-reduced-motion: reduce)") }
 
 // More than two pixels for each of the page's would cost time, and nobody could tell.
 fn fit_to_screen(canvas: HTMLCanvasElement) {

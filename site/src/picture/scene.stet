@@ -3,11 +3,14 @@ import browser
 import ../rules/atom { Atom }
 import ../rules/chamber { Chamber }
 import ../rules/flaws { Flaws }
+import ../rules/geometry { Point }
 import ../rules/heat { Heat, boiling_heat, exposure }
+import ../rules/round { Round }
 import ../rules/skyline { Skyline }
 import ./colors { Color }
 import ./frame { Spot, gem_width, spot_of, stroke_arc }
 import ./gems { Stamps }
+import ./ring
 
 // An atom jumps to its site in one tick. Its sprite glides after it, and glints as it locks in.
 data Sprite { spot: Spot, glint: F64 = 0.0 }
@@ -19,8 +22,21 @@ pub type Scene { sprites: List<Sprite> = [] }
 
 pub fn Scene.new() -> Scene { Scene {} }
 
-// Moves the sprites on by this many seconds.
-pub fn Scene.follow(edit self, chamber: Chamber, seconds: F64) {
+// Draws a frame, `seconds` after the last. `hover` is where the fingertip is, pressed or not.
+pub fn Scene.show(
+  edit self,
+  pen: CanvasRenderingContext2D,
+  edit stamps: Stamps,
+  round: Round,
+  hover: Point?,
+  seconds: F64,
+) {
+  @follow(round.chamber, seconds)
+  @draw(pen, edit stamps, round.chamber, round.survey.flaws)
+  if hover is some(at) { ring.draw(pen, edit stamps, round.chamber.tip, at) }
+}
+
+fn Scene.follow(edit self, chamber: Chamber, seconds: F64) {
   if chamber.field.atoms.size < @sprites.size { @sprites.clear() }
   closing = 1.0 - (-seconds / glide_seconds).exp()
   for id, atom in chamber.field.atoms {
@@ -35,7 +51,7 @@ pub fn Scene.follow(edit self, chamber: Chamber, seconds: F64) {
   }
 }
 
-pub fn Scene.draw(
+fn Scene.draw(
   self,
   pen: CanvasRenderingContext2D,
   edit stamps: Stamps,

@@ -1,0 +1,35 @@
+// A chamber that runs in real time, with a recent survey of it.
+import ./chamber { Chamber, ticks_per_second }
+import ./geometry { Point }
+import ./minerals { Mineral }
+import ./survey { Survey }
+
+// A survey looks at every atom, so it's only taken ten times a second.
+const ticks_per_survey = 6
+
+pub type Round { pub readonly chamber: Chamber, pub readonly survey: Survey }
+
+pub fn Round.new(mineral: Mineral, rain_number: Int) -> Round {
+  chamber = Chamber(mineral, rain_number)
+  Round { survey: Survey(chamber.field), chamber }
+}
+
+pub fn Round.tick(edit self, press: Point?) {
+  @chamber.tick(press)
+  if @chamber.ticks % ticks_per_survey == 0 { @survey = Survey(@chamber.field) }
+}
+
+const tick_ms: F64 = 1000.0 / F64(ticks_per_second)
+
+// After a stall, a round catches up by no more than this.
+const longest_frame_ms = 250.0
+
+// Turns the times of frames into ticks, so that a round runs at one speed on any screen.
+pub data Pacer { ticked_until: F64 }
+
+pub fn Pacer.ticks_due(edit self, now: F64) -> Int {
+  @ticked_until = max(@ticked_until, now - longest_frame_ms)
+  due = ((now - @ticked_until) / tick_ms).round()
+  @ticked_until += due * tick_ms
+  due.to_int_clamped()
+}
