@@ -79,6 +79,10 @@ canvas.playing { cursor: crosshair; touch-action: none; }
 
 .actions .whole { grid-column: 1 / -1; }
 
+[role="tablist"] > * { flex: 1; justify-content: center; }
+[role="tab"][aria-selected="true"] { border-color: var(--mineral); }
+[role="tabpanel"] { display: grid; gap: 1rem; padding: 0; }
+
 .lead { font-size: 1.05rem; }
 .start { min-height: 3rem; font-size: 1.05rem; }
 

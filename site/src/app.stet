@@ -13,7 +13,7 @@ view Page() {
     match game.phase {
       :menu => <Menu/>
       :playing | :paused => <Readout/>
-      :finished => if game.slice is some(slice) { <Verdict slice={slice}/> }
+      :finished => if game.outcome is some(outcome) { <Verdict outcome={outcome}/> }
     }
   </main>
 }

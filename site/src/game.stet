@@ -2,12 +2,26 @@
 import router
 import ./hand
 import ./records
-import ./rules/chamber { ticks_per_second }
+import ./rules/chamber { Chamber, ticks_per_second }
 import ./rules/minerals { Mineral }
 import ./rules/round { Pacer, Round }
 import ./rules/slice { Slice }
 
 pub type Phase = menu | playing | paused | finished
+
+pub table Showing | title: Str {
+  yours | "Your crystal"
+  untouched | "Left alone"
+}
+
+pub data Outcome { yours: Slice, untouched: Slice, has_beaten_record: Bool }
+
+pub fn Outcome.slice(self, which: Showing) -> read Slice {
+  match which {
+    :yours => @yours
+    :untouched => @untouched
+  }
+}
 
 pub var phase = Phase.menu
 
@@ -17,9 +31,12 @@ pub var rain_number = router.query("rain")?.to_int() else random_rain()
 
 pub var round = Round(:ice, 0)
 
+// The same rain also falls in a second chamber that nobody touches, to compare with at the end.
+var untouched = Chamber(:ice, 0)
+
 // This is none until the round has finished.
-pub var slice: Slice? = none
-pub var has_beaten_record = false
+pub var outcome: Outcome? = none
+pub var showing = Showing.yours
 
 pub live seconds_left = @round.chamber.ticks_left().ceil_div(ticks_per_second)
 
@@ -27,10 +44,13 @@ pub fn random_rain() -> Int { Random.below(1_000_000) }
 
 pub fn choose(chosen: Mineral) { @mineral = chosen }
 
+pub fn show(which: Showing) { @showing = which }
+
 pub fn start(number: Int) {
   @rain_number = number
   @round = Round(@mineral, number)
-  @slice = none
+  @untouched = Chamber(@mineral, number)
+  @outcome = none
   resume()
 }
 
@@ -45,7 +65,7 @@ pub fn resume() {
 
 pub fn quit() {
   @rain_number = random_rain()
-  @slice = none
+  @outcome = none
   @phase = :menu
 }
 
@@ -55,16 +75,21 @@ task keep_time {
   var pacer = Pacer { ticked_until: await Window.next_frame() }
   while not @round.chamber.is_finished() {
     now = await Window.next_frame()
-    for _ in 0..pacer.ticks_due(now) { @round.tick(hand.press) }
+    for _ in 0..pacer.ticks_due(now) {
+      @round.tick(hand.press)
+      @untouched.tick(none)
+    }
   }
 
   finish()
 }
 
 fn finish() {
-  grown = Slice(@round.chamber)
-  @has_beaten_record = records.submit(grown.mineral, grown.survey.score())
-  @slice = grown
+  while not @untouched.is_finished() { @untouched.tick(none) }
+  yours = Slice(@round.chamber)
+  has_beaten_record = records.submit(yours.mineral, yours.survey.score())
+  @outcome = Outcome { yours, untouched: Slice(@untouched), has_beaten_record }
+  @showing = :yours
   @phase = :finished
 }
 

@@ -46,9 +46,9 @@ fn animate(canvas: HTMLCanvasElement) {
     fit_to_screen(canvas)
     stamps.fit(canvas.width)
 
-    if game.slice is some(slice) {
+    if game.outcome is some(outcome) {
       seconds_on_show = if prefers_stillness() { still_seconds } else { seconds_on_show + seconds }
-      specimen.draw(pen, edit stamps, slice, seconds_on_show)
+      specimen.draw(pen, edit stamps, outcome.slice(game.showing), seconds_on_show)
     } else {
       seconds_on_show = 0.0
       if game.phase == :menu {

@@ -1,22 +1,45 @@
 // The panel beside a finished slice.
-import ./game
+import widgets/tabs
+import ./game { Outcome, Showing }
 import ./readout { Tally }
 import ./rules/slice { Slice }
 
-pub view Verdict(slice: Slice) {
+pub view Verdict(outcome: Outcome) {
   <section class="panel" aria-label="Your crystal">
     // The heading takes the focus, so that a key that's still held can't press a button.
     <div class="heading">
-      <h2 tabindex="-1" autofocus>{slice.grade().title}</h2>
-      if game.has_beaten_record { <span class="badge primary">"New best"</span> }
+      <h2 tabindex="-1" autofocus>{outcome.yours.grade().title}</h2>
+      if outcome.has_beaten_record { <span class="badge primary">"New best"</span> }
     </div>
-    <Measurements slice={slice}/>
+    <p id="comparison">
+      {comparison(outcome.yours.survey.score(), outcome.untouched.survey.score())}
+    </p>
+    <tabs.Tabs
+      id="slices"
+      aria-label="Slices"
+      items={Showing.all}
+      selected={game.showing}
+      on.select={game.show(value)}
+    >
+      view label(which) { {which.title} }
+    </tabs.Tabs>
+    <tabs.Panel id="slices"><Measurements slice={outcome.slice(game.showing)}/></tabs.Panel>
     <div class="actions">
       <button class="primary" on.click={game.start(game.random_rain())}>"Grow another"</button>
       <button on.click={game.start(game.rain_number)}>"Same rain again"</button>
       <button class="ghost whole" on.click={game.quit()}>"Choose another mineral"</button>
     </div>
   </section>
+}
+
+fn comparison(yours: Int, untouched: Int) -> Text {
+  if yours == untouched {
+    return "That's just what this rain would have grown by itself."
+  }
+
+  gap = (yours - untouched).abs().with_noun("atom", "atoms")
+  direction = if yours > untouched { "larger" } else { "smaller" }
+  "Your grain is {gap} {direction} than this rain would have grown by itself."
 }
 
 view Measurements(slice: Slice) {

@@ -1,5 +1,6 @@
 import test_tabs { css, role, wait }
-import ./playing { color_of, finished, number_in, tally, untouched_slice }
+import ./playing { color_of, finished, number_in, press_at, started, tally, untouched_slice }
+import ./rules/geometry { seed_site }
 
 with test_tabs
 
@@ -13,6 +14,7 @@ test "the verdict gives the slice's figures, and they add up" {
   expect tally(tab, "Atoms in other grains") == pure - score and tally(tab, "Boiled away") == 0
   expect tally(tab, "Impurities left in") == 690 - pure
   expect tally(tab, "Holes") == slice.survey.flaws.holes.size
+  expect tab.is_visible("That's just what this rain would have grown by itself.")
   expect tab.is_focused(role(:heading, slice.grade().title))
 }
 
@@ -44,4 +46,27 @@ test "the same rain grows the same crystal again, and new rain doesn't" {
   tab.click("Grow another")
   wait(70s)
   expect tab.texts(css(".panel li")) != first
+}
+
+test "the comparison says which grain is larger, and by how much" {
+  expect comparison(300, 278).starts_with("Your grain is 22 atoms larger than")
+  expect comparison(277, 278).starts_with("Your grain is 1 atom smaller than")
+}
+
+test "after a round of scorching, the other tab has what the rain would have grown" {
+  set_time_limit(120s)
+  (tab, alone) = (started(), untouched_slice())
+  press_at(tab, seed_site(15, 2))
+  wait(72s)
+  tab.pointer_up()
+  yours = number_in(tab, css("#score"))
+  expect yours != alone.survey.score() and tally(tab, "Boiled away") > 0
+  expect tab.texts(css("#comparison")) == [comparison(yours, alone.survey.score())]
+  expect yours + tally(tab, "Atoms in other grains") + tally(tab, "Boiled away")
+    == alone.survey.pure_atoms
+
+  tab.click("Left alone")
+  wait(500ms)
+  expect number_in(tab, css("#score")) == alone.survey.score() and tally(tab, "Boiled away") == 0
+  for id in alone.survey.flaws.impurities { expect color_of(tab, alone.atoms[id].at).g > 200 }
 }
