@@ -55,6 +55,7 @@ h1 em { color: var(--mineral); }
 }
 
 canvas { display: block; width: 100%; height: auto; aspect-ratio: 1; }
+canvas:focus-visible { outline: 1px solid var(--mineral); outline-offset: -1px; border-radius: 8px; }
 canvas.playing { cursor: crosshair; touch-action: none; }
 
 .advice { position: absolute; inset: 7% 0.5rem auto; display: flex; justify-content: center; pointer-events: none; }
@@ -142,6 +143,10 @@ canvas.playing { cursor: crosshair; touch-action: none; }
 .swatch.grains { background: conic-gradient(#c9577a 33%, #c99a3c 0 66%, #8a5cc9 0); }
 .swatch.hole { border: 2px solid #fff; scale: 0.85; }
 .swatch.frost { background: radial-gradient(circle at 35% 30%, #fff, #98a5b8 55%); scale: 0.75; }
+
+@media (hover: none) {
+  .keys { display: none; }
+}
 
 /* On a narrow or upright screen, the panel goes below the chamber. */
 @media (max-width: 40rem), (max-aspect-ratio: 1/1) {

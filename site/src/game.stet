@@ -76,6 +76,7 @@ task keep_time {
   while not @round.chamber.is_finished() {
     now = await Window.next_frame()
     for _ in 0..pacer.ticks_due(now) {
+      hand.follow_keys()
       @round.tick(hand.press)
       @untouched.tick(none)
     }

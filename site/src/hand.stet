@@ -1,5 +1,10 @@
-// Where the player's fingertip is, and whether it's pressed.
+// Where the player's fingertip is, and whether it's pressed. A pointer or the keyboard can work it.
 import ./rules/geometry { Point, side }
+
+// The arrow keys start slowly, for aiming, and speed up. These are in lengths a tick.
+const first_key_speed = 120
+const key_acceleration = 22
+const top_key_speed = 480
 
 // This is none while the pointer is away from the chamber.
 pub var at: Point? = none
@@ -7,7 +12,11 @@ pub var at: Point? = none
 // Of several fingers, the latest to come down is the fingertip.
 var pressing_pointer: Int? = none
 
-pub live press: Point? = if @pressing_pointer is none { none } else { @at }
+var held_keys = Set<Text>()
+var key_speed = first_key_speed
+
+live is_pressed = @pressing_pointer is not none or @held_keys.has(" ")
+pub live press: Point? = if @is_pressed { @at } else { none }
 
 pub fn pointer_down(event: PointerEvent) {
   if event.button != 0 { return }
@@ -27,7 +36,38 @@ pub fn pointer_leave() {
   if @press is none { @at = none }
 }
 
-pub fn let_go() { @pressing_pointer = none }
+pub fn key_down(event: KeyEvent) {
+  if event.ctrl or event.alt or event.meta { return }
+  if event.key is not ("ArrowLeft" | "ArrowRight" | "ArrowUp" | "ArrowDown" | " ") { return }
+  event.prevent_default()
+  @held_keys.add(event.key)
+  @at = @at else Point { x: side / 2, y: side / 8 }
+}
+
+pub fn key_up(event: KeyEvent) { @held_keys.swap_remove(event.key) }
+
+// A key that's let go while something else has the focus is never reported.
+pub fn release_keys() { @held_keys = Set<Text>() }
+
+pub fn let_go() {
+  @pressing_pointer = none
+  release_keys()
+}
+
+// Moves the fingertip by one tick's worth of the arrow keys.
+pub fn follow_keys() {
+  (across, up) = (axis("ArrowLeft", "ArrowRight"), axis("ArrowDown", "ArrowUp"))
+  if across == 0 and up == 0 {
+    @key_speed = first_key_speed
+  } else if @at is some(from) {
+    @at = from.plus(Point { x: across * @key_speed, y: up * @key_speed }).kept_inside()
+    @key_speed = min(@key_speed + key_acceleration, top_key_speed)
+  }
+}
+
+fn axis(backward: Str, forward: Str) -> Int {
+  (if @held_keys.has(forward) { 1 } else { 0 }) - (if @held_keys.has(backward) { 1 } else { 0 })
+}
 
 // The event gives pixels from the top left, and the chamber may be drawn at any size.
 fn point_of(event: PointerEvent) -> Point {

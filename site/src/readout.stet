@@ -20,6 +20,9 @@ pub view Readout() {
       <Tally swatch="frost" name="Boiled away" count={game.round.survey.boiled}/>
     </ul>
     <button on.click={game.pause()}><Icon name={icons.pause}/>"Pause"</button>
+    <p class="keys muted">
+      "On a keyboard, the arrows move, " <kbd>"Space"</kbd> " warms and " <kbd>"P"</kbd> " pauses."
+    </p>
   </section>
   if game.phase == :paused {
     <dialog.Dialog aria-label="Paused" on.close={game.resume()}>

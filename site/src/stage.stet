@@ -18,7 +18,9 @@ pub view Stage() {
   <div class="stage">
     <canvas
       id="chamber"
-      role="img"
+      role="application"
+      tabindex="0"
+      autofocus={game.phase == :playing}
       aria-label="The chamber"
       class.playing={game.phase == :playing}
       on.mount={await animate(element)}
@@ -28,6 +30,9 @@ pub view Stage() {
       on.pointerup={hand.pointer_up(event)}
       on.pointercancel={hand.pointer_up(event)}
       on.pointerleave={hand.pointer_leave()}
+      on.keydown={if game.phase == :playing { hand.key_down(event) }}
+      on.keyup={hand.key_up(event)}
+      on.blur={hand.release_keys()}
       on.contextmenu={if game.phase == :playing { event.prevent_default() }}
     ></canvas>
     <div class="advice" role="status">

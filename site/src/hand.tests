@@ -1,0 +1,50 @@
+import test_tabs { BrowserTab, css, wait }
+import ./playing { color_of, started, tally }
+import ./rules/geometry { seed_site }
+
+with test_tabs
+
+fn hold(tab: BrowserTab, key: Str, time: Duration) {
+  tab.key_down(key)
+  wait(time)
+  tab.key_up(key)
+}
+
+fn is_warm(tab: BrowserTab, point: Point) -> Bool {
+  color_of(tab, point).r > color_of(tab, point).b
+}
+
+test "the arrows steer the fingertip as far as the walls, and Space warms what's there" {
+  tab = started()
+  hold(tab, "left", 1500ms)
+  hold(tab, "down", 750ms)
+  hold(tab, "space", 750ms)
+  expect is_warm(tab, seed_site(0, 1)) and not is_warm(tab, seed_site(15, 1))
+}
+
+test "Space heats while it's held, but not once the focus has left the chamber" {
+  has_left = each(false, true)
+  tab = started()
+  tab.key_down("space")
+  if has_left { tab.focus("Pause") }
+  wait(3s)
+  expect (tally(tab, "Boiled away") == 0) == has_left
+}
+
+test "a key that's let go during a pause doesn't stay down" {
+  tab = started()
+  tab.key_down("space")
+  tab.press(each("p", "escape"))
+  expect tab.is_visible("Paused")
+  tab.key_up("space")
+  tab.press("escape")
+  wait(3s)
+  expect not tab.is_visible("Paused") and tally(tab, "Boiled away") == 0
+}
+
+test "the chamber has the keys again after a pause by the button" {
+  tab = started()
+  tab.click("Pause")
+  tab.click("Resume")
+  expect tab.is_focused(css("canvas"))
+}
