@@ -1,6 +1,7 @@
 // Grow One Perfect Crystal. The rules are in rules/, the drawing is in picture/, and game.stet has
 // the state.
 import widgets/shortcuts
+import widgets/toasts
 import ./game
 import ./menu { Menu }
 import ./readout { Readout }
@@ -32,5 +33,6 @@ view Page() {
       :playing | :paused => <Readout/>
       :finished => if game.outcome is some(outcome) { <Verdict outcome={outcome}/> }
     }
+    <toasts.ToastList/>
   </main>
 }

@@ -10,8 +10,8 @@ import ./rules/slice { Slice }
 pub type Phase = menu | playing | paused | finished
 
 pub table Showing | title: Str {
-  yours | "Your crystal"
-  untouched | "Left alone"
+  yours           | "Your crystal"
+  untouched       | "Left alone"
 }
 
 pub data Outcome { yours: Slice, untouched: Slice, has_beaten_record: Bool }

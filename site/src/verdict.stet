@@ -1,6 +1,8 @@
 // The panel beside a finished slice.
+import icons { Icon }
 import widgets/tabs
 import ./game { Outcome, Showing }
+import ./keepsakes
 import ./readout { Tally }
 import ./rules/slice { Slice }
 
@@ -27,6 +29,12 @@ pub view Verdict(outcome: Outcome) {
     <div class="actions">
       <button class="primary" on.click={game.start(game.random_rain())}>"Grow another"</button>
       <button on.click={game.start(game.rain_number)}>"Same rain again"</button>
+      <button class="ghost" on.click={await keepsakes.save_picture(outcome.slice(game.showing))}>
+        <Icon name={icons.download}/>"Save picture"
+      </button>
+      <button class="ghost" on.click={await keepsakes.copy_link(game.mineral, game.rain_number)}>
+        <Icon name={icons.link}/>"Challenge a friend"
+      </button>
       <button class="ghost whole" on.click={game.quit()}>"Choose another mineral"</button>
     </div>
   </section>

@@ -1,0 +1,37 @@
+// Ways to show a finished crystal to someone else.
+import browser
+import widgets/toasts
+import ./picture/gems { Stamps }
+import ./picture/specimen { still_seconds }
+import ./rules/minerals { Mineral }
+import ./rules/slice { Slice }
+
+const picture_pixels = 1464
+
+// The picture is drawn afresh, so it's whole and sharp whatever is on the screen.
+pub fn save_picture(slice: Slice) {
+  name = "{slice.mineral.name}-{slice.survey.score()}.png"
+  canvas = document.create_element("canvas")
+  canvas.width = picture_pixels
+  canvas.height = picture_pixels
+  if canvas.get_context("2d") is some(pen) {
+    var stamps = Stamps()
+    stamps.fit(picture_pixels)
+    specimen.draw(pen, edit stamps, slice, still_seconds)
+  }
+
+  match await canvas.blob("image/png") {
+    some(png) => Files.download(File([png], name, type: "image/png"))
+    none => toasts.show("This browser couldn't make the picture.", kind: :error)
+  }
+}
+
+pub fn copy_link(mineral: Mineral, rain_number: Int) {
+  page = "{window.location.origin}{window.location.pathname}"
+  link = "{page}?mineral={mineral.name}&rain={rain_number}"
+  if await Clipboard.write(link) {
+    toasts.show("Link copied. Whoever opens it gets this same rain.", kind: :success)
+  } else {
+    toasts.show("This browser wouldn't copy the link, which is {link}", kind: :error, duration: 0s)
+  }
+}
