@@ -58,6 +58,8 @@ canvas { display: block; width: 100%; height: auto; aspect-ratio: 1; }
 canvas:focus-visible { outline: 1px solid var(--mineral); outline-offset: -1px; border-radius: 8px; }
 canvas.playing { cursor: crosshair; touch-action: none; }
 
+.stage .cover { position: absolute; inset: 0; width: 100%; height: 100%; background: none; outline-offset: -2px; }
+
 .advice { position: absolute; inset: 7% 0.5rem auto; display: flex; justify-content: center; pointer-events: none; }
 .advice p {
   padding: 0.45rem 1.1rem;

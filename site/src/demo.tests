@@ -11,7 +11,7 @@ test "a demo grows the chosen mineral behind the menu, and a click on it starts 
   wait(500ms)
   grown = color_of(tab, seed_site(15, 4))
   expect grown.g > grown.b > grown.r
-  tab.click(css("canvas"))
+  tab.click("Play")
   expect number_in(tab, css("#score")) == 90 and number_in(tab, role(:timer)) == 59
 }
 

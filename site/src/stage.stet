@@ -24,7 +24,6 @@ pub view Stage() {
       aria-label="The chamber"
       class.playing={game.phase == :playing}
       on.mount={await animate(element)}
-      on.click={if game.phase == :menu { game.start(game.rain_number) }}
       on.pointerdown={hand.pointer_down(event)}
       on.pointermove={hand.pointer_move(event)}
       on.pointerup={hand.pointer_up(event)}
@@ -35,6 +34,9 @@ pub view Stage() {
       on.blur={hand.release_keys()}
       on.contextmenu={if game.phase == :playing { event.prevent_default() }}
     ></canvas>
+    if game.phase == :menu {
+      <button class="plain cover" aria-label="Play" on.click={game.start(game.rain_number)}></button>
+    }
     <div class="advice" role="status">
       if @advice is some(shown) { <p class.hot={shown.is_warning}>{shown.text}</p> }
     </div>
