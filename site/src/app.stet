@@ -1,32 +1,38 @@
 // Grow One Perfect Crystal. The rules are in rules/, the drawing is in picture/, and game.stet has
 // the state.
-import widgets/shortcuts
+import widgets/shortcuts { Command }
 import widgets/toasts
 import ./game
 import ./menu { Menu }
 import ./readout { Readout }
+import ./sound { SoundButton }
 import ./stage { Stage }
 import ./verdict { Verdict }
 
-type Command = pause
+type Shortcut = pause | mute
 
-live commands: List<shortcuts.Command<Command>> = if game.phase == :playing {
-  [
-    shortcuts.Command { id: Command.pause, label: "Pause", keys: "p" },
-    shortcuts.Command { id: Command.pause, label: "Pause", keys: "escape" },
-  ]
-} else {
-  []
+const commands: List<Command<Shortcut>> = [
+  Command { id: Shortcut.pause, label: "Pause", keys: "p" },
+  Command { id: Shortcut.pause, label: "Pause", keys: "escape" },
+  Command { id: Shortcut.mute, label: "Turn the sound on or off", keys: "m" },
+]
+
+var listener = shortcuts.Listener()
+
+fn hear_key(event: KeyEvent) {
+  shortcut = @listener.press(event, commands) else return
+  match shortcut {
+    :pause => game.pause()
+    :mute => sound.toggle()
+  }
 }
 
 view Page() {
-  var listener = shortcuts.Listener()
-
-  <main
-    class="game dark {game.mineral.name}"
-    on.keydown={if @listener.press(event, @commands) == :pause { game.pause() }}
-  >
-    <header><h1>"Grow One " <em>"Perfect"</em> " Crystal"</h1></header>
+  <main class="game dark {game.mineral.name}" on.keydown={hear_key(event)}>
+    <header>
+      <h1>"Grow One " <em>"Perfect"</em> " Crystal"</h1>
+      <SoundButton/>
+    </header>
     <Stage/>
     match game.phase {
       :menu => <Menu/>

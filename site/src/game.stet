@@ -1,11 +1,13 @@
 // The round that's on the screen, and the clock that drives it.
 import router
+import ./cues { cue_between }
 import ./hand
 import ./records
 import ./rules/chamber { Chamber, ticks_per_second }
 import ./rules/minerals { Mineral }
 import ./rules/round { Pacer, Round }
 import ./rules/slice { Slice }
+import ./sound
 
 pub type Phase = menu | playing | paused | finished
 
@@ -60,6 +62,7 @@ pub fn pause() {
 
 pub fn resume() {
   hand.let_go()
+  sound.wake()
   @phase = :playing
 }
 
@@ -92,6 +95,18 @@ fn finish() {
   @outcome = Outcome { yours, untouched: Slice(@untouched), has_beaten_record }
   @showing = :yours
   @phase = :finished
+  sound.play(:finished)
+}
+
+task play_sounds {
+  run while @phase == :playing
+
+  loop {
+    before = copy @round.survey
+    await sleep(150ms)
+    is_heating = @round.chamber.tip.at is not none
+    if cue_between(before, @round.survey, is_heating) is some(cue) { sound.play(cue) }
+  }
 }
 
 // Nobody should come back from another window to find their crystal ruined.

@@ -21,7 +21,13 @@ pub view Readout() {
     </ul>
     <button on.click={game.pause()}><Icon name={icons.pause}/>"Pause"</button>
     <p class="keys muted">
-      "On a keyboard, the arrows move, " <kbd>"Space"</kbd> " warms and " <kbd>"P"</kbd> " pauses."
+      "On a keyboard, the arrows move, "
+      <kbd>"Space"</kbd>
+      " warms, "
+      <kbd>"P"</kbd>
+      " pauses and "
+      <kbd>"M"</kbd>
+      " mutes."
     </p>
   </section>
   if game.phase == :paused {

@@ -35,7 +35,11 @@ pub view Stage() {
       on.contextmenu={if game.phase == :playing { event.prevent_default() }}
     ></canvas>
     if game.phase == :menu {
-      <button class="plain cover" aria-label="Play" on.click={game.start(game.rain_number)}></button>
+      <button
+        class="plain cover"
+        aria-label="Play"
+        on.click={game.start(game.rain_number)}
+      ></button>
     }
     <div class="advice" role="status">
       if @advice is some(shown) { <p class.hot={shown.is_warning}>{shown.text}</p> }
