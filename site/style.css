@@ -22,14 +22,16 @@ body { background: #05070f; }
 
 /* The chamber is as large a square as fits beside the panel. */
 .game {
-  --chamber: min(100dvh - 3rem, 100vw - 27rem, 62rem);
+  --ring: var(--mineral);
+  --edge: 1.5rem;
+  --chamber: min(100dvh - 2 * var(--edge), 62vw, 62rem);
   display: grid;
-  grid-template: "stage title" auto "stage panel" 1fr / var(--chamber) 21.5rem;
-  gap: 1.25rem 2.5rem;
+  grid-template: "stage title" auto "stage panel" 1fr / var(--chamber) minmax(0, 21.5rem);
+  gap: 1.25rem 3vw;
   place-content: center;
   min-height: 100dvh;
   max-width: none;
-  padding: 1.5rem;
+  padding: var(--edge);
   background: radial-gradient(120% 90% at 35% 100%, #111f40, #05070f 75%);
 }
 
@@ -45,8 +47,9 @@ h1 em { color: var(--mineral); }
 
 .stage {
   grid-area: stage;
-  position: relative;
-  align-self: center;
+  position: sticky;
+  top: var(--edge);
+  align-self: start;
   overflow: hidden;
   border-radius: 8px;
   box-shadow: 0 0 0 1px var(--line);
@@ -71,7 +74,8 @@ canvas.playing { cursor: crosshair; touch-action: none; }
 }
 .advice .hot { border-color: #ff5a52; background: rgb(90 14 12 / 0.85); }
 
-.panel { grid-area: panel; display: flex; flex-direction: column; gap: 1.1rem; }
+.panel { grid-area: panel; display: flex; flex-direction: column; gap: 1rem; }
+.game :is(h1, h2, .panel > p, .figure) { margin: 0; }
 
 .panel h2 { font-family: var(--font-heading); font-size: 1.7rem; font-weight: 500; outline: none; }
 
@@ -150,14 +154,25 @@ canvas.playing { cursor: crosshair; touch-action: none; }
   .keys { display: none; }
 }
 
-/* On a narrow or upright screen, the panel goes below the chamber. */
-@media (max-width: 40rem), (max-aspect-ratio: 1/1) {
+/* A short window keeps the whole chamber in view, and packs the panel more tightly. */
+@media (max-height: 46rem) {
+  .game { --edge: 0.6rem; row-gap: 0.75rem; }
+  .game > header { align-items: center; }
+  h1 { font-size: 1.35rem; }
+  .panel { gap: 0.7rem; }
+  .figure strong { font-size: 2.6rem; }
+  .legend li { padding: 0.35rem 0; }
+}
+
+/* On an upright or squarish screen, the panel goes below the chamber. */
+@media (max-aspect-ratio: 6/5) {
   .game {
-    grid-template: "title" auto "stage" auto "panel" 1fr / min(100%, max(100dvh - 20rem, 22rem));
+    grid-template: "title" auto "stage" auto "panel" 1fr / min(100%, max(100dvh - 16rem, 22rem));
     gap: 0.75rem;
     padding: 0.6rem;
   }
 
+  .stage { position: relative; top: 0; }
   .game > header { align-items: center; }
   h1 { font-size: 1.35rem; }
   .panel { gap: 0.75rem; }

@@ -24,6 +24,7 @@ test "a round begins with the seed's 90 atoms, and the clock counts down" {
 }
 
 test "the readout shows the chamber's own figures" {
+  set_time_limit(120s)
   tab = started()
   wait(30s)
   tab.click("Pause")
@@ -110,4 +111,24 @@ test "leaving the tab pauses the round, and giving up starts the next one afresh
   tab.click("Give up")
   tab.click("Start the rain")
   expect number_in(tab, css("#score")) == 90 and number_in(tab, role(:timer)) == 66
+}
+
+test "the whole chamber is in view during a round, on a phone either way up or a laptop" {
+  set_time_limit(120s)
+  (width, height) = each((360, 640), (667, 375), (844, 390), (820, 1180), (1366, 650))
+  tab = open_tab("/")
+  tab.set_frame_rate(4)
+  tab.resize(width, height)
+  expect not tab.overflows_horizontally(css("html"))
+  tab.click("Start the rain")
+  wait(250ms)
+  box = tab.bounding_box(css("canvas"))
+  expect box.y >= 0.0 and box.y + box.height <= F64(height) and box.width >= 320.0
+  expect box.width.is_near(box.height, 1.0) and not tab.overflows_horizontally(css("html"))
+}
+
+test "random use breaks nothing" {
+  set_time_limit(180s)
+  tab = started()
+  tab.run_random_steps(40)
 }

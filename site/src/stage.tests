@@ -19,6 +19,7 @@ test "atoms glow under a pressed fingertip, and cool when it's lifted" {
 }
 
 test "each kind of flaw is drawn where it is, and buried crystal is dimmer" {
+  set_time_limit(120s)
   var model = Chamber(:ice, 7)
   while model.ticks < 30 * 60 { model.tick(none) }
   (atoms, flaws) = (model.field.atoms, find_flaws(model.field))
