@@ -40,6 +40,7 @@ fn drops_by(mineral: Mineral, ticks: Size) -> Size { min(ticks / mineral.pace, m
 pub fn Chamber.new(mineral: Mineral, rain_number: Int) -> Chamber {
   var rng = random.new(rain_number), field = Field()
   for id in 0..seed_size {
+    // allow(slow-guard): This checks once, for each of the seed's atoms, that it has room.
     field.add(Atom { at: seed_site(id % row_length, id / row_length), state: :settled(0) })
   }
 

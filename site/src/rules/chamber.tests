@@ -77,3 +77,55 @@ test "a round ends with everything at rest, even if the fingertip is never lifte
 
   expect chamber.field.atoms.size == 750 and not chamber.field.atoms.any(atom => atom.is_moving())
 }
+
+test "left alone, mismatch spreads upward until it has most of the surface" {
+  var low = 0, high = 0
+  for rain_number in 0..3 {
+    for atom in left_alone(:ice, rain_number).field.atoms {
+      if atom.lattice_tilt() is none | some(0) { continue }
+      if 3000 <= atom.at.y < 7000 { low += 1 }
+      if 17_000 <= atom.at.y < 21_000 { high += 1 }
+    }
+  }
+
+  // Three bands that deep have room for about 415 atoms.
+  expect high > 250 and low < high / 4
+}
+
+type Planted = hole | impurity | crooked_patch
+
+// A seed with one flaw, near its 15th column.
+fn flawed_seed(planted: Planted, rain_number: Int) -> Chamber {
+  var chamber = Chamber(:ice, rain_number)
+  (middle, top) = (row_length + 15, 2 * row_length + 15)
+  match planted {
+    :hole => chamber.field.put(middle, seed_site(25, 3), :settled(0))
+    :crooked_patch => for id in top - 1..=top + 1 {
+      at = chamber.field.atoms[id].at
+      chamber.field.put(id, at, :molten)
+      chamber.field.put(id, at, :settled(20))
+    }
+    :impurity => {
+      var field = Field()
+      for id, atom in chamber.field.atoms {
+        field.add(if id == middle { Atom { ..atom, kind: :impurity } } else { atom })
+      }
+
+      chamber.field = field
+    }
+  }
+
+  chamber
+}
+
+test "one dab mends each kind of flaw, and boils nothing" {
+  var chamber = flawed_seed(each(Planted.all), each(0..5))
+  expect find_flaws(chamber.field) != flaws.Flaws {}
+
+  // The first drop hasn't landed by the end of this.
+  for tick in 0..130 {
+    chamber.tick(if tick < 33 { seed_site(15, 2) } else { none })
+  }
+
+  expect find_flaws(chamber.field) == flaws.Flaws {} and boiled(chamber) == 0
+}

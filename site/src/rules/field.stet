@@ -138,7 +138,7 @@ pub fn Field.add(edit self, atom: Atom) {
 // Moves an atom or changes its state. Nothing changes its kind.
 pub fn Field.put(edit self, id: Size, at: Point, state: State) {
   require id < @atoms.size
-  require state is not :settled(_) or @has_room(at)
+  proved require state is not :settled(_) or @has_room(at)
   claim @atoms == (old @atoms).with_item_at(id, Atom { kind: (old @atoms)[id].kind, at, state })
 
   (from, to) = (cell_of(@atoms[id].at), cell_of(at))

@@ -10,6 +10,10 @@ const least_rim = 4
 pub data Flaws { holes: List<Point> = [], impurities: List<Size> = [], mismatches: List<Size> = [] }
 
 pub fn find_flaws(field: Field) -> Flaws {
+  claim result.mismatches == range_list(0, field.atoms.size).filter(id => is_mismatched(field, id))
+  claim result.impurities
+    == range_list(0, field.atoms.size).filter(id => is_lodged_impurity(field, id))
+
   var flaws = Flaws {}
   for id in 0..field.atoms.size {
     if is_lodged_impurity(field, id) { flaws.impurities.push(id) }

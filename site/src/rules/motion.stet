@@ -4,7 +4,7 @@ import ./atom { Atom, State }
 import ./field { Field }
 import ./flaws { neighbors_of }
 import ./geometry { Point, spacing }
-import ./heat { Heat, boils, grip, luck_range, shakes_loose }
+import ./heat { Heat, Luck, boils, grip, luck_range, shakes_loose }
 import ./rain { Drop }
 import ./sites { Site, cold_site, hasty_site, is_strained, open_sites, rolling_reach, warm_site }
 
@@ -28,6 +28,15 @@ fn settle_at(site: Site) -> Move { Move { to: site.at, state: :settled(site.tilt
 
 // Returns none if the atom stays as it is. The seed's atoms were never drops.
 pub fn next_move(field: Field, id: Size, heat: Heat, drop: Drop?, edit rng: Rng) -> Move? {
+  require id < field.atoms.size
+
+  // A settled atom never moves unless some roll of the dice would shake it loose.
+  claim if field.atoms[id].is_settled() and result is not none {
+    any luck: Luck { shakes_loose(field, id, heat, luck) }
+  }
+
+  claim if result is some(move) and move.state is :settled(_) { field.has_room(move.to) }
+
   atom = field.atoms[id]
   match atom.state {
     :falling => fall(field, atom.at, heat, try drop, edit rng)

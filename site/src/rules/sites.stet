@@ -11,6 +11,8 @@ pub data Site { at: Point, tilt: Tilt, bonds: Size }
 
 // The empty sites within reach that continue some lattice.
 pub fn open_sites(field: Field, from: Point, reach: Size) -> List<Site> {
+  claim every site in result { field.has_room(site.at) }
+
   var sites = List<Site>()
   for id in field.near(from, reach + spacing + 2) {
     atom = field.atoms[id]

@@ -2,7 +2,7 @@
 import ./atom { Atom }
 import ./chamber { Chamber }
 import ./flaws { Flaws }
-import ./grains { all_grains }
+import ./grains { all_grains, is_connected }
 import ./minerals { Mineral }
 import ./survey { Survey }
 
@@ -24,6 +24,12 @@ pub type Slice {
 }
 
 pub fn Slice.new(chamber: Chamber) -> Slice {
+  // The score is exact for the very atoms that the slice shows.
+  claim result.atoms == chamber.field.atoms and is_connected(result.atoms, result.survey.grain)
+  claim every patch: List<Size> {
+    if is_connected(result.atoms, patch) { patch.size <= result.survey.score() }
+  }
+
   survey = Survey(chamber.field)
   other_grains = all_grains(chamber.field)
     .filter(grain => not survey.grain.has(grain[0]))
