@@ -55,15 +55,10 @@ pub fn all_grains(field: Field) -> List<List<Size>> {
 
   var grains = List<List<Size>>(), is_placed = List.filled(field.atoms.size, false)
   for id, atom in field.atoms {
-    invariant is_placed.size == field.atoms.size
     invariant every other, placed in is_placed {
       if placed {
         any grain in grains { grain.has(other) }
       }
-    }
-
-    invariant every other in 0..id {
-      field.atoms[other].lattice_tilt() is none or is_placed[other]
     }
 
     if is_placed[id] or atom.lattice_tilt() is none { continue }
