@@ -45,3 +45,13 @@ test "both sides of a seam are mismatched, until the turned atom comes loose" {
   field.put(2, seed_site(2, 0), :molten)
   expect find_flaws(field) == Flaws {}
 }
+
+test "a gap under a ledge is a hole with four atoms round it, but not with three" {
+  four = """
+    . . o . .
+     o o . . .
+    o o o o o
+    """
+  expect find_flaws(sketch(four)).holes == [seed_site(2, 1)]
+  expect find_flaws(sketch(four.replace("o o o o o", "o o o . ."))).holes.is_empty()
+}

@@ -57,3 +57,15 @@ test "warmth sends an impurity to the lid, and only boiling sends a pure atom th
   expect at_rest(sketch(row), 9, boiling_heat).state == :molten
   expect at_rest(sketch(row), 9, 1000).state == :caught
 }
+
+test "the dice free an atom about as often as its odds say" {
+  // At this heat, an atom with one bond has odds of 300 in 1,000, and one with two has 240.
+  (id, odds) = each((0, 300), (1, 240))
+  field = sketch("o o o")
+  var rng = random.new(3), freed = 0
+  for _ in 0..10_000 {
+    if next_move(field, id, 500, none, edit rng)?.state == :molten { freed += 1 }
+  }
+
+  expect (freed - 10 * odds).abs() < 150
+}
