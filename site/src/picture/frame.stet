@@ -8,6 +8,8 @@ pub const width: F64 = F64(side) / F64(spacing)
 // A hexagon that's one unit across its faces is 1.155 across its corners. This leaves a hairline.
 pub const gem_width = 1.13
 
+pub const backdrop = "#070c1c"
+
 pub data Spot { x: F64, y: F64 }
 pub Spot is vector
 
@@ -20,7 +22,7 @@ pub fn clear(pen: CanvasRenderingContext2D) {
   scale = F64(pen.canvas.width) / width
   pen.set_transform(scale, 0, 0, scale, 0, 0)
   pen.global_alpha = 1
-  pen.fill_style = "#070c1c"
+  pen.fill_style = backdrop
   pen.fill_rect(0, 0, width, width)
 }
 

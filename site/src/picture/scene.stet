@@ -82,7 +82,7 @@ fn draw_lid(pen: CanvasRenderingContext2D) {
   mist = pen.create_linear_gradient(0, 0, 0, 5)
   mist.add_color_stop(0, "#22345c")
   mist.add_color_stop(0.2, "#121d3a")
-  mist.add_color_stop(1, "#070c1c")
+  mist.add_color_stop(1, frame.backdrop)
   pen.fill_style = mist
   pen.fill_rect(0, 0, frame.width, 5)
 }

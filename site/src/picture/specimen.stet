@@ -109,12 +109,19 @@ fn trace_face(pen: CanvasRenderingContext2D, inside: Point, outside: Point) {
 // Browsers won't set type that's one unit high, so the caption is drawn large and scaled down.
 fn draw_caption(pen: CanvasRenderingContext2D, slice: Slice, counted: Int) {
   pen.save()
-  pen.translate(frame.width / 2.0, 3.4)
+  pen.translate(frame.width / 2.0, 3.0)
   pen.scale(0.04, 0.04)
   pen.global_alpha = 1
   pen.text_align = :center
   pen.font = "italic 40px 'Iowan Old Style', 'Palatino Linotype', Palatino, Georgia, serif"
   pen.fill_style = colors.of_mineral(slice.mineral).css(lighter: 25)
-  pen.fill_text("{counted} atoms of {slice.mineral.name} in one grain", 0, 0)
+  caption = "{counted} atoms of {slice.mineral.name} in one grain"
+
+  // A dark edge keeps it readable where a tall crystal reaches up behind it.
+  pen.stroke_style = frame.backdrop
+  pen.line_width = 8
+  pen.line_join = :round
+  pen.stroke_text(caption, 0, 0)
+  pen.fill_text(caption, 0, 0)
   pen.restore()
 }
