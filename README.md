@@ -37,6 +37,10 @@ exactly face to face. A *grain* is all the atoms that bonds join together. The p
 definition as given, and it's tested on examples. They cover calls that return, and don't rule out
 a panic.
 
+A *hole* is an empty lattice site with an atom over it and at least four neighbors, so a wide cavity
+counts only at its corners. Settled atoms move only by heat, so a patch that's undermined doesn't
+fall.
+
 | Rule | Proved | Only tested |
 |-|-|-|
 | The score is the exact count of atoms in the largest connected grain. | The atoms that a slice counts are all different and joined by bonds, and no larger such set exists. | That the page shows that number. During a round it's refreshed ten times a second. |
