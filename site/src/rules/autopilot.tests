@@ -46,3 +46,21 @@ test "each mineral is harder than the last" {
     > typical_share(:emerald, :careful)
     > typical_share(:sapphire, :careful)
 }
+
+test "careful play loses only atoms that are boiling, and ends with nothing loose" {
+  set_time_limit(120s)
+  var chamber = Chamber(:ice, each(100..=111)), pilot = Autopilot(), lost = Set<Size>()
+  while not chamber.is_finished() {
+    chamber.tick(pilot.steer(chamber))
+    for id, atom in chamber.field.atoms {
+      if atom.kind == :impurity or atom.state is not (:rising | :caught) or lost.has(id) {
+        continue
+      }
+
+      expect chamber.heats[id] > boiling_heat
+      lost.add(id)
+    }
+  }
+
+  expect not chamber.field.atoms.any(atom => atom.is_moving())
+}

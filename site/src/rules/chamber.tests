@@ -1,5 +1,6 @@
 import ./flaws { find_flaws }
 import ./grains { all_grains, largest_grain }
+import ./slice { Slice }
 
 fn left_alone(mineral: Mineral, rain_number: Int) -> Chamber {
   var chamber = Chamber(mineral, rain_number)
@@ -128,4 +129,41 @@ test "one dab mends each kind of flaw, and boils nothing" {
   }
 
   expect find_flaws(chamber.field) == flaws.Flaws {} and boiled(chamber) == 0
+}
+
+fn atoms_in_grains(chamber: Chamber) -> Int { all_grains(chamber.field).sum(grain => grain.size) }
+
+test "two gentle dabs lose nothing" {
+  var chamber = Chamber(:ice, 7)
+  while not chamber.is_finished() {
+    is_pressed = chamber.ticks is 600..=623 | 660..=683
+    chamber.tick(if is_pressed { Point { x: 10_250, y: 4000 } } else { none })
+    expect boiled(chamber) == 0
+  }
+
+  expect atoms_in_grains(chamber) == 676
+}
+
+// Ice with no time left. It's a flawless crystal of 23 rows, but for its last atom, which is cold
+// and molten.
+fn ice_with_one_loose(at: Point) -> Chamber {
+  var field = Field()
+  for id in 0..689 {
+    field.add(Atom { at: seed_site(id % row_length, id / row_length), state: :settled(0) })
+  }
+
+  field.add(Atom { at, state: :molten })
+  Chamber { ..Chamber(:ice, 1), field, heats: List.filled(690, 0), ticks: 66 * ticks_per_second }
+}
+
+test "a cold atom that's walled in six spacings down joins the crystal" {
+  var chamber = ice_with_one_loose(seed_site(10, 22).minus(Point { y: 6 * spacing }))
+  while not chamber.is_finished() { chamber.tick(none) }
+  expect boiled(chamber) == 0 and largest_grain(chamber.field).size == 690
+}
+
+test "ice with rain 41, left alone, has 380 of its 676 pure atoms in one grain" {
+  survey = Slice(left_alone(:ice, 41)).survey
+  expect (survey.score(), survey.pure_atoms, survey.boiled) == (380, 676, 0)
+  expect (survey.flaws.impurities.size, survey.flaws.holes.size) == (14, 30)
 }
