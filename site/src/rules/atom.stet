@@ -24,6 +24,9 @@ pub fn Atom.is_settled(self) -> Bool { @state is :settled(_) }
 
 pub fn Atom.is_moving(self) -> Bool { @state is :falling | :molten | :rising }
 
+// Whether it has left for the lid, and is lost to the crystal.
+pub fn Atom.has_departed(self) -> Bool { @state is :rising | :caught }
+
 // The angle of the lattice that this atom is part of. Only a pure, settled atom is part of one.
 pub fn Atom.lattice_tilt(self) -> Tilt? {
   if @kind == :pure and @state is :settled(tilt) { tilt } else { none }

@@ -4,7 +4,7 @@ import ./atom { Atom }
 import ./field { Field }
 import ./fingertip { Fingertip }
 import ./geometry { Point, row_length, seed_site, side, spacing }
-import ./heat { Heat, next_heat }
+import ./heat { Heat, boiling_heat, next_heat }
 import ./minerals { Mineral }
 import ./motion { next_move }
 import ./rain { Drop, forecast }
@@ -63,6 +63,13 @@ pub fn Chamber.tick(edit self, press: Point?) {
   claim every id, before in old @field.atoms { @field.atoms.get(id)?.kind == before.kind }
   claim @ticks == old @ticks + 1 and @mineral == old @mineral
 
+  // A pure atom leaves for the lid only while it's above boiling heat.
+  claim every id, atom in @field.atoms {
+    if atom.kind == :pure and atom.has_departed() {
+      (old @field.atoms).get(id)?.has_departed() == true or @heats[id] > boiling_heat
+    }
+  }
+
   skyline = Skyline(@field.atoms)
   @tip = @tip.next(if @ticks_left() > 0 { press } else { none })
   warm(edit @heats, @field, skyline, @tip)
@@ -89,6 +96,11 @@ fn warm(edit heats: List<Heat>, field: Field, skyline: Skyline, tip: Fingertip) 
 fn move_atoms(edit field: Field, heats: [Heat], rain: [Drop], edit rng: Rng) {
   claim field.atoms.size == old field.atoms.size
   claim every id, before in old field.atoms { field.atoms[id].kind == before.kind }
+  claim every id, before in old field.atoms {
+    if before.kind == :pure and field.atoms[id].has_departed() {
+      before.has_departed() or heats[id] > boiling_heat
+    }
+  }
 
   for id in 0..field.atoms.size {
     move = next_move(field, id, heats[id], rain.get(id - seed_size), edit rng) else continue

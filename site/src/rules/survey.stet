@@ -31,7 +31,7 @@ pub fn Survey.new(field: Field) -> Survey {
 }
 
 fn count_departed(field: Field, kind: Kind) -> Size {
-  field.atoms.count(atom => atom.kind == kind and atom.state is :rising | :caught)
+  field.atoms.count(atom => atom.kind == kind and atom.has_departed())
 }
 
 pub fn Survey.score(self) -> Size { @grain.size }
