@@ -156,9 +156,20 @@ fn ice_with_one_loose(at: Point) -> Chamber {
   Chamber { ..Chamber(:ice, 1), field, heats: List.filled(690, 0), ticks: 66 * ticks_per_second }
 }
 
-test "a cold atom that's walled in six spacings down joins the crystal" {
+test "a cold atom that's walled in six spacings down travels up and joins the crystal" {
   var chamber = ice_with_one_loose(seed_site(10, 22).minus(Point { y: 6 * spacing }))
-  while not chamber.is_finished() { chamber.tick(none) }
+  var ticks_in_sight = 0
+  while not chamber.is_finished() {
+    from = chamber.field.atoms[689].at
+    chamber.tick(none)
+    atom = chamber.field.atoms[689]
+
+    // It rolls the last of the way, as any atom does.
+    expect from.is_within(if atom.is_settled() { 1800 } else { 130 }, atom.at)
+    ticks_in_sight += 1
+  }
+
+  expect ticks_in_sight > ticks_per_second / 2
   expect boiled(chamber) == 0 and largest_grain(chamber.field).size == 690
 }
 

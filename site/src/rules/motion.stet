@@ -6,17 +6,21 @@ import ./flaws { neighbors_of }
 import ./geometry { Point, spacing }
 import ./heat { Heat, Luck, boils, grip, luck_range, shakes_loose }
 import ./rain { Drop }
-import ./sites { Site, cold_site, hasty_site, is_strained, open_sites, rolling_reach, warm_site }
+import ./sites {
+  Site, cold_site, hasty_site, is_strained, longest_reach, nearest_reachable_site, open_sites,
+  rolling_reach, warm_site,
+}
 
 // Speeds are in lengths a tick.
 const falling_speed = 190
 const sinking_speed = 45
 const rising_speed = 170
+const seeking_speed = 90
 
 // A drop that has been warmed this much lands gently, whatever its temper.
 const gentle_heat = 100
 
-// How far a cold atom goes for a site when there's none within its rolling reach.
+// How far a cold drop goes for a site when there's none within its rolling reach.
 const last_reach: Int = 4 * spacing
 
 // The percentage of cold atoms that land askew on a strained site.
@@ -81,6 +85,7 @@ fn jostle(field: Field, atom: Atom, heat: Heat, edit rng: Rng) -> Move {
 
   is_trying = rng.below(4) == 0 and not neighbors_of(field, atom.at).is_empty()
   if is_trying and try_settling(field, atom.at, heat) is some(move) { return move }
+  if heat == 0 { return seek_room(field, atom.at) }
 
   tremble = 20 + heat / 8
   drift = Point {
@@ -92,16 +97,32 @@ fn jostle(field: Field, atom: Atom, heat: Heat, edit rng: Rng) -> Move {
 }
 
 fn try_settling(field: Field, from: Point, heat: Heat) -> Move? {
-  reach = if heat == 0 { last_reach } else { rolling_reach }
-  site = warm_site(from, open_sites(field, from, reach)) else {
-    // It's walled in with nowhere to go, so it's squeezed out.
-    return if heat == 0 { Move { to: from, state: :rising } } else { none }
-  }
+  site = try warm_site(from, open_sites(field, from, rolling_reach))
 
   // A stray patch takes atoms back only when it's nearly cold, so the seed's lattice gets first
   // pick.
   holds = heat < if site.tilt == 0 { grip(site.bonds) } else { gentle_heat }
   if holds { settle_at(site) } else { none }
+}
+
+// One step toward the nearest site, which may lead up or across through the solid, but never down.
+fn seek_room(field: Field, from: Point) -> Move {
+  goal = nearest_reachable_site(field, from) else return slip_under(field, from)
+  way = goal.at.minus(from)
+  to = from.plus(Point {
+    x: way.x.clamp(-seeking_speed, seeking_speed),
+    y: way.y.clamp(-seeking_speed, seeking_speed),
+  })
+
+  is_sinking = to.y < from.y and not field.has_room(to)
+  Move { to: if is_sinking { Point { ..to, y: from.y } } else { to }, state: :molten }
+}
+
+// If the crystal has met the lid from wall to wall, then every site is under it. The atom takes one
+// at once, since it must settle somewhere.
+fn slip_under(field: Field, from: Point) -> Move {
+  site = open_sites(field, from, longest_reach).min_by(site => from.squared_distance(site.at))
+  settle_at(site else return Move { to: from, state: :molten })
 }
 
 // The push from the atoms that a molten one overlaps.

@@ -1,4 +1,4 @@
-import ./geometry { seed_site }
+import ./geometry { row_length, seed_site }
 import ./heat { boiling_heat }
 import ./sketches { sketch }
 
@@ -68,4 +68,30 @@ test "the dice free an atom about as often as its odds say" {
   }
 
   expect (freed - 10 * odds).abs() < 150
+}
+
+test "a cold atom with no site near it goes round a heap of impurities, and down to the crystal" {
+  heap = """
+     . . . . . ~
+    . x x x x x x x x x x
+     . x x x x x x x x x
+    . x x x x x x x x x x
+     . x x x x x x x x x
+    o o o o o o o o o o o o o o
+    """
+  field = sketch(heap)
+  id = field.atoms.size - 1
+
+  // The site by the wall is nearer, but the heap hangs over it.
+  expect at_rest(field, id, 0) == Atom { at: seed_site(11, 1), state: :settled(0) }
+}
+
+test "a cold atom settles even if the crystal has met the lid from wall to wall" {
+  var field = Field()
+  for id in 0..3 * row_length {
+    field.add(Atom { at: seed_site(id % row_length, 32 + id / row_length), state: :settled(0) })
+  }
+
+  field.add(Atom { at: seed_site(10, 34), state: :molten })
+  expect at_rest(field, 90, 0).lattice_tilt() == 0
 }

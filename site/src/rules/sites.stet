@@ -1,10 +1,13 @@
 // Where a loose atom can join the solid, and which of those places it prefers.
-import ./field { Field }
+import ./field { Field, clearance }
 import ./flaws { holes_beside, is_lodged_impurity, is_roofed, neighbors_of }
-import ./geometry { Point, Tilt, spacing, steps }
+import ./geometry { Point, Tilt, side, spacing, steps }
 
 // How far an atom will roll to reach a site.
 pub const rolling_reach: Int = spacing * 9 / 5
+
+// This takes in the whole chamber, from anywhere in it.
+pub const longest_reach: Int = 2 * side
 
 // `bonds` is how many a pure atom would have there.
 pub data Site { at: Point, tilt: Tilt, bonds: Size }
@@ -59,6 +62,25 @@ fn would_roof(upper: Site, lower: Site) -> Bool {
 // A warm atom has time to wriggle into any gap, and to find the seed's lattice.
 pub fn warm_site(from: Point, sites: [Site]) -> Site? {
   sites.max_by(site => appeal(site, from) + if site.tilt == 0 { 2000 } else { 0 })
+}
+
+// The nearest site that an atom can get to without sinking through the solid. It's nearly always
+// close by, so the search starts small.
+pub fn nearest_reachable_site(field: Field, from: Point) -> Site? {
+  for reach in [rolling_reach, 4 * spacing, 8 * spacing, longest_reach] {
+    sites = open_sites(field, from, reach).sorted_by(site => from.squared_distance(site.at))
+    if sites.first_where(site => can_drop_to(field, site.at, from.y)) is some(site) { return site }
+  }
+
+  none
+}
+
+// Whether the way straight down to an open site is clear, starting at this height.
+fn can_drop_to(field: Field, site: Point, height: Int) -> Bool {
+  height <= site.y or not field.atoms.any(atom => {
+    closest = Point { ..site, y: atom.at.y.clamp(site.y, height) }
+    atom.is_settled() and closest.is_within(clearance, atom.at)
+  })
 }
 
 // Whether this site rests on an impurity, or on the rim of a hole.

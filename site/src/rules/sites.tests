@@ -43,3 +43,19 @@ test "a site is strained above an impurity or a hole, and not above sound crysta
   expect is_strained(sketch(roofed_pit), seed_site(2, 3))
   expect not is_strained(sketch(pit), seed_site(1, 2))
 }
+
+test "a hole can be reached from below or from its own level, but not through its roof" {
+  crystal = """
+    o o o o o o o o o
+     o o o o o o o o o
+    o o o o o o o o o
+     o o o o o o o o o
+    o o o o . o o o o
+     o o o o o o o o o
+    o o o o o o o o o
+    """
+  (field, hole) = (sketch(crystal), seed_site(4, 2))
+  expect nearest_reachable_site(field, seed_site(4, 1))?.at == hole
+  expect nearest_reachable_site(field, seed_site(5, 2).plus(Point { y: 50 }))?.at == hole
+  expect nearest_reachable_site(field, seed_site(4, 4))?.at.y == seed_site(4, 7).y
+}
