@@ -95,3 +95,25 @@ test "a cold atom settles even if the crystal has met the lid from wall to wall"
   field.add(Atom { at: seed_site(10, 34), state: :molten })
   expect at_rest(field, 90, 0).lattice_tilt() == 0
 }
+
+fn six_full_rows() -> Field { sketch(("o ".repeat(row_length) + "\n").repeat(6)) }
+
+test "an atom that's too warm to settle rests on a flat crystal, and never gets below its top row" {
+  (heat, dice) = (each(grip(2), 500, boiling_heat), each(180..180 + row_length))
+  var field = six_full_rows(), rng = random.new(dice)
+  id = field.atoms.size
+  field.add(Atom { at: seed_site(dice % row_length, 6), state: :molten })
+  for _ in 0..300 {
+    move = next_move(field, id, heat, none, edit rng) else continue
+    field.put(id, move.to, move.state)
+    expect move.state == :molten and move.to.y > seed_site(0, 5).y
+  }
+}
+
+test "a warm atom that the crystal has closed around comes up to the surface" {
+  var field = six_full_rows()
+  id = field.atoms.size
+  field.add(Atom { at: seed_site(15, 3), state: :molten })
+  atom = at_rest(field, id, each(grip(2), 500, boiling_heat))
+  expect atom.state == :molten and atom.at.y > seed_site(0, 5).y
+}
