@@ -139,6 +139,9 @@ pub fn Field.add(edit self, atom: Atom) {
 pub fn Field.put(edit self, id: Size, at: Point, state: State) {
   require id < @atoms.size
   proved require state is not :settled(_) or @has_room(at)
+
+  // The melt never sinks into the solid.
+  proved require @atoms[id].state != :molten or at.y >= @atoms[id].at.y or @has_room(at)
   claim @atoms == (old @atoms).with_item_at(id, Atom { kind: (old @atoms)[id].kind, at, state })
 
   (from, to) = (cell_of(@atoms[id].at), cell_of(at))

@@ -41,6 +41,13 @@ pub fn next_move(field: Field, id: Size, heat: Heat, drop: Drop?, edit rng: Rng)
 
   claim if result is some(move) and move.state is :settled(_) { field.has_room(move.to) }
 
+  // A molten atom only goes down where it's clear of the solid. While it's warm, one that's clear
+  // of the solid stays clear, and so keeps to its pool or the surface.
+  spec this = field.atoms[id]
+  claim if this.state == :molten and result is some(move) and not field.has_room(move.to) {
+    move.to.y >= this.at.y and (heat == 0 or not field.has_room(this.at))
+  }
+
   atom = field.atoms[id]
   match atom.state {
     :falling => fall(field, atom.at, heat, try drop, edit rng)
