@@ -92,7 +92,9 @@ fn jostle(field: Field, atom: Atom, heat: Heat, edit rng: Rng) -> Move {
 
   is_trying = rng.below(4) == 0 and not neighbors_of(field, atom.at).is_empty()
   if is_trying and try_settling(field, atom.at, heat) is some(move) { return move }
-  if heat == 0 { return seek_room(field, atom.at) }
+
+  // It has stopped trembling, or the crystal has closed around it.
+  if heat == 0 or not field.has_room(atom.at) { return seek_room(field, atom.at) }
 
   tremble = 20 + heat / 8
   drift = Point {
@@ -100,7 +102,8 @@ fn jostle(field: Field, atom: Atom, heat: Heat, edit rng: Rng) -> Move {
     y: rng.between(-tremble, tremble) - sinking_speed,
   }
 
-  Move { to: atom.at.plus(drift).plus(shove_on(field, atom.at)).kept_inside(), state: :molten }
+  to = atom.at.plus(drift).plus(shove_on(field, atom.at)).kept_inside()
+  Move { to: if field.has_room(to) { to } else { atom.at }, state: :molten }
 }
 
 fn try_settling(field: Field, from: Point, heat: Heat) -> Move? {
