@@ -18,9 +18,6 @@ pub const seed_size: Int = seed_rows * row_length
 // How long the fingertip still works after the last drop is let go.
 const last_call: Int = 6 * ticks_per_second
 
-// How long the melt is given to freeze after that. It's nearly always done much sooner.
-const longest_cooling: Int = 10 * ticks_per_second
-
 pub type Chamber {
   pub readonly mineral: Mineral,
   pub readonly field: Field,
@@ -53,8 +50,12 @@ pub fn Chamber.ticks_left(self) -> Size {
 }
 
 pub fn Chamber.is_finished(self) -> Bool {
-  overtime = @ticks - (@mineral.drops * @mineral.pace + last_call)
-  overtime >= longest_cooling or (overtime >= 0 and not @field.atoms.any(atom => atom.is_moving()))
+  // Nothing is loose at the end, so each pure atom is in a grain or has boiled away.
+  claim if result {
+    every atom in @field.atoms { atom.is_settled() or atom.state == :caught }
+  }
+
+  @ticks_left() == 0 and not @field.atoms.any(atom => atom.is_moving())
 }
 
 // `press` is where the fingertip is pressed, and none while it's lifted.

@@ -178,3 +178,51 @@ test "ice with rain 41, left alone, has 380 of its 676 pure atoms in one grain" 
   expect (survey.score(), survey.pure_atoms, survey.boiled) == (380, 676, 0)
   expect (survey.flaws.impurities.size, survey.flaws.holes.size) == (14, 30)
 }
+
+type Depth = Int where -1000 <= it <= 6000
+type Across = Int where 0 <= it <= side
+
+// Plays a round whose last presses are these, each a place, a depth under the surface and a number
+// of ticks. The melt is then given five seconds to freeze.
+fn ending_with(mineral: Mineral, rain_number: Int, presses: [(Across, Depth, Ticks)]) -> Chamber {
+  var chamber = Chamber(mineral, rain_number)
+  while chamber.ticks_left() > presses.sum(((_, _, ticks)) => ticks) { chamber.tick(none) }
+  for (x, depth, ticks) in presses {
+    press = Point { x, y: Skyline(chamber.field.atoms).height_at(x) - depth }
+    for _ in 0..ticks { chamber.tick(press) }
+  }
+
+  for _ in 0..5 * ticks_per_second {
+    if not chamber.is_finished() { chamber.tick(none) }
+  }
+
+  chamber
+}
+
+test "a dab as the clock runs out leaves nothing loose, and boils nothing" (
+  rain_number: Int,
+  x: Across,
+) {
+  set_time_limit(120s)
+  chamber = ending_with(:sapphire, rain_number, [(x, 2 * spacing, 30)])
+  expect chamber.is_finished() and boiled(chamber) == 0
+  expect not chamber.field.atoms.any(atom => atom.is_moving())
+}
+
+test "however it's heated, a round soon ends with each pure atom in a grain or boiled away" (
+  mineral: Mineral,
+  rain_number: Int,
+  presses: [(Across, Depth, Ticks); 6],
+) {
+  set_time_limit(120s)
+  chamber = ending_with(mineral, rain_number, presses)
+  expect chamber.is_finished()
+  expect atoms_in_grains(chamber) + boiled(chamber)
+    == chamber.field.atoms.count(atom => atom.kind == :pure)
+}
+
+test "a round waits for an atom that's still loose, however late it is" {
+  var chamber = ice_with_one_loose(seed_site(10, 5))
+  chamber.ticks += 60 * ticks_per_second
+  expect not chamber.is_finished()
+}
