@@ -1,6 +1,6 @@
 import test_tabs { css, role, wait }
 import ./playing { color_of, finished, number_in, press_at, started, tally, untouched_slice }
-import ./rules/geometry { seed_site }
+import ./rules/geometry { Point, seed_site }
 
 with test_tabs
 
@@ -69,4 +69,26 @@ test "after a round of scorching, the other tab has what the rain would have gro
   wait(500ms)
   expect number_in(tab, css("#score")) == alone.survey.score() and tally(tab, "Boiled away") == 0
   for id in alone.survey.flaws.impurities { expect color_of(tab, alone.atoms[id].at).g > 200 }
+}
+
+test "after two gentle dabs, nothing has boiled away and every pure atom is in a grain" {
+  set_time_limit(120s)
+  tab = started()
+
+  // At this rate, a dab of 0.4 seconds is a whole number of frames.
+  tab.set_frame_rate(5)
+  wait(10s)
+  for _ in 0..2 {
+    press_at(tab, Point { x: 10_250, y: 4000 })
+    wait(400ms)
+    tab.pointer_up()
+    wait(600ms)
+  }
+
+  wait(5s)
+  expect tally(tab, "Boiled away") == 0
+  wait(55s)
+  expect number_in(tab, css("#score")) != untouched_slice().survey.score()
+  expect tally(tab, "Boiled away") == 0
+  expect number_in(tab, css("#score")) + tally(tab, "Atoms in other grains") == 676
 }
