@@ -25,6 +25,9 @@ or Escape pauses and M mutes.
 - **Only the bright layers melt.** Heat fades with depth, and the bottom row never warms.
 - **Dab, and then lift.** Very hot atoms boil off to the lid, and are lost to the crystal. Held for
   two seconds the fingertip scorches, and soon after that it cuts out until it has cooled.
+- **Melting alone loses nothing.** A pure atom leaves only if it's above boiling heat at that
+  moment, so "Boiled away" and its sound always mean too much heat. Every other one rejoins the
+  solid, and the round waits for it.
 
 Ice, emerald and sapphire rain harder in turn, and the browser keeps your best score for each.
 Leaving the window pauses the round. A link such as `?mineral=ice&rain=7` brings the same drops in
@@ -41,10 +44,19 @@ A *hole* is an empty lattice site with an atom over it and at least four neighbo
 counts only at its corners. Settled atoms move only by heat, so a patch that's undermined doesn't
 fall.
 
+Melted atoms stay in their pool or on the surface, and don't sink into sound crystal, though one can
+roll into a hole within 1.8 spacings. If the crystal closes around one, or it cools with no site in
+reach, you see it travel to the nearest site, on the surface if need be. It may go up or across
+through the solid, but never down. Only if every site were roofed over and below it, as when a
+crystal meets the lid from wall to wall, would it jump straight to the nearest.
+
 | Rule | Proved | Only tested |
 |-|-|-|
 | The score is the exact count of atoms in the largest connected grain. | The atoms that a slice counts are all different and joined by bonds, and no larger such set exists. | That the page shows that number. During a round it's refreshed ten times a second. |
 | Heating moves atoms without creating or deleting any. | The number of atoms depends only on the mineral and the clock, and a tick keeps every atom and its kind. | That atoms stay inside the walls, and that the verdict's figures add up. |
+| A pure atom is lost to the lid only by boiling. | On the tick that a pure atom leaves, it's above boiling heat. | That a long press does boil atoms, that impurities float out, and the tally and its sound. |
+| When a round ends, every pure atom is in a grain or has boiled away. | A round isn't over until every atom is settled or on the lid, and every settled pure atom is in a grain. | That it does end, within five seconds of the clock, and that a walled-in atom travels to its site in small steps. |
+| Melted atoms don't sink into sound crystal. | A melted atom never moves down to a place within 0.8 of a spacing of a settled one. While it has any heat, it never moves from outside that distance to inside it. | That its steps are too short to cross a layer, and that one that's walled in comes out. |
 | An atom with more bonds is never easier to shake loose. | At the same heat and roll of the dice, whatever frees an atom frees any with no more bonds. The bonds counted are exactly the ones that it has. No move is proposed for a settled atom unless some roll would free it. | The odds themselves, so that more bonds really are harder, and how much heat reaches each atom. |
 | Flaws are identified from each atom's actual neighbors. | The search for neighbors finds every atom in reach, once, and no others. The mismatched atoms are exactly the pure ones that touch a pure one without bonding. | Finding holes and impurities, and drawing each flaw in its place. |
 
