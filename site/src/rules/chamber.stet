@@ -4,7 +4,7 @@ import ./atom { Atom }
 import ./field { Field }
 import ./fingertip { Fingertip }
 import ./geometry { Point, row_length, seed_site, side, spacing }
-import ./heat { Heat, boiling_heat, next_heat }
+import ./heat { Heat, boiling_heat, grip, next_heat }
 import ./minerals { Mineral }
 import ./motion { next_move }
 import ./rain { Drop, forecast }
@@ -64,6 +64,17 @@ pub fn Chamber.tick(edit self, press: Point?) {
   claim every id, before in old @field.atoms { @field.atoms.get(id)?.kind == before.kind }
   claim @ticks == old @ticks + 1 and @mineral == old @mineral
 
+  // Atoms move only by taking their turns, once a tick.
+  claim move_atoms.calls.size == 1
+  claim never uses Field.put except [move_atoms]
+
+  // A settled atom stays where it is, and it takes heat to melt it.
+  claim every id, before in old @field.atoms {
+    if before.is_settled() and @field.atoms[id] != before {
+      @field.atoms[id] == Atom { ..before, state: :molten } and @heats[id] > grip(0)
+    }
+  }
+
   // A pure atom leaves for the lid only while it's above boiling heat.
   claim every id, atom in @field.atoms {
     if atom.kind == :pure and atom.has_departed() {
@@ -103,7 +114,25 @@ fn move_atoms(edit field: Field, heats: [Heat], rain: [Drop], edit rng: Rng) {
     }
   }
 
+  claim every id, before in old field.atoms {
+    if before.is_settled() and field.atoms[id] != before {
+      field.atoms[id] == Atom { ..before, state: :molten } and heats[id] > grip(0)
+    }
+  }
+
+  // Each atom has one turn, at its own heat, and the moves that are made are just those proposed.
+  claim next_move.calls.size == field.atoms.size
+  claim before next_move(_, id, heat, _, _) { id == next_move.calls.size and heat == heats[id] }
+  claim before Field.put(_, id, at, state) {
+    last next_move(id: id) returned some(move) and move.to == at and move.state == state
+  }
+
+  claim after next_move(_, id, _, _, _) returned some(_) { Field.put(id: id) called }
+
   for id in 0..field.atoms.size {
+    // An atom is untouched until its turn comes.
+    invariant every later in id..field.atoms.size { field.atoms[later] == (old field.atoms)[later] }
+
     move = next_move(field, id, heats[id], rain.get(id - seed_size), edit rng) else continue
     field.put(id, move.to, move.state)
   }

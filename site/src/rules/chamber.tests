@@ -1,4 +1,5 @@
 import ./flaws { find_flaws }
+import ./geometry { Tilt, steps }
 import ./grains { all_grains, largest_grain }
 import ./slice { Slice }
 
@@ -225,4 +226,35 @@ test "a round waits for an atom that's still loose, however late it is" {
   var chamber = ice_with_one_loose(seed_site(10, 5))
   chamber.ticks += 60 * ticks_per_second
   expect not chamber.is_finished()
+}
+
+// How many times in 2,000 turns the first atom comes loose. Only it is warm, and it has this many
+// others on its faces. Each call starts from the same dice.
+fn times_freed(bonds: Int, tilt: Tilt, heat: Heat) -> Int {
+  middle = seed_site(5, 5)
+  var field = Field(), rng = random.new(1), freed = 0
+  for step in [Point {}] + steps(tilt)[..bonds] {
+    field.add(Atom { at: middle.plus(step), state: :settled(tilt) })
+  }
+
+  heats: List<Heat> = List.filled_by(field.atoms.size, id => if id == 0 { heat } else { 0 })
+  for _ in 0..2000 {
+    move_atoms(edit field, heats, [], edit rng)
+    if field.atoms[0].is_settled() { continue }
+    freed += 1
+    field.put(0, middle, :settled(tilt))
+  }
+
+  freed
+}
+
+test "each bond from none to six makes an atom come loose less often" {
+  (tilt, heat) = (each(0, 25), each(300, 600, 1000))
+
+  // These are the odds in 1,000 at full heat, and each degree less takes one off.
+  for bonds, best_odds in [860, 800, 740, 670, 570, 440, 280] {
+    (freed, odds) = (times_freed(bonds, tilt, heat), max(0, best_odds - (1000 - heat)))
+    expect (freed - 2 * odds).abs() < 60 and (freed == 0) == (odds == 0)
+    expect bonds == 0 or freed == 0 or freed < times_freed(bonds - 1, tilt, heat)
+  }
 }

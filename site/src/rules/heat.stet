@@ -28,6 +28,9 @@ pub table grip(bonds: Size) -> Heat {
   else => 720
 }
 
+// Every bond counts.
+claim every bonds in 0..6 { grip(bonds) < grip(bonds + 1) }
+
 // Whether a settled atom comes loose on this tick. Its kind and its tilt matter only through the
 // bonds that it has.
 pub fn shakes_loose(field: Field, id: Size, heat: Heat, luck: Luck) -> Bool {

@@ -34,16 +34,21 @@ fn settle_at(site: Site) -> Move { Move { to: site.at, state: :settled(site.tilt
 pub fn next_move(field: Field, id: Size, heat: Heat, drop: Drop?, edit rng: Rng) -> Move? {
   require id < field.atoms.size
 
-  // A settled atom never moves unless some roll of the dice would shake it loose.
-  claim if field.atoms[id].is_settled() and result is not none {
-    any luck: Luck { shakes_loose(field, id, heat, luck) }
+  // A settled atom melts where it stands if the very next roll of the dice shakes it loose, and
+  // otherwise it stays as it is.
+  spec this = field.atoms[id]
+  claim if this.is_settled() {
+    if shakes_loose(field, id, heat, next_luck(old rng)) {
+      result == Move { to: this.at, state: :molten }
+    } else {
+      result is none
+    }
   }
 
   claim if result is some(move) and move.state is :settled(_) { field.has_room(move.to) }
 
   // A molten atom only goes down where it's clear of the solid. While it's warm, one that's clear
   // of the solid stays clear, and so keeps to its pool or the surface.
-  spec this = field.atoms[id]
   claim if this.state == :molten and result is some(move) and not field.has_room(move.to) {
     move.to.y >= this.at.y and (heat == 0 or not field.has_room(this.at))
   }
@@ -56,6 +61,34 @@ pub fn next_move(field: Field, id: Size, heat: Heat, drop: Drop?, edit rng: Rng)
     :rising => rise(atom.at, edit rng)
     :caught => none
   }
+}
+
+// The roll that these dice will give next. This and `move_with` are only for claims.
+pub fn next_luck(rng: Rng) -> Luck {
+  var dice = copy rng
+  dice.below(luck_range)
+}
+
+fn move_with(field: Field, id: Size, heat: Heat, rng: Rng) -> Move? {
+  var dice = copy rng
+  next_move(field, id, heat, none, edit dice)
+}
+
+// Given the same dice, if a settled atom moves then so does any that's as hot and has no more
+// bonds, whatever its kind, tilt or place.
+pub proof fn more_bonds_never_move_sooner(
+  field: Field,
+  strong: Size,
+  weak: Size,
+  strong_heat: Heat,
+  weak_heat: Heat,
+  rng: Rng,
+) {
+  require strong < field.atoms.size and field.atoms[strong].is_settled()
+  require weak < field.atoms.size and field.atoms[weak].is_settled()
+  require field.bonded_to(strong).size >= field.bonded_to(weak).size and strong_heat <= weak_heat
+  claim move_with(field, strong, strong_heat, rng) is none
+    or move_with(field, weak, weak_heat, rng) is not none
 }
 
 // A drop falls straight down until it meets the solid.
