@@ -4,7 +4,7 @@ import ./atom { Atom }
 import ./field { Field }
 import ./fingertip { Fingertip }
 import ./geometry { Point, row_length, seed_site, side, spacing }
-import ./heat { Heat, boiling_heat, grip, next_heat }
+import ./heat { Heat, boiling_heat, buried_depth, grip, next_heat }
 import ./minerals { Mineral }
 import ./motion { next_move }
 import ./rain { Drop, forecast }
@@ -30,6 +30,10 @@ pub type Chamber {
   claim @heats.size == @field.atoms.size and @rain.size == @mineral.drops
   // The number of atoms depends on the clock alone, so no heating adds or removes one.
   claim @field.atoms.size == seed_size + drops_by(@mineral, @ticks)
+  // The bottom row is always cold, and just as it began.
+  claim every id in 0..row_length {
+    @heats[id] == 0 and @field.atoms[id] == Atom { at: seed_site(id, 0), state: :settled(0) }
+  }
 
 fn drops_by(mineral: Mineral, ticks: Size) -> Size { min(ticks / mineral.pace, mineral.drops) }
 
@@ -75,6 +79,18 @@ pub fn Chamber.tick(edit self, press: Point?) {
     }
   }
 
+  // An atom's heat depends on its place, and never on its bonds, its kind or its tilt.
+  spec surface = Skyline(old @field.atoms)
+  claim every id, before in old @field.atoms {
+    id < row_length
+      or @heats[id] == next_heat((old @heats)[id], before.at, surface.depth_of(before.at), @tip)
+  }
+
+  // It cools unless it's under the press and not yet buried.
+  claim every id, before in old @field.atoms {
+    if @heats[id] > 0 and @heats[id] >= (old @heats)[id] { is_exposed(before.at, press, surface) }
+  }
+
   // A pure atom leaves for the lid only while it's above boiling heat.
   claim every id, atom in @field.atoms {
     if atom.kind == :pure and atom.has_departed() {
@@ -95,9 +111,28 @@ pub fn Chamber.tick(edit self, press: Point?) {
   }
 }
 
+spec fn is_exposed(at: Point, press: Point?, skyline: Skyline) -> Bool {
+  press is some(center)
+    and center.is_within(fingertip.radius, at)
+    and skyline.depth_of(at) < buried_depth
+}
+
 // The bottom row lies on the cold plate and never warms, so there's always a seed to grow from.
 fn warm(edit heats: List<Heat>, field: Field, skyline: Skyline, tip: Fingertip) {
   claim heats.size == old heats.size
+  claim every id, atom in field.atoms {
+    if id < row_length {
+      id >= heats.size or heats[id] == (old heats)[id]
+    } else {
+      heats[id] == next_heat((old heats)[id], atom.at, skyline.depth_of(atom.at), tip)
+    }
+  }
+
+  claim every id, atom in field.atoms {
+    if id >= row_length and heats[id] > 0 and heats[id] >= (old heats)[id] {
+      is_exposed(atom.at, tip.at, skyline)
+    }
+  }
 
   for id in row_length..field.atoms.size {
     at = field.atoms[id].at

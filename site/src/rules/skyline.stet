@@ -5,6 +5,18 @@ import ./geometry { Point, row_length, spacing }
 pub type Skyline { heights: List<Int> }
 
 pub fn Skyline.new(atoms: [Atom]) -> Skyline {
+  // Each column is as high as its highest settled atom, or is 0 if it has none.
+  claim result.heights.size == row_length
+  claim every atom in atoms {
+    not atom.is_settled() or result.height_at(atom.at.x) >= atom.at.y
+  }
+
+  claim every column, height in result.heights {
+    height == 0 or any atom in atoms {
+      atom.is_settled() and column_of(atom.at.x) == column and atom.at.y == height
+    }
+  }
+
   var heights = List.filled(row_length, 0)
   for atom in atoms {
     if not atom.is_settled() { continue }
