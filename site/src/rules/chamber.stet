@@ -30,6 +30,12 @@ pub type Chamber {
   claim @heats.size == @field.atoms.size and @rain.size == @mineral.drops
   // The number of atoms depends on the clock alone, so no heating adds or removes one.
   claim @field.atoms.size == seed_size + drops_by(@mineral, @ticks)
+  // The atoms are the seed's pure ones and then the rain's, in order, and none is outside the
+  // walls.
+  claim every id, atom in @field.atoms {
+    atom.kind == if id < seed_size { :pure } else { @rain[id - seed_size].kind }
+  }
+  claim every atom in @field.atoms { atom.at.is_inside() }
   // The bottom row is always cold, and just as it began.
   claim every id in 0..row_length {
     @heats[id] == 0 and @field.atoms[id] == Atom { at: seed_site(id, 0), state: :settled(0) }
@@ -66,7 +72,7 @@ pub fn Chamber.is_finished(self) -> Bool {
 pub fn Chamber.tick(edit self, press: Point?) {
   // Every atom that was here still is, and is the same kind of atom.
   claim every id, before in old @field.atoms { @field.atoms.get(id)?.kind == before.kind }
-  claim @ticks == old @ticks + 1 and @mineral == old @mineral
+  claim @ticks == old @ticks + 1 and @mineral == old @mineral and @rain == old @rain
 
   // Atoms move only by taking their turns, once a tick.
   claim move_atoms.calls.size == 1
@@ -153,6 +159,10 @@ fn move_atoms(edit field: Field, heats: [Heat], rain: [Drop], edit rng: Rng) {
     if before.is_settled() and field.atoms[id] != before {
       field.atoms[id] == Atom { ..before, state: :molten } and heats[id] > grip(0)
     }
+  }
+
+  claim every id, before in old field.atoms {
+    if before.at.is_inside() { field.atoms[id].at.is_inside() }
   }
 
   // Each atom has one turn, at its own heat, and the moves that are made are just those proposed.

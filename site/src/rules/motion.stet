@@ -46,6 +46,7 @@ pub fn next_move(field: Field, id: Size, heat: Heat, drop: Drop?, edit rng: Rng)
   }
 
   claim if result is some(move) and move.state is :settled(_) { field.has_room(move.to) }
+  claim if result is some(move) and this.at.is_inside() { move.to.is_inside() }
 
   // A molten atom only goes down where it's clear of the solid. While it's warm, one that's clear
   // of the solid stays clear, and so keeps to its pool or the surface.

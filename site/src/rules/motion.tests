@@ -21,13 +21,13 @@ fn with_a_drop(picture: Str, column: Int) -> Field {
 }
 
 test "a twisted drop lands askew if it's cold, and in line if it has been warmed" {
-  drop = Drop { kind: :pure, temper: :twisted, aims: (0, 0), tilt: 25 }
+  drop = Drop { kind: :pure, temper: :twisted, aims: (500, 500), tilt: 25 }
   expect at_rest(with_a_drop("o o o o o", 2), 5, 0, drop: drop).state == :settled(25)
   expect at_rest(with_a_drop("o o o o o", 2), 5, gentle_heat, drop: drop).state == :settled(0)
 }
 
 test "a careful drop often lands askew on an impurity, and never on sound crystal" {
-  drop = Drop { kind: :pure, temper: :careful, aims: (0, 0), tilt: 25 }
+  drop = Drop { kind: :pure, temper: :careful, aims: (500, 500), tilt: 25 }
   (floor, least, most) = each(("o o x o o o", 25, 65), ("o o o o o o", 0, 0))
   picture = " o . . o o\n{floor}"
   var rng = random.new(1), askew = 0

@@ -9,7 +9,10 @@ pub type Temper = careful | hasty | twisted
 
 // A drop falls over whichever of its two `aims` is lower, which keeps the surface roughly level.
 // `tilt` is the angle that it takes if it lands askew.
-pub data Drop { kind: Kind, temper: Temper, aims: (Int, Int), tilt: Tilt }
+pub data Drop { kind: Kind, temper: Temper, aims: (Aim, Aim), tilt: Tilt }
+
+// A whole atom fits between the walls there.
+pub type Aim = Int where spacing / 2 <= it <= side - spacing / 2
 
 pub fn forecast(mineral: Mineral, edit rng: Rng) -> List<Drop> {
   claim result.size == mineral.drops
@@ -39,4 +42,4 @@ fn random_drop(mineral: Mineral, edit rng: Rng) -> Drop {
   }
 }
 
-fn random_aim(edit rng: Rng) -> Int { rng.between(spacing / 2, side - spacing / 2) }
+fn random_aim(edit rng: Rng) -> Aim { rng.between(spacing / 2, side - spacing / 2) }
