@@ -1,5 +1,5 @@
 // One atom, and what it takes for two of them to bond.
-import ./geometry { Point, Tilt, spacing, steps }
+import ./geometry { Point, Tilt, is_one_spacing, spacing, steps }
 
 pub type Kind = pure | impurity
 
@@ -38,6 +38,18 @@ pub fn Atom.touches(self, other: Atom) -> Bool {
 
 // Two pure atoms bond when they're turned the same way and meet exactly face to face.
 pub fn are_bonded(a: Atom, b: Atom) -> Bool {
+  spec across = b.at.x - a.at.x
+  spec up = b.at.y - a.at.y
+  claim result
+    == (a.kind == :pure
+      and b.kind == :pure
+      and a.state == b.state
+      and a.state is :settled(turn)
+      and any step in steps(turn) { step.x == across and step.y == up })
+
+  // No bond reaches across a gap, or joins an atom to itself.
+  claim if result { is_one_spacing(across, up) }
+
   tilt = a.lattice_tilt() else return false
   b.lattice_tilt() == tilt and a.touches(b) and are_one_step_apart(a.at, b.at, tilt)
 }

@@ -36,7 +36,21 @@ pub type Tilt = Int where 0 <= it < 60
 const steps_by_tilt: List<[Point; 6]> = List.filled_by(60, tilt => work_out_steps(tilt))
 
 // The six offsets at which an atom with this tilt meets another face to face.
-pub fn steps(tilt: Tilt) -> [Point] { steps_by_tilt[tilt] }
+pub fn steps(tilt: Tilt) -> [Point] {
+  // They're three opposite pairs, and each is one spacing long, give or take rounding.
+  claim result.size == 6 and result.all_distinct(step => step)
+  claim every face in 0..3 {
+    result[face + 3].x == -result[face].x and result[face + 3].y == -result[face].y
+  }
+
+  claim every step in result { is_one_spacing(step.x, step.y) }
+
+  steps_by_tilt[tilt]
+}
+
+pub spec fn is_one_spacing(x: Int, y: Int) -> Bool {
+  (spacing - 2) * (spacing - 2) < x * x + y * y < (spacing + 2) * (spacing + 2)
+}
 
 // Only two steps are rounded, and the rest are made from those. So any two ways of walking from
 // one site to another arrive at exactly the same point.
