@@ -23,7 +23,7 @@ pub type Field { pub readonly atoms: List<Atom>, cells: List<List<Size>> }
   claim every cell in @cells { cell.all_distinct(id => id) }
 
 spec fn overlap(a: Atom, b: Atom) -> Bool {
-  a.is_settled() and b.is_settled() and a.at.is_within(clearance, b.at)
+  a.is_settled() and b.is_settled() and a.at.lies_within(clearance, b.at)
 }
 
 fn band_of(coordinate: Int) -> Int { (coordinate / cell_size).clamp(0, cells_across - 1) }
@@ -38,16 +38,16 @@ pub fn Field.new() -> Field {
 
 // The atoms within `reach` of a point: all of them, once each, and no others.
 pub fn Field.near(self, point: Point, reach: Size) -> List<Size> {
-  claim every id in result { id < @atoms.size and point.is_within(reach, @atoms[id].at) }
+  claim every id in result { id < @atoms.size and point.lies_within(reach, @atoms[id].at) }
   claim every id, atom in @atoms {
-    if point.is_within(reach, atom.at) { result.has(id) }
+    if point.lies_within(reach, atom.at) { result.has(id) }
   }
 
   claim result.all_distinct(id => id)
 
   (left, right) = (band_of(point.x - reach), band_of(point.x + reach))
   prove every atom in @atoms {
-    if point.is_within(reach, atom.at) {
+    if point.lies_within(reach, atom.at) {
       point.x - reach <= atom.at.x <= point.x + reach
         and point.y - reach <= atom.at.y <= point.y + reach
     }
@@ -65,12 +65,12 @@ pub fn Field.near(self, point: Point, reach: Size) -> List<Size> {
         invariant found.all_distinct(other => other)
         invariant every other in found {
           other < @atoms.size
-            and point.is_within(reach, @atoms[other].at)
+            and point.lies_within(reach, @atoms[other].at)
             and (cell_of(@atoms[other].at) < row * cells_across + column or cell[..at].has(other))
         }
 
         invariant every other, atom in @atoms {
-          if point.is_within(reach, atom.at)
+          if point.lies_within(reach, atom.at)
               and (cell_of(atom.at) < row * cells_across + column or cell[..at].has(other)) {
             found.has(other)
           }
@@ -94,10 +94,10 @@ spec fn lists_all_before(
 ) -> Bool {
   found.all_distinct(id => id)
     and (every id in found {
-      id < atoms.size and point.is_within(reach, atoms[id].at) and cell_of(atoms[id].at) < cell
+      id < atoms.size and point.lies_within(reach, atoms[id].at) and cell_of(atoms[id].at) < cell
     })
     and every id, atom in atoms {
-      if point.is_within(reach, atom.at) and cell_of(atom.at) < cell { found.has(id) }
+      if point.lies_within(reach, atom.at) and cell_of(atom.at) < cell { found.has(id) }
     }
 }
 
@@ -121,7 +121,7 @@ pub fn Field.bonded_to(self, id: Size) -> List<Size> {
 // Whether an atom could settle here without overlapping the solid.
 pub fn Field.has_room(self, point: Point) -> Bool {
   claim result == every atom in @atoms {
-    not (atom.is_settled() and point.is_within(clearance, atom.at))
+    not (atom.is_settled() and point.lies_within(clearance, atom.at))
   }
 
   @near(point, clearance).all(id => not @atoms[id].is_settled())

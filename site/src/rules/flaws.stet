@@ -1,26 +1,76 @@
 // Finds flaws by looking at the atoms as they stand. Nothing is marked as a flaw when it lands, so
 // a flaw is gone the moment that its neighbors say so.
-import ./atom { are_bonded, touching_distance }
+import ./atom { Atom, are_bonded, touching_distance }
+import ./counting { lists_each_once }
 import ./field { Field, clearance }
-import ./geometry { Point, spacing, steps }
+import ./geometry { Point, Tilt, spacing, steps }
 
 // An empty site needs this many neighbors to be a hole, and not just a nook in the surface.
 const least_rim = 4
 
 pub data Flaws { holes: List<Point> = [], impurities: List<Size> = [], mismatches: List<Size> = [] }
 
+// Whether this place is where some atom of a lattice would have a bond.
+pub spec fn is_lattice_site(atoms: [Atom], site: Point) -> Bool {
+  any atom in atoms { is_on_a_face(atom, site) }
+}
+
+spec fn is_on_a_face(atom: Atom, site: Point) -> Bool {
+  atom.lattice_tilt() is some(tilt) and any step in steps(tilt) {
+    site.x == atom.at.x + step.x and site.y == atom.at.y + step.y
+  }
+}
+
+// Whether this place is empty, with an atom over it and at least four neighbors. The figures are
+// written out, so that a slip in one of the code's constants isn't made here too.
+pub spec fn is_enclosed(atoms: [Atom], site: Point) -> Bool {
+  site.is_inside()
+    and not (any atom in atoms { is_solid_within(800, site, atom) })
+    and (any atom in atoms {
+      is_solid_within(1300, site, atom) and atom.at.y > site.y + 750
+    })
+    and atoms.count(atom => is_solid_within(1300, site, atom)) >= 4
+}
+
+spec fn is_solid_within(reach: Size, site: Point, atom: Atom) -> Bool {
+  atom.is_settled() and site.lies_within(reach, atom.at)
+}
+
 pub fn find_flaws(field: Field) -> Flaws {
+  // Each ring is on a real hole, every hole has a ring on it or overlapping it, and no two overlap.
+  claim every hole in result.holes {
+    is_lattice_site(field.atoms, hole) and is_enclosed(field.atoms, hole)
+  }
+
+  claim every site: Point {
+    if is_lattice_site(field.atoms, site) and is_enclosed(field.atoms, site) {
+      is_marked(result.holes, site)
+    }
+  }
+
+  claim every later in 0..result.holes.size {
+    every earlier in 0..later {
+      not result.holes[earlier].lies_within(800, result.holes[later])
+    }
+  }
+
   claim result.mismatches == range_list(0, field.atoms.size).filter(id => is_mismatched(field, id))
   claim result.impurities
     == range_list(0, field.atoms.size).filter(id => is_lodged_impurity(field, id))
 
   var flaws = Flaws {}
   for id in 0..field.atoms.size {
+    invariant covers_holes_beside(field.atoms, id, flaws.holes)
+
     if is_lodged_impurity(field, id) { flaws.impurities.push(id) }
     if is_mismatched(field, id) { flaws.mismatches.push(id) }
 
     // Every atom on a hole's rim finds it, and two grains may each find it at a site of their own.
-    for hole in holes_beside(field, id) {
+    beside = holes_beside(field, id)
+    for done, hole in beside {
+      invariant covers_holes_beside(field.atoms, id, flaws.holes)
+      invariant every site in beside[..done] { is_marked(flaws.holes, site) }
+
       if not flaws.holes.any(known => known.is_within(clearance, hole)) { flaws.holes.push(hole) }
     }
   }
@@ -28,7 +78,22 @@ pub fn find_flaws(field: Field) -> Flaws {
   flaws
 }
 
+pub spec fn is_marked(holes: [Point], site: Point) -> Bool {
+  any hole in holes { hole.lies_within(800, site) }
+}
+
+// Whether every hole beside the first `count` atoms is marked.
+spec fn covers_holes_beside(atoms: [Atom], count: Int, holes: [Point]) -> Bool {
+  every id in 0..count {
+    every site: Point {
+      if is_on_a_face(atoms[id], site) and is_enclosed(atoms, site) { is_marked(holes, site) }
+    }
+  }
+}
+
 pub fn is_lodged_impurity(field: Field, id: Size) -> Bool {
+  claim result == (field.atoms[id] is Atom { kind: :impurity, state: :settled(_), .. })
+
   field.atoms[id].kind == :impurity and field.atoms[id].is_settled()
 }
 
@@ -54,13 +119,48 @@ pub fn is_mismatched(field: Field, id: Size) -> Bool {
 
 // The sites next to this atom that are empty, roofed over and mostly walled in.
 pub fn holes_beside(field: Field, id: Size) -> List<Point> {
+  require id < field.atoms.size
+  claim every site: Point {
+    result.has(site) == (is_on_a_face(field.atoms[id], site) and is_enclosed(field.atoms, site))
+  }
+
   atom = field.atoms[id]
   tilt = atom.lattice_tilt() else return []
-  if field.bonded_to(id).size == 6 { return [] }
+  if field.bonded_to(id).size == 6 {
+    proof six_bonds_fill_every_face(field, id, tilt, field.bonded_to(id))
+    return []
+  }
+
   steps(tilt).map(step => atom.at.plus(step)).filter(site => is_hole(field, site))
 }
 
+// No two neighbors share a face, since they'd overlap. So with six of them, none is left over.
+proof fn six_bonds_fill_every_face(field: Field, id: Size, tilt: Tilt, bonded: [Size]) {
+  require id < field.atoms.size and field.atoms[id].lattice_tilt() == tilt
+  require bonded.size == 6 and bonded.all_distinct(other => other)
+  require every other in bonded {
+    other < field.atoms.size
+      and field.atoms[other].is_settled()
+      and is_on_a_face(field.atoms[id], field.atoms[other].at)
+  }
+
+  claim every site: Point {
+    if is_on_a_face(field.atoms[id], site) {
+      any atom in field.atoms { atom.is_settled() and atom.at == site }
+    }
+  }
+
+  at = field.atoms[id].at
+  pigeonhole(
+    bonded,
+    other => (field.atoms[other].at.x, field.atoms[other].at.y),
+    steps(tilt).map(step => (at.x + step.x, at.y + step.y)),
+  )
+}
+
 fn is_hole(field: Field, site: Point) -> Bool {
+  claim result == is_enclosed(field.atoms, site)
+
   site.is_inside()
     and field.has_room(site)
     and is_roofed(field, site)
@@ -74,5 +174,9 @@ pub fn is_roofed(field: Field, site: Point) -> Bool {
 
 // The settled atoms that an atom at this site would touch.
 pub fn neighbors_of(field: Field, site: Point) -> List<Size> {
-  field.near(site, touching_distance).filter(id => field.atoms[id].is_settled())
+  claim result.size == field.atoms.count(atom => is_solid_within(1300, site, atom))
+
+  found = field.near(site, touching_distance).filter(id => field.atoms[id].is_settled())
+  proof lists_each_once(field.atoms, found, atom => is_solid_within(1300, site, atom))
+  found
 }

@@ -55,3 +55,87 @@ test "a gap under a ledge is a hole with four atoms round it, but not with three
   expect find_flaws(sketch(four)).holes == [seed_site(2, 1)]
   expect find_flaws(sketch(four.replace("o o o o o", "o o o . ."))).holes.is_empty()
 }
+
+type Cell = empty | pure | impurity | molten
+
+// The cells are a lattice at this tilt, six sites each way, in the middle of the chamber.
+fn site_of(along: Int, across: Int, tilt: Tilt) -> Point {
+  (first, second) = (steps(tilt)[0], steps(tilt)[1])
+  Point {
+    x: 15_000 + along * first.x + across * second.x,
+    y: 9000 + along * first.y + across * second.y,
+  }
+}
+
+fn cell_at(cells: [Cell], along: Int, across: Int) -> Cell {
+  if 0 <= along < 6 and 0 <= across < 6 { cells[6 * across + along] } else { :empty }
+}
+
+// This finds neighbors by their row and column, and knows nothing of distances, bonds or searches.
+fn plain_holes(cells: [Cell], tilt: Tilt) -> List<Point> {
+  var holes = List<Point>()
+  for i, cell in cells {
+    if cell is :pure | :impurity { continue }
+    (along, across) = (i % 6, i / 6)
+    site = site_of(along, across, tilt)
+    var rim = 0, is_covered = false, has_lattice = false
+    for (right, up) in [(1, 0), (0, 1), (-1, 1), (-1, 0), (0, -1), (1, -1)] {
+      neighbor = cell_at(cells, along + right, across + up)
+      if neighbor is :empty | :molten { continue }
+      rim += 1
+      if neighbor == :pure { has_lattice = true }
+      if site_of(along + right, across + up, tilt).y > site.y + 750 { is_covered = true }
+    }
+
+    if rim >= 4 and is_covered and has_lattice { holes.push(site) }
+  }
+
+  holes
+}
+
+// Each change replaces one atom of a sound patch, so that most patches have holes.
+type Position = Int where 0 <= it < 36
+
+test "at any tilt, the holes and impurities are those that a plain count finds" (
+  changes: List<(Position, Cell)>,
+  tilt: Tilt,
+) {
+  var cells = List.filled(36, Cell.pure), field = Field(), impurities = List<Size>()
+  for (position, cell) in changes { cells[position] = cell }
+  for i, cell in cells {
+    if cell == :empty { continue }
+    if cell == :impurity { impurities.push(field.atoms.size) }
+    field.add(Atom {
+      kind: if cell == :impurity { :impurity } else { :pure },
+      at: site_of(i % 6, i / 6, tilt),
+      state: if cell == :molten { :molten } else { :settled(tilt) },
+    })
+  }
+
+  found = find_flaws(field)
+  expect found.holes.sorted_by(at => (at.x, at.y))
+    == plain_holes(cells, tilt).sorted_by(at => (at.x, at.y))
+  expect found.impurities == impurities and found.mismatches.is_empty()
+}
+
+test "a hole that two grains each find at a site of their own is one hole" {
+  pit = """
+     o o . o .
+    o o o o o
+    """
+  var field = sketch(pit)
+  hole = seed_site(2, 1)
+  field.add(Atom { at: seed_site(2, 2), state: :settled(5) })
+  beside = holes_beside(field, field.atoms.size - 1)
+  expect beside.size == 1 and beside[0] != hole and beside[0].is_within(100, hole)
+  expect find_flaws(field).holes == [hole]
+}
+
+test "a gap against the wall is a hole too" {
+  wall = """
+    o o o
+     . o o
+    o o o
+    """
+  expect find_flaws(sketch(wall)).holes == [seed_site(0, 1)]
+}

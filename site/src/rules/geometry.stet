@@ -18,7 +18,15 @@ pub fn Point.squared_distance(self, other: Point) -> Int {
   (@x - other.x) * (@x - other.x) + (@y - other.y) * (@y - other.y)
 }
 
+// The same question as `is_within`, for claims. Its arithmetic can't overflow, so they can ask it
+// of atoms that the code never measures.
+pub spec fn Point.lies_within(self, reach: Int, other: Point) -> Bool {
+  (@x - other.x) * (@x - other.x) + (@y - other.y) * (@y - other.y) <= reach * reach
+}
+
 pub fn Point.is_within(self, reach: Int, other: Point) -> Bool {
+  claim result == @lies_within(reach, other)
+
   @squared_distance(other) <= reach * reach
 }
 
