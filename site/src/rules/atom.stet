@@ -37,18 +37,19 @@ pub fn Atom.touches(self, other: Atom) -> Bool {
 }
 
 // Two pure atoms bond when they're turned the same way and meet exactly face to face.
-pub fn are_bonded(a: Atom, b: Atom) -> Bool {
-  spec across = b.at.x - a.at.x
-  spec up = b.at.y - a.at.y
-  claim result
-    == (a.kind == :pure
-      and b.kind == :pure
-      and a.state == b.state
-      and a.state is :settled(turn)
-      and any step in steps(turn) { step.x == across and step.y == up })
+pub spec fn is_bond(a: Atom, b: Atom) -> Bool {
+  a.kind == :pure and b.kind == :pure and a.state == b.state and is_on_a_face(a, b.at)
+}
 
-  // No bond reaches across a gap, or joins an atom to itself.
-  claim if result { is_one_spacing(across, up) }
+// Whether this place is where an atom of a lattice would have a bond.
+pub spec fn is_on_a_face(atom: Atom, site: Point) -> Bool {
+  atom.kind == :pure and atom.state is :settled(tilt) and any step in steps(tilt) {
+    site.x == atom.at.x + step.x and site.y == atom.at.y + step.y
+  }
+}
+
+pub fn are_bonded(a: Atom, b: Atom) -> Bool {
+  claim result == is_bond(a, b)
 
   tilt = a.lattice_tilt() else return false
   b.lattice_tilt() == tilt and a.touches(b) and are_one_step_apart(a.at, b.at, tilt)
@@ -58,4 +59,9 @@ fn are_one_step_apart(a: Point, b: Point, tilt: Tilt) -> Bool {
   steps(tilt).any(step => a.plus(step) == b or b.plus(step) == a)
 }
 
-pub proof fn bonds_are_mutual(a: Atom, b: Atom) { claim are_bonded(a, b) == are_bonded(b, a) }
+pub proof fn bonds_are_mutual(a: Atom, b: Atom) { claim is_bond(a, b) == is_bond(b, a) }
+
+// No bond reaches across a gap, or joins an atom to itself.
+pub proof fn bonds_are_one_spacing(a: Atom, b: Atom) {
+  claim if is_bond(a, b) { is_one_spacing(b.at.x - a.at.x, b.at.y - a.at.y) }
+}

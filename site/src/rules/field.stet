@@ -1,6 +1,6 @@
 // All the atoms in the chamber, filed by where they are so that neighbors are quick to find. An
 // atom's id is its position in the list, and never changes.
-import ./atom { Atom, State, are_bonded, touching_distance }
+import ./atom { Atom, State, are_bonded, is_bond, touching_distance }
 import ./geometry { Point, side, spacing }
 
 // Two settled atoms are always further apart than this.
@@ -104,12 +104,10 @@ spec fn lists_all_before(
 // The atoms that this one is bonded to: all of them, once each, and no others.
 pub fn Field.bonded_to(self, id: Size) -> List<Size> {
   require id < @atoms.size
-  claim every other in result {
-    other < @atoms.size and are_bonded(@atoms[id], @atoms[other])
-  }
+  claim every other in result { other < @atoms.size and is_bond(@atoms[id], @atoms[other]) }
 
   claim every other, atom in @atoms {
-    if are_bonded(@atoms[id], atom) { result.has(other) }
+    if is_bond(@atoms[id], atom) { result.has(other) }
   }
 
   claim result.all_distinct(other => other)

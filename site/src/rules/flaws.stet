@@ -1,6 +1,6 @@
 // Finds flaws by looking at the atoms as they stand. Nothing is marked as a flaw when it lands, so
 // a flaw is gone the moment that its neighbors say so.
-import ./atom { Atom, are_bonded, touching_distance }
+import ./atom { Atom, are_bonded, is_bond, is_on_a_face, touching_distance }
 import ./counting { lists_each_once }
 import ./field { Field, clearance }
 import ./geometry { Point, Tilt, spacing, steps }
@@ -10,15 +10,8 @@ const least_rim = 4
 
 pub data Flaws { holes: List<Point> = [], impurities: List<Size> = [], mismatches: List<Size> = [] }
 
-// Whether this place is where some atom of a lattice would have a bond.
 pub spec fn is_lattice_site(atoms: [Atom], site: Point) -> Bool {
   any atom in atoms { is_on_a_face(atom, site) }
-}
-
-spec fn is_on_a_face(atom: Atom, site: Point) -> Bool {
-  atom.lattice_tilt() is some(tilt) and any step in steps(tilt) {
-    site.x == atom.at.x + step.x and site.y == atom.at.y + step.y
-  }
 }
 
 // Whether this place is empty, with an atom over it and at least four neighbors. The figures are
@@ -104,9 +97,10 @@ pub fn is_mismatched(field: Field, id: Size) -> Bool {
   claim result == any other in field.atoms {
     this.kind == :pure
       and other.kind == :pure
-      and this.touches(other)
+      and this.is_settled()
+      and is_solid_within(1300, this.at, other)
       and other.at != this.at
-      and not are_bonded(this, other)
+      and not is_bond(this, other)
   }
 
   atom = field.atoms[id]

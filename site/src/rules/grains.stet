@@ -1,5 +1,5 @@
 // Grains, and the score. A grain is all the atoms that can be reached from one by following bonds.
-import ./atom { Atom, are_bonded }
+import ./atom { Atom, bonds_are_mutual, is_bond }
 import ./field { Field }
 
 // Whether these are different atoms of a lattice, each bonded to one that's listed before it.
@@ -7,17 +7,22 @@ pub spec fn is_connected(atoms: [Atom], patch: [Size]) -> Bool {
   patch.all_distinct(id => id)
     and (every id in patch { id < atoms.size and atoms[id].lattice_tilt() is not none })
     and every later in 1..patch.size {
-      any earlier in 0..later { are_bonded(atoms[patch[earlier]], atoms[patch[later]]) }
+      any earlier in 0..later { is_bond(atoms[patch[earlier]], atoms[patch[later]]) }
     }
 }
 
 // Whether no bond leads out of the patch.
-spec fn is_whole(atoms: [Atom], patch: [Size]) -> Bool {
+pub spec fn is_whole(atoms: [Atom], patch: [Size]) -> Bool {
   every id in patch {
     id < atoms.size and every other, atom in atoms {
-      if are_bonded(atoms[id], atom) { patch.has(other) }
+      if is_bond(atoms[id], atom) { patch.has(other) }
     }
   }
+}
+
+// The number of these grains that list an atom.
+pub spec fn times_listed(grains: [List<Size>], id: Size) -> Int {
+  grains.count(grain => grain.has(id))
 }
 
 // The atoms of the largest grain, whose number is the score. Of two that tie, it's the older.
@@ -53,6 +58,14 @@ pub fn all_grains(field: Field) -> List<List<Size>> {
     atom.lattice_tilt() is none or any grain in result { grain.has(id) }
   }
 
+  // No two overlap, so their sizes count each atom of a lattice once.
+  claim every id, atom in field.atoms {
+    times_listed(result, id) == if atom.lattice_tilt() is none { 0 } else { 1 }
+  }
+
+  claim result.sum(grain => grain.size)
+    == field.atoms.count(atom => atom.lattice_tilt() is not none)
+
   var grains = List<List<Size>>(), is_placed = List.filled(field.atoms.size, false)
   for id, atom in field.atoms {
     invariant every other, placed in is_placed {
@@ -61,8 +74,29 @@ pub fn all_grains(field: Field) -> List<List<Size>> {
       }
     }
 
+    invariant is_placed.size == field.atoms.size
+    invariant every other, placed in is_placed {
+      times_listed(grains, other) == if placed { 1 } else { 0 }
+    }
+
+    invariant every other, placed in is_placed {
+      if field.atoms[other].lattice_tilt() is none { not placed } else { placed or other >= id }
+    }
+
+    invariant grains.sum(grain => grain.size) == is_placed.count(placed => placed)
+    invariant every grain in grains {
+      is_connected(field.atoms, grain) and is_whole(field.atoms, grain)
+    }
+
     if is_placed[id] or atom.lattice_tilt() is none { continue }
     grain = grain_around(field, id)
+    prove every earlier in grains {
+      every member in grain { not earlier.has(member) }
+    } by {
+      stays_out_of_other_grains(field.atoms, grain, earlier, grain.size)
+    }
+
+    prove every member in grain { not is_placed[member] }
     mark(edit is_placed, grain)
     grains.push(grain)
   }
@@ -74,23 +108,30 @@ fn mark(edit flags: List<Bool>, ids: [Size]) {
   claim flags.size == old flags.size
   claim every id, flag in flags { flag == ((old flags)[id] or ids.has(id)) }
 
+  claim if ids.all_distinct(id => id)
+      and (every id in ids { id < flags.size and not (old flags)[id] }) {
+    flags.count(flag => flag) == (old flags).count(flag => flag) + ids.size
+  }
+
   for id in ids { flags[id] = true }
 }
 
 // Spreads out from one atom along its bonds. The grain's own list is the queue.
 fn grain_around(field: Field, start: Size) -> List<Size> {
   require start < field.atoms.size and field.atoms[start].lattice_tilt() is not none
-  claim result.has(start) and is_connected(field.atoms, result) and is_whole(field.atoms, result)
+  claim result.first() == start
+    and is_connected(field.atoms, result)
+    and is_whole(field.atoms, result)
 
   var grain: List<Size> = [start], is_reached = List.filled(field.atoms.size, false), next: Size = 0
   is_reached[start] = true
   while next < grain.size {
-    invariant next <= grain.size and grain.has(start) and is_connected(field.atoms, grain)
+    invariant next <= grain.size and grain.first() == start and is_connected(field.atoms, grain)
     invariant is_reached.size == field.atoms.size
       and every id, reached in is_reached { reached == grain.has(id) }
     invariant every done in 0..next {
       every other, atom in field.atoms {
-        if are_bonded(field.atoms[grain[done]], atom) { is_reached[other] }
+        if is_bond(field.atoms[grain[done]], atom) { is_reached[other] }
       }
     }
 
@@ -119,4 +160,21 @@ proof fn stays_in_its_grain(atoms: [Atom], patch: [Size], grain: [Size], count: 
   claim every i in 0..count { grain.has(patch[i]) }
 
   if count > 1 { stays_in_its_grain(atoms, patch, grain, count - 1) }
+}
+
+// Bonds are mutual, so a connected patch can't enter a grain that it doesn't start in.
+proof fn stays_out_of_other_grains(atoms: [Atom], patch: [Size], grain: [Size], count: Int) {
+  require is_connected(atoms, patch) and is_whole(atoms, grain)
+  require 1 <= count <= patch.size and not grain.has(patch[0])
+  claim every i in 0..count { not grain.has(patch[i]) }
+
+  if count > 1 {
+    stays_out_of_other_grains(atoms, patch, grain, count - 1)
+    prove every earlier in 0..count - 1 {
+      not is_bond(atoms[patch[earlier]], atoms[patch[count - 1]])
+        or is_bond(atoms[patch[count - 1]], atoms[patch[earlier]])
+    } by {
+      bonds_are_mutual(atoms[patch[earlier]], atoms[patch[count - 1]])
+    }
+  }
 }
