@@ -60,11 +60,7 @@ view Measurements(slice: Slice) {
     </p>
   </div>
   <ul class="legend">
-    <Tally
-      swatch="grains"
-      name="Atoms in other grains"
-      count={slice.other_grains.sum(grain => grain.size)}
-    />
+    <Tally swatch="grains" name="Atoms in other grains" count={slice.atoms_in_other_grains()}/>
     <Tally swatch="frost" name="Boiled away" count={@survey.boiled}/>
     <Tally swatch="impurity" name="Impurities left in" count={@survey.flaws.impurities.size}/>
     <Tally swatch="hole" name="Holes" count={@survey.flaws.holes.size}/>

@@ -35,6 +35,8 @@ pub fn largest_grain(field: Field) -> List<Size> {
     if is_connected(field.atoms, patch) { patch.size <= result.size }
   }
 
+  claim if all_grains(field).is_empty() { result.is_empty() } else { all_grains(field).has(result) }
+
   grains = all_grains(field)
   largest = grains.max_by(grain => grain.size) else List<Size>()
   prove every patch: List<Size> {
@@ -48,10 +50,36 @@ pub fn largest_grain(field: Field) -> List<Size> {
   largest
 }
 
+// Every grain but the one that scores, largest first.
+pub fn lesser_grains(field: Field, largest: [Size]) -> List<List<Size>> {
+  proved require largest == largest_grain(field)
+  claim every grain in result {
+    grain.size > 0 and is_connected(field.atoms, grain) and is_whole(field.atoms, grain)
+  }
+
+  claim every id, atom in field.atoms {
+    Int(largest.has(id)) + times_listed(result, id)
+      == if atom.lattice_tilt() is none { 0 } else { 1 }
+  }
+
+  claim largest.size + result.sum(grain => grain.size)
+    == field.atoms.count(atom => atom.lattice_tilt() is not none)
+  claim every rank in 1..result.size { result[rank - 1].size >= result[rank].size }
+
+  var grains = all_grains(field)
+  spec all = grains
+  if grains.find_where(grain => grain == largest) is some(at) { grains.remove(at) }
+  prove every id in 0..field.atoms.size {
+    Int(largest.has(id)) + times_listed(grains, id) == times_listed(all, id)
+  }
+
+  grains.sorted_by(grain => -grain.size)
+}
+
 // Every grain, in the order of their oldest atoms.
 pub fn all_grains(field: Field) -> List<List<Size>> {
   claim every grain in result {
-    is_connected(field.atoms, grain) and is_whole(field.atoms, grain)
+    grain.size > 0 and is_connected(field.atoms, grain) and is_whole(field.atoms, grain)
   }
 
   claim every id, atom in field.atoms {

@@ -55,3 +55,31 @@ test "the score matches a plain count" (is_filled: [Bool; 42]) {
 
   expect largest_grain(field).size == plain_score(field.atoms.map(atom => atom.at))
 }
+
+type Cell = pure | turned | impurity | molten | empty
+
+// On the seed's sites, atoms that are turned by 20 degrees never meet face to face. So each is a
+// grain of its own.
+test "the grains share out the pure, settled atoms, and the largest matches a plain count" (
+  cells: [Cell; 42],
+) {
+  var field = Field(), in_line = List<Point>(), in_lattices = List<Size>()
+  for i, cell in cells {
+    at = seed_site(i % 7, i / 7)
+    if cell is :pure | :turned { in_lattices.push(field.atoms.size) }
+    if cell == :pure { in_line.push(at) }
+    field.add(match cell {
+      :pure => Atom { at, state: :settled(0) }
+      :turned => Atom { at, state: :settled(20) }
+      :impurity => Atom { kind: :impurity, at, state: :settled(0) }
+      :molten => Atom { at, state: :molten }
+      :empty => continue
+    })
+  }
+
+  largest = largest_grain(field)
+  lesser = lesser_grains(field, largest)
+  expect (largest + lesser.flat_map(grain => grain)).sorted() == in_lattices
+  expect largest.size == max(plain_score(in_line), min(1, in_lattices.size))
+  expect lesser.all(grain => 1 <= grain.size <= largest.size)
+}

@@ -15,6 +15,10 @@ pub fn Round.new(mineral: Mineral, rain_number: Int) -> Round {
 }
 
 pub fn Round.tick(edit self, press: Point?) {
+  // The figures are never more than five ticks old.
+  claim @chamber.ticks == old @chamber.ticks + 1
+  claim if @chamber.ticks % 6 == 0 { @survey == Survey(@chamber.field) }
+
   @chamber.tick(press)
   if @chamber.ticks % ticks_per_survey == 0 { @survey = Survey(@chamber.field) }
 }

@@ -2,7 +2,7 @@
 import ./atom { Atom }
 import ./chamber { Chamber }
 import ./flaws { Flaws }
-import ./grains { all_grains, is_connected }
+import ./grains { is_connected, is_whole, lesser_grains, times_listed }
 import ./minerals { Mineral }
 import ./survey { Survey }
 
@@ -30,17 +30,49 @@ pub fn Slice.new(chamber: Chamber) -> Slice {
     if is_connected(result.atoms, patch) { patch.size <= result.survey.score() }
   }
 
+  claim result.survey == Survey(chamber.field) and result.mineral == chamber.mineral
+
+  // Each of the others is a whole grain, and each atom of a lattice is in exactly one.
+  claim every grain in result.other_grains {
+    grain.size > 0 and is_connected(result.atoms, grain) and is_whole(result.atoms, grain)
+  }
+
+  claim every id, atom in result.atoms {
+    Int(result.survey.grain.has(id)) + times_listed(result.other_grains, id)
+      == if atom.lattice_tilt() is none { 0 } else { 1 }
+  }
+
+  // At the end of a round, the verdict's figures count each pure atom once.
+  claim if chamber.is_finished() {
+    result.survey.score() + result.atoms_in_other_grains() + result.survey.boiled
+      == result.survey.pure_atoms
+  }
+
   survey = Survey(chamber.field)
-  other_grains = all_grains(chamber.field)
-    .filter(grain => not survey.grain.has(grain[0]))
-    .sorted_by(grain => -grain.size)
+  other_grains = lesser_grains(chamber.field, survey.grain)
+  proof pure_atoms_add_up(chamber.field.atoms)
   Slice { mineral: chamber.mineral, atoms: chamber.field.atoms, survey, other_grains }
 }
+
+proof fn pure_atoms_add_up(atoms: [Atom]) {
+  claim if every atom in atoms { atom.is_settled() or atom.state == :caught } {
+    atoms.count(atom => atom.lattice_tilt() is not none)
+        + atoms.count(atom => atom.kind == :pure and atom.state is :rising | :caught)
+      == atoms.count(atom => atom.kind == :pure)
+  }
+}
+
+pub fn Slice.atoms_in_other_grains(self) -> Int { @other_grains.sum(grain => grain.size) }
 
 // How much of the pure material is in the largest grain.
 pub fn Slice.percent(self) -> Int { percent_of(@survey.score(), @survey.pure_atoms) }
 
-pub fn Slice.grade(self) -> Grade { grade_for(@percent(), @survey.flaws == Flaws {}) }
+pub fn Slice.grade(self) -> Grade {
+  claim (result == :perfect)
+    == (@survey.score() == @survey.pure_atoms and @survey.flaws == Flaws {})
+
+  grade_for(@percent(), @survey.flaws == Flaws {})
+}
 
 fn percent_of(part: Size, whole: Size) -> Int {
   require part <= whole and whole > 0

@@ -21,6 +21,13 @@ pub fn Survey.new(field: Field) -> Survey {
     if is_connected(field.atoms, patch) { patch.size <= result.score() }
   }
 
+  claim result.grain == largest_grain(field) and result.flaws == find_flaws(field)
+  claim result.pure_atoms == field.atoms.count(atom => atom.kind == :pure)
+  claim result.boiled
+    == field.atoms.count(atom => atom.kind == :pure and atom.state is :rising | :caught)
+  claim result.skimmed
+    == field.atoms.count(atom => atom.kind == :impurity and atom.state is :rising | :caught)
+
   Survey {
     grain: largest_grain(field),
     flaws: find_flaws(field),
