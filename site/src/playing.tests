@@ -1,6 +1,7 @@
 // Steps that the page tests share.
 import test_tabs { BrowserTab, TestColor, css, open_tab, wait }
 import ./rules/chamber { Chamber }
+import ./rules/minerals { Mineral }
 import ./rules/slice { Slice }
 import ./rules/geometry { Point, side }
 
@@ -43,8 +44,8 @@ pub fn finished() -> BrowserTab {
 }
 
 // What that round should come to.
-pub fn untouched_slice() -> Slice {
-  var model = Chamber(:ice, 7)
+pub fn untouched_slice(mineral: Mineral = :ice, rain_number: Int = 7) -> Slice {
+  var model = Chamber(mineral, rain_number)
   while not model.is_finished() { model.tick(none) }
   Slice(model)
 }

@@ -1,6 +1,7 @@
-import test_tabs { css, role, wait }
+import test_tabs { TestColor, css, role, wait }
 import ./playing { color_of, finished, number_in, press_at, started, tally, untouched_slice }
 import ./rules/geometry { Point, seed_site }
+import ./rules/minerals { Mineral }
 
 with test_tabs
 
@@ -33,6 +34,53 @@ test "the slice is colored by grain, with the largest in the mineral's color" {
   ) else panic("three colors")
   expect (a.r - also_a.r).abs() + (a.g - also_a.g).abs() + (a.b - also_a.b).abs() < 60
   expect (a.r - b.r).abs() + (a.g - b.g).abs() + (a.b - b.b).abs() > 120
+}
+
+// How far apart two pixels are in hue, in degrees, and in lightness, as a percentage.
+fn contrast(a: TestColor, b: TestColor) -> (F64, F64) {
+  turn = (hue_of(a) - hue_of(b)).abs()
+  (min(turn, 360.0 - turn), (lightness_of(a) - lightness_of(b)).abs())
+}
+
+fn hue_of(color: TestColor) -> F64 {
+  (3.0.sqrt() * F64(color.g - color.b)).atan2(F64(2 * color.r - color.g - color.b)).to_degrees()
+}
+
+fn lightness_of(color: TestColor) -> F64 {
+  F64(max(color.r, max(color.g, color.b)) + min(color.r, min(color.g, color.b))) / 5.1
+}
+
+// In these rains of emerald, two grains that touch were once only three degrees of hue apart.
+test "every atom has its grain's color, and grains that touch never look alike" {
+  set_time_limit(180s)
+  (mineral, rain_number) = each((Mineral.emerald, 5), (Mineral.emerald, 6), (Mineral.sapphire, 3))
+  tab = started("/?mineral={mineral.name}&rain={rain_number}")
+  wait(70s)
+  slice = untouched_slice(mineral: mineral, rain_number: rain_number)
+  expect slice.other_grains.size >= 14
+
+  var seen = List<(Int, Point, TestColor)>()
+  for rank, grain in [slice.survey.grain] + slice.other_grains {
+    first = seen.size
+    for id in grain {
+      color = color_of(tab, slice.atoms[id].at)
+      seen.push((rank, slice.atoms[id].at, color))
+
+      // A band of light drifts over the largest grain, and leaves only its hue the same.
+      (hue, lightness) = contrast(color, seen[first].2)
+      expect hue < 4.0 and (rank == 0 or lightness < 7.0)
+    }
+  }
+
+  for (rank, at, color) in seen {
+    for (other_rank, other_at, other_color) in seen {
+      if other_rank <= rank or (rank > 0 and not at.is_within(1300, other_at)) { continue }
+
+      // No other grain looks like the largest, even from afar.
+      (hue, lightness) = contrast(color, other_color)
+      expect hue > 15.0 or (rank > 0 and lightness > 10.0)
+    }
+  }
 }
 
 test "the same rain grows the same crystal again, and new rain doesn't" {

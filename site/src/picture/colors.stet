@@ -2,6 +2,7 @@
 // orange for heat.
 import ../rules/geometry { Tilt }
 import ../rules/minerals { Mineral }
+import ../rules/shades { Shade }
 
 pub data Color { hue: Int, saturation: Int, lightness: Int }
 
@@ -40,8 +41,9 @@ pub fn of_melt(hotness: F64) -> Color {
   Color { hue: 4 + 3 * step, saturation: 100, lightness: 48 + 3 * step }
 }
 
-// In a finished slice, the lesser grains run from violet to amber, well clear of the largest. They
-// step through that range by the golden ratio, so the first few differ most.
-pub fn of_grain(rank: Size) -> Color {
-  Color { hue: (262 + (14 + rank * 87) % 141) % 360, saturation: 62, lightness: 54 - rank % 3 * 4 }
+// In a finished slice, the lesser grains run from violet to amber, well clear of the largest. There
+// are five hues, ordered so that the first few differ most, and then each again paler and darker.
+pub fn of_grain(shade: Shade) -> Color {
+  (hue, lightness) = [(276, 54), (3, 50), (309, 46), (36, 54), (342, 50)][shade % 5]
+  Color { hue, saturation: 62, lightness: lightness + [0, 20, -18][shade / 5] }
 }

@@ -19,7 +19,7 @@ pub fn draw(pen: CanvasRenderingContext2D, edit stamps: Stamps, slice: Slice, se
   frame.clear(pen)
   draw_leftovers(pen, edit stamps, slice)
   for rank, grain in slice.other_grains {
-    color = colors.of_grain(rank)
+    color = colors.of_grain(slice.shades[rank])
     for id in grain { stamp_atom(pen, edit stamps, slice, id, color.mottled(id)) }
   }
 

@@ -4,6 +4,7 @@ import ./chamber { Chamber }
 import ./flaws { Flaws }
 import ./grains { is_connected, is_whole, lesser_grains, times_listed }
 import ./minerals { Mineral }
+import ./shades { Shade, shades_for, tells_apart }
 import ./survey { Survey }
 
 pub table Grade | title: Str {
@@ -21,7 +22,10 @@ pub type Slice {
   pub readonly survey: Survey,
   // Every grain but the one that scores, largest first.
   pub readonly other_grains: List<List<Size>>,
+  pub readonly shades: List<Shade>,
 }
+  // Each of the other grains has a shade that sets it off from its neighbors.
+  claim @shades.size == @other_grains.size and tells_apart(@atoms, @other_grains, @shades)
 
 pub fn Slice.new(chamber: Chamber) -> Slice {
   // The score is exact for the very atoms that the slice shows.
@@ -51,7 +55,8 @@ pub fn Slice.new(chamber: Chamber) -> Slice {
   survey = Survey(chamber.field)
   other_grains = lesser_grains(chamber.field, survey.grain)
   proof pure_atoms_add_up(chamber.field.atoms)
-  Slice { mineral: chamber.mineral, atoms: chamber.field.atoms, survey, other_grains }
+  shades = shades_for(chamber.field.atoms, other_grains)
+  Slice { mineral: chamber.mineral, atoms: chamber.field.atoms, survey, other_grains, shades }
 }
 
 proof fn pure_atoms_add_up(atoms: [Atom]) {
