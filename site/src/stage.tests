@@ -1,5 +1,5 @@
 import test_tabs { wait }
-import ./playing { color_of, press_at, started }
+import ./playing { color_of, press_at, started, untouched_slice }
 import ./rules/chamber { Chamber }
 import ./rules/flaws { find_flaws }
 import ./rules/geometry { Point, seed_site }
@@ -43,5 +43,26 @@ test "each kind of flaw is drawn where it is, and buried crystal is dimmer" {
     if atom.at.x % 7 != 0 { continue }
     face = color_of(tab, atom.at.plus(Point { x: 220 }))
     expect (face.r > face.g) == (tilt != 0)
+  }
+}
+
+test "every hole has a ring, and an atom has a dot just if it's mismatched" {
+  set_time_limit(120s)
+  (tab, slice) = (started(), untouched_slice())
+  flaws = slice.survey.flaws
+  expect flaws.holes.size >= 10 and flaws.mismatches.size >= 50
+
+  // By now the last drop has landed, but the round isn't over.
+  wait(65s)
+  expect tab.is_visible("Pause")
+  for hole in flaws.holes {
+    expect color_of(tab, hole).r < 20 and color_of(tab, hole.plus(Point { x: 280 })).r > 40
+  }
+
+  for id, atom in slice.atoms {
+    if atom.kind == :impurity { continue }
+    (middle, face) = (color_of(tab, atom.at), color_of(tab, atom.at.plus(Point { x: 220 })))
+    has_dot = middle.r + middle.g + middle.b > face.r + face.g + face.b + 30
+    expect has_dot == flaws.mismatches.has(id)
   }
 }

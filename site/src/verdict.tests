@@ -36,6 +36,15 @@ test "the slice is colored by grain, with the largest in the mineral's color" {
   expect (a.r - b.r).abs() + (a.g - b.g).abs() + (a.b - b.b).abs() > 120
 }
 
+test "the slice has a ring on every hole" {
+  set_time_limit(120s)
+  (tab, holes) = (finished(), untouched_slice().survey.flaws.holes)
+  expect holes.size >= 10
+  for hole in holes {
+    expect color_of(tab, hole).r < 20 and color_of(tab, hole.plus(Point { x: 240 })).r > 40
+  }
+}
+
 // How far apart two pixels are in hue, in degrees, and in lightness, as a percentage.
 fn contrast(a: TestColor, b: TestColor) -> (F64, F64) {
   turn = (hue_of(a) - hue_of(b)).abs()
@@ -117,6 +126,10 @@ test "after a round of scorching, the other tab has what the rain would have gro
   wait(500ms)
   expect number_in(tab, css("#score")) == alone.survey.score() and tally(tab, "Boiled away") == 0
   for id in alone.survey.flaws.impurities { expect color_of(tab, alone.atoms[id].at).g > 200 }
+
+  // The record is the player's own score, whichever tab was on show.
+  tab.click("Choose another mineral")
+  expect tab.texts(css(".mineral small"))[0] == "Best: {yours}"
 }
 
 test "after two gentle dabs, nothing has boiled away and every pure atom is in a grain" {

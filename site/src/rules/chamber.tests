@@ -49,6 +49,28 @@ test "heating never changes which atoms there are, or lets one out of the chambe
   expect heated.field.atoms.all(atom => atom.at.is_inside())
 }
 
+// One row of the solid keeps the melt out of a band that's 1.2 spacings thick at its thinnest.
+test "however crowded the melt is, no step is long enough to cross a row" (
+  rain_number: Int,
+  presses: [(Coordinate, Height, Ticks); 3],
+) {
+  set_time_limit(120s)
+  var chamber = Chamber(:sapphire, rain_number)
+  for _ in 0..30 { chamber.tick(seed_site(15, 2)) }
+  for (x, y, ticks) in presses {
+    for _ in 0..ticks {
+      before = copy chamber.field.atoms
+      chamber.tick(Point { x, y })
+      for id, was in before {
+        now = chamber.field.atoms[id]
+        if was.state == :molten and now.state == :molten {
+          expect was.at.is_within(spacing, now.at)
+        }
+      }
+    }
+  }
+}
+
 fn pressed_for(ticks: Int) -> Chamber {
   var chamber = Chamber(:ice, 1)
   for tick in 0..ticks + 200 {
