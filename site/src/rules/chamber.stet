@@ -74,8 +74,9 @@ pub fn Chamber.tick(edit self, press: Point?) {
   claim every id, before in old @field.atoms { @field.atoms.get(id)?.kind == before.kind }
   claim @ticks == old @ticks + 1 and @mineral == old @mineral and @rain == old @rain
 
-  // Atoms move only by taking their turns, once a tick.
+  // Atoms move only by taking their turns, once a tick, at the heats that the chamber keeps.
   claim move_atoms.calls.size == 1
+  claim every move_atoms(_, heats, _, _) returned _ { @heats[..heats.size] == heats }
   claim never uses Field.put except [move_atoms]
 
   // A settled atom stays where it is, and it takes heat to melt it.
