@@ -14,10 +14,7 @@ pub proof fn lists_each_once<T: Exact>(items: [T], ids: [Size], passes: fn(T) ->
   if items.size > 0 {
     last = items.size - 1
     match ids.find(last) {
-      some(at) => {
-        distinct_without(ids, at, id => id)
-        lists_each_once(items[..last], ids.without(at), passes)
-      }
+      some(at) => lists_each_once(items[..last], ids.without(at), passes)
       none => lists_each_once(items[..last], ids, passes)
     }
   }

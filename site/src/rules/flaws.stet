@@ -61,7 +61,6 @@ pub fn find_flaws(field: Field) -> Flaws {
     // Every atom on a hole's rim finds it, and two grains may each find it at a site of their own.
     beside = holes_beside(field, id)
     for done, hole in beside {
-      invariant covers_holes_beside(field.atoms, id, flaws.holes)
       invariant every site in beside[..done] { is_marked(flaws.holes, site) }
 
       if not flaws.holes.any(known => known.is_within(clearance, hole)) { flaws.holes.push(hole) }

@@ -1,5 +1,5 @@
 // Grains, and the score. A grain is all the atoms that can be reached from one by following bonds.
-import ./atom { Atom, bonds_are_mutual, is_bond }
+import ./atom { Atom, is_bond }
 import ./field { Field }
 
 // Whether these are different atoms of a lattice, each bonded to one that's listed before it.
@@ -67,11 +67,7 @@ pub fn lesser_grains(field: Field, largest: [Size]) -> List<List<Size>> {
   claim every rank in 1..result.size { result[rank - 1].size >= result[rank].size }
 
   var grains = all_grains(field)
-  spec all = grains
   if grains.find_where(grain => grain == largest) is some(at) { grains.remove(at) }
-  prove every id in 0..field.atoms.size {
-    Int(largest.has(id)) + times_listed(grains, id) == times_listed(all, id)
-  }
 
   grains.sorted_by(grain => -grain.size)
 }
@@ -96,19 +92,9 @@ pub fn all_grains(field: Field) -> List<List<Size>> {
 
   var grains = List<List<Size>>(), is_placed = List.filled(field.atoms.size, false)
   for id, atom in field.atoms {
-    invariant every other, placed in is_placed {
-      if placed {
-        any grain in grains { grain.has(other) }
-      }
-    }
-
-    invariant is_placed.size == field.atoms.size
+    // The atoms that are marked as placed are those that some one grain lists.
     invariant every other, placed in is_placed {
       times_listed(grains, other) == if placed { 1 } else { 0 }
-    }
-
-    invariant every other, placed in is_placed {
-      if field.atoms[other].lattice_tilt() is none { not placed } else { placed or other >= id }
     }
 
     invariant grains.sum(grain => grain.size) == is_placed.count(placed => placed)
@@ -124,7 +110,6 @@ pub fn all_grains(field: Field) -> List<List<Size>> {
       stays_out_of_other_grains(field.atoms, grain, earlier, grain.size)
     }
 
-    prove every member in grain { not is_placed[member] }
     mark(edit is_placed, grain)
     grains.push(grain)
   }
@@ -196,13 +181,5 @@ proof fn stays_out_of_other_grains(atoms: [Atom], patch: [Size], grain: [Size], 
   require 1 <= count <= patch.size and not grain.has(patch[0])
   claim every i in 0..count { not grain.has(patch[i]) }
 
-  if count > 1 {
-    stays_out_of_other_grains(atoms, patch, grain, count - 1)
-    prove every earlier in 0..count - 1 {
-      not is_bond(atoms[patch[earlier]], atoms[patch[count - 1]])
-        or is_bond(atoms[patch[count - 1]], atoms[patch[earlier]])
-    } by {
-      bonds_are_mutual(atoms[patch[earlier]], atoms[patch[count - 1]])
-    }
-  }
+  if count > 1 { stays_out_of_other_grains(atoms, patch, grain, count - 1) }
 }

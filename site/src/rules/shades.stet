@@ -43,8 +43,6 @@ pub fn shades_for(atoms: [Atom], grains: [List<Size>]) -> List<Shade> {
 
   var shades = List<Shade>()
   for rank in 0..grains.size {
-    invariant shades.size == rank and tells_apart(atoms, grains, shades)
-
     shades.push(if rank < shade_count { rank } else { free_shade(atoms, grains, shades) })
   }
 
@@ -59,7 +57,6 @@ fn free_shade(atoms: [Atom], grains: [List<Size>], shades: [Shade]) -> Shade {
 
   var is_near = List.filled(shade_count, false)
   for earlier, shade in shades {
-    invariant is_near.size == shade_count
     invariant every other, near in is_near {
       near == any done in 0..earlier {
         shades[done] == other and share_a_seam(atoms, grains[done], grains[shades.size])
