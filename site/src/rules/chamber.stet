@@ -93,7 +93,8 @@ pub fn Chamber.tick(edit self, press: Point?) {
       or @heats[id] == next_heat((old @heats)[id], before.at, surface.depth_of(before.at), @tip)
   }
 
-  // It cools unless it's under the press and not yet buried.
+  // It arrives cold, and cools unless it's under the press and not yet buried.
+  claim every id in (old @heats).size..@heats.size { @heats[id] == 0 }
   claim every id, before in old @field.atoms {
     if @heats[id] > 0 and @heats[id] >= (old @heats)[id] { is_exposed(before.at, press, surface) }
   }

@@ -40,6 +40,10 @@ pub fn shakes_loose(field: Field, id: Size, heat: Heat, luck: Luck) -> Bool {
   claim if heat == 0 { not result }
   claim if heat == max_heat and luck == 0 { result }
 
+  // Some roll frees it just if it's hotter than its bonds can stand.
+  spec is_too_hot = heat > grip(field.bonded_to(id).size)
+  claim if luck == 0 { result == is_too_hot } else { is_too_hot or not result }
+
   luck < heat - grip(field.bonded_to(id).size)
 }
 

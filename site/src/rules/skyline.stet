@@ -32,4 +32,8 @@ fn column_of(x: Int) -> Int { ((x - spacing / 4) / spacing).clamp(0, row_length 
 pub fn Skyline.height_at(self, x: Int) -> Int { @heights[column_of(x)] }
 
 // This is negative above the surface.
-pub fn Skyline.depth_of(self, point: Point) -> Int { @height_at(point.x) - point.y }
+pub fn Skyline.depth_of(self, point: Point) -> Int {
+  claim result == @heights[column_of(point.x)] - point.y
+
+  @height_at(point.x) - point.y
+}
