@@ -36,13 +36,18 @@ the same order, though each leans toward wherever your crystal is lower.
 ## The rules that it keeps
 
 Two atoms are *bonded* if both are pure and settled, they're turned the same way, and they meet
-exactly face to face. A *grain* is all the atoms that bonds join together. The proofs take that
-definition as given, and it's tested on examples. They cover calls that return, and don't rule out
-a panic.
+exactly face to face. A *grain* is all the atoms that bonds join together. It's proved that the
+code's bonds are just those, that they're mutual, and that each is one spacing long. That the six
+faces point the way an atom is turned is only tested, at every tilt. The proofs cover calls that
+return, and don't rule out a panic.
 
 A *hole* is an empty lattice site with an atom over it and at least four neighbors, so a wide cavity
-counts only at its corners. Settled atoms move only by heat, so a patch that's undermined doesn't
-fall.
+counts only at its corners. Neighbors are settled atoms within 1.3 spacings. Sites of two grains
+that are within 0.8 of a spacing count as one hole. Settled atoms move only by heat, so a patch
+that's undermined doesn't fall.
+
+In the slice, the largest grain has the mineral's color, and the others have one of fifteen shades:
+five hues, each also paler and darker.
 
 Melted atoms stay in their pool or on the surface, and don't sink into sound crystal, though one can
 roll into a hole within 1.8 spacings. If the crystal closes around one, or it cools with no site in
@@ -52,17 +57,24 @@ crystal meets the lid from wall to wall, would it jump straight to the nearest.
 
 | Rule | Proved | Only tested |
 |-|-|-|
-| The score is the exact count of atoms in the largest connected grain. | The atoms that a slice counts are all different and joined by bonds, and no larger such set exists. | That the page shows that number. During a round it's refreshed ten times a second. |
-| Heating moves atoms without creating or deleting any. | The number of atoms depends only on the mineral and the clock, and a tick keeps every atom and its kind. | That atoms stay inside the walls, and that the verdict's figures add up. |
+| The score is the exact count of atoms in the largest connected grain. | The atoms that a slice counts are all different and joined by bonds, and no larger such set exists. During a round, the count is made afresh every sixth tick. | That the page shows that number, and keeps it as your record. |
+| The slice is colored by grain. | Each grain of a slice is connected and whole, and each settled pure atom is in exactly one. The first fifteen lesser grains get different shades. A later one differs from the earlier ones that it touches, unless they've taken all fifteen. | That the shades look different from each other and from the largest grain, and that each atom is painted in its grain's, which is read back for every atom in a grain of three slices. |
+| Heating moves atoms without creating or deleting any. | The number of atoms depends only on the mineral and the clock. A tick keeps every atom and its kind, and can't change the rain to come. Every atom stays inside the walls. | That a rain number always brings the same rain. |
 | A pure atom is lost to the lid only by boiling. | On the tick that a pure atom leaves, it's above boiling heat. | That a long press does boil atoms, that impurities float out, and the tally and its sound. |
-| When a round ends, every pure atom is in a grain or has boiled away. | A round isn't over until every atom is settled or on the lid, and every settled pure atom is in a grain. | That it does end, within five seconds of the clock, and that a walled-in atom travels to its site in small steps. |
+| When a round ends, every pure atom is in a grain or has boiled away. | A round isn't over until every atom is settled or on the lid. The score, the atoms in other grains and those boiled away then add up to the number of pure atoms. | That it does end, within five seconds of the clock, that a walled-in atom travels to its site in small steps, and that the page shows those figures. |
 | Melted atoms don't sink into sound crystal. | A melted atom never moves down to a place within 0.8 of a spacing of a settled one. While it has any heat, it never moves from outside that distance to inside it. | That its steps are too short to cross a layer, and that one that's walled in comes out. |
-| An atom with more bonds is never easier to shake loose. | At the same heat and roll of the dice, whatever frees an atom frees any with no more bonds. The bonds counted are exactly the ones that it has. No move is proposed for a settled atom unless some roll would free it. | The odds themselves, so that more bonds really are harder, and how much heat reaches each atom. |
-| Flaws are identified from each atom's actual neighbors. | The search for neighbors finds every atom in reach, once, and no others. The mismatched atoms are exactly the pure ones that touch a pure one without bonding. | Finding holes and impurities, and drawing each flaw in its place. |
+| An atom with more bonds is never easier to shake loose. | Given the same dice, if a settled atom moves then so does any that's as hot and has no more bonds. The bonds counted are exactly the ones that it has when its turn comes, and each of the six raises the heat that it can stand. A tick gives every atom one turn at its own heat, and makes just those moves. That heat depends only on its last heat, its place, its depth and the fingertip. | That the dice are fair to every atom, and the odds themselves, which are measured for each number of bonds. How much heat reaches each place. |
+| Flaws are identified from each atom's actual neighbors. | The search for neighbors finds every atom in reach, once, and no others. The mismatched atoms are exactly the pure ones that touch a pure one without bonding, and the impurities exactly the settled ones. Every hole that's listed is real, none is missed, and none is listed twice. | Drawing each flaw in its place, and the tallies on the page. |
 
-It's also proved that settled atoms are always more than 0.8 of a spacing apart, and that an atom
-only warms under a pressed fingertip and above the buried depth. Working out that depth is only
-tested.
+These are proved too:
+
+- Settled atoms are always more than 0.8 of a spacing apart. For the seed's own atoms, that's checked
+  at run time, as each round begins.
+- A settled atom stays where it is until it melts, and a cold one never melts. The bottom row never
+  warms or changes.
+- An atom only warms under the press, and above the buried depth. Depth is measured from the highest
+  settled atom in its column, though where the columns lie is only tested.
+- A slice is graded perfect just if it has no flaws and every pure atom is in the largest grain.
 
 The rest is only tested: where atoms settle, that flaws spread upward, that a dab mends each kind,
 and that an autopilot beats both idling and blind scrubbing. Page tests cover the pointer, touch,
