@@ -116,14 +116,19 @@ test "left alone, mismatch spreads upward until it has most of the surface" {
   expect high > 250 and low < high / 4
 }
 
-type Planted = hole | impurity | crooked_patch
+table Planted   | column: Int {
+  hole          | 15
+  wall_hole     | 29
+  impurity      | 15
+  crooked_patch | 15
+}
 
-// A seed with one flaw, near its 15th column.
+// A seed with one flaw, near that column.
 fn flawed_seed(planted: Planted, rain_number: Int) -> Chamber {
   var chamber = Chamber(:ice, rain_number)
-  (middle, top) = (row_length + 15, 2 * row_length + 15)
+  (middle, top) = (row_length + planted.column, 2 * row_length + planted.column)
   match planted {
-    :hole => chamber.field.put(middle, seed_site(25, 3), :settled(0))
+    :hole | :wall_hole => chamber.field.put(middle, seed_site(25, 3), :settled(0))
     :crooked_patch => for id in top - 1..=top + 1 {
       at = chamber.field.atoms[id].at
       chamber.field.put(id, at, :molten)
@@ -142,13 +147,18 @@ fn flawed_seed(planted: Planted, rain_number: Int) -> Chamber {
   chamber
 }
 
+test "a crystal with any kind of flaw isn't called perfect" {
+  expect Slice(flawed_seed(each(Planted.all), 1)).grade() != :perfect
+}
+
 test "one dab mends each kind of flaw, and boils nothing" {
-  var chamber = flawed_seed(each(Planted.all), each(0..5))
+  planted = each(Planted.all)
+  var chamber = flawed_seed(planted, each(0..5))
   expect find_flaws(chamber.field) != flaws.Flaws {}
 
   // The first drop hasn't landed by the end of this.
   for tick in 0..130 {
-    chamber.tick(if tick < 33 { seed_site(15, 2) } else { none })
+    chamber.tick(if tick < 33 { seed_site(planted.column, 2) } else { none })
   }
 
   expect find_flaws(chamber.field) == flaws.Flaws {} and boiled(chamber) == 0

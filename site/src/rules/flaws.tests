@@ -139,3 +139,24 @@ test "a gap against the wall is a hole too" {
     """
   expect find_flaws(sketch(wall)).holes == [seed_site(0, 1)]
 }
+
+test "a gap in a row that meets the wall is a hole, though it has only three neighbors" {
+  wall = """
+     o o o
+    . o o
+     o o o
+    o o o
+    """
+  expect find_flaws(sketch(wall)).holes == [seed_site(0, 2)]
+}
+
+test "a round cavity has holes under its ceiling, though no site in it has four neighbors" {
+  cavity = """
+    o o o o o o
+     o o . . o o
+    o o . . . o
+     o o . . o o
+    o o o o o o
+    """
+  expect find_flaws(sketch(cavity)).holes == [seed_site(2, 3), seed_site(3, 3)]
+}
