@@ -1,5 +1,5 @@
 import ./atom { Atom }
-import ./geometry { seed_site }
+import ./geometry { seed_site, side }
 import ./sketches { sketch }
 
 test "a perfect crystal has no flaws, however rough its surface" {
@@ -159,4 +159,60 @@ test "a round cavity has holes under its ceiling, though no site in it has four 
     o o o o o o
     """
   expect find_flaws(sketch(cavity)).holes == [seed_site(2, 3), seed_site(3, 3)]
+}
+
+// A bite takes out the atoms within some reach of a point. None comes near the top of the crystal,
+// so whatever they leave is sealed in.
+type Across = Int where 0 <= it <= side
+type Height = Int where 2600 <= it <= 5000
+type Reach = Int where 600 <= it <= 2000
+
+// The sites of a lattice at this tilt, from wall to wall and nine spacings up.
+fn sites_of_a_slab(tilt: Tilt) -> List<Point> {
+  onto_the_seed = seed_site(14, 9).minus(site_of(0, 0, tilt))
+  List
+    .filled_by(60 * 60, i => site_of(i % 60 - 30, i / 60 - 30, tilt).plus(onto_the_seed))
+    .filter(site => site.is_inside() and site.y < 9000)
+}
+
+// Groups empty sites that adjoin. This knows nothing of rims or roofs.
+fn cavities_among(empty: [Point]) -> List<List<Point>> {
+  var cavities = List<List<Point>>()
+  for site in empty {
+    joined = cavities.filter(cavity => cavity.any(other => other.is_within(1100, site)))
+    cavities.retain(cavity => not joined.has(cavity))
+    cavities.push(joined.flat_map(cavity => cavity) + [site])
+  }
+
+  cavities
+}
+
+fn expect_a_ring_in_each_cavity(tilt: Tilt, bites: [(Across, Height, Reach)]) {
+  var field = Field(), empty = List<Point>()
+  for at in sites_of_a_slab(tilt) {
+    if bites.any(((x, y, reach)) => at.is_within(reach, Point { x, y })) {
+      empty.push(at)
+    } else {
+      field.add(Atom { at, state: :settled(tilt) })
+    }
+  }
+
+  holes = find_flaws(field).holes
+  expect holes.all(hole => empty.has(hole))
+  for cavity in cavities_among(empty) { expect cavity.any(site => holes.has(site)) }
+}
+
+test "every cavity in the seed's lattice has a ring, whatever its shape, and at the walls too" (
+  bites: [(Across, Height, Reach); 4],
+) {
+  expect_a_ring_in_each_cavity(0, bites)
+}
+
+type Inland = Int where 3100 <= it <= side - 3100
+
+test "every cavity inside a grain has a ring, at any tilt" (
+  tilt: Tilt,
+  bites: [(Inland, Height, Reach); 4],
+) {
+  expect_a_ring_in_each_cavity(tilt, bites.map(((x, y, reach)) => (x, y, reach)))
 }
