@@ -20,8 +20,8 @@ or Escape pauses and M mutes.
 - **Crooked patches** (pink) tend to fan out as they climb. Melted atoms return to the seed's
   lattice if they can reach it.
 - **Impurities** (green beads) have no bonds, so a touch floats them up to the lid.
-- **Holes** (rings) fill when you warm the atoms round them. Rain that lands on a hole's rim or on
-  an impurity often starts a crooked patch.
+- **Holes** (rings) fill when you warm the atoms round them. Rain that lands on a tight hole's rim
+  or on an impurity often starts a crooked patch.
 - **Only the bright layers melt.** Heat fades with depth, and the bottom row never warms.
 - **Dab, and then lift.** Very hot atoms boil off to the lid, and are lost to the crystal. Held for
   two seconds the fingertip scorches, and soon after that it cuts out until it has cooled.
@@ -41,10 +41,12 @@ code's bonds are just those, that they're mutual, and that each is one spacing l
 faces point the way an atom is turned is only tested, at every tilt. The proofs cover calls that
 return, and don't rule out a panic.
 
-A *hole* is an empty lattice site with an atom over it and at least four neighbors, so a wide cavity
-counts only at its corners. Neighbors are settled atoms within 1.3 spacings. Sites of two grains
-that are within 0.8 of a spacing count as one hole. Settled atoms move only by heat, so a patch
-that's undermined doesn't fall.
+A *hole* is an empty lattice site that's either *tight*, with an atom over it and at least four
+neighbors, or has no room in the row above, straight up or on either slant. So a gap at the wall is
+a hole, and a wide cavity counts along its ceiling and in its tight corners. A crack between two
+grains may have no such site, and then gets no ring. Neighbors are settled atoms within 1.3
+spacings. Sites of two grains that are within 0.8 of a spacing count as one hole. Settled atoms move
+only by heat, so a patch that's undermined doesn't fall.
 
 In the slice, the largest grain has the mineral's color, and the others have one of fifteen shades:
 five hues, each also paler and darker.
@@ -64,7 +66,7 @@ crystal meets the lid from wall to wall, would it jump straight to the nearest.
 | When a round ends, every pure atom is in a grain or has boiled away. | A round isn't over until every atom is settled or on the lid. The score, the atoms in other grains and those boiled away then add up to the number of pure atoms. | That it does end, within five seconds of the clock, that a walled-in atom travels to its site in small steps, and that the page shows those figures. |
 | Melted atoms don't sink into sound crystal. | A melted atom never moves down to a place within 0.8 of a spacing of a settled one. While it has any heat, it never moves from outside that distance to inside it. | That its steps are too short to cross a layer, and that one that's walled in comes out. |
 | An atom with more bonds is never easier to shake loose. | Given the same dice, if a settled atom moves then so does any that's as hot and has no more bonds. The bonds counted are exactly the ones that it has when its turn comes, and each of the six raises the heat that it can stand. A tick gives every atom one turn at its own heat, and makes just those moves. That heat depends only on its last heat, its place, its depth and the fingertip. | That the dice are fair to every atom, and the odds themselves, which are measured for each number of bonds. How much heat reaches each place. |
-| Flaws are identified from each atom's actual neighbors. | The search for neighbors finds every atom in reach, once, and no others. The mismatched atoms are exactly the pure ones that touch a pure one without bonding, and the impurities exactly the settled ones. Every hole that's listed is real, none is missed, and none is listed twice. | Drawing each flaw in its place, and the tallies on the page. |
+| Flaws are identified from each atom's actual neighbors. | The search for neighbors finds every atom in reach, once, and no others. The mismatched atoms are exactly the pure ones that touch a pure one without bonding, and the impurities exactly the settled ones. The holes listed are just those defined above, and none is listed twice. | That the definition gives a ring to every cavity that's sealed in one grain, or between the seed's lattice and a wall. Drawing each flaw in its place, and the tallies on the page. |
 
 These are proved too:
 

@@ -209,7 +209,7 @@ test "a cold atom that's walled in six spacings down travels up and joins the cr
 test "ice with rain 41, left alone, has 380 of its 676 pure atoms in one grain" {
   survey = Slice(left_alone(:ice, 41)).survey
   expect (survey.score(), survey.pure_atoms, survey.boiled) == (380, 676, 0)
-  expect (survey.flaws.impurities.size, survey.flaws.holes.size) == (14, 30)
+  expect (survey.flaws.impurities.size, survey.flaws.holes.size) == (14, 42)
 }
 
 type Depth = Int where -1000 <= it <= 6000

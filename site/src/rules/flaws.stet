@@ -3,9 +3,9 @@
 import ./atom { Atom, are_bonded, is_bond, is_on_a_face, touching_distance }
 import ./counting { lists_each_once }
 import ./field { Field, clearance }
-import ./geometry { Point, Tilt, spacing, steps }
+import ./geometry { Point, Tilt, row_height, spacing, steps }
 
-// An empty site needs this many neighbors to be a hole, and not just a nook in the surface.
+// Under a ledge, an empty site needs this many neighbors to be a hole, and not just a nook.
 const least_rim = 4
 
 pub data Flaws { holes: List<Point> = [], impurities: List<Size> = [], mismatches: List<Size> = [] }
@@ -14,15 +14,33 @@ pub spec fn is_lattice_site(atoms: [Atom], site: Point) -> Bool {
   any atom in atoms { is_on_a_face(atom, site) }
 }
 
-// Whether this place is empty, with an atom over it and at least four neighbors. The figures are
-// written out, so that a slip in one of the code's constants isn't made here too.
+// Whether this place is empty, and either has an atom over it and at least four neighbors, or has
+// no room in the row above. The figures are written out, so that a slip in one of the code's
+// constants isn't made here too.
 pub spec fn is_enclosed(atoms: [Atom], site: Point) -> Bool {
   site.is_inside()
     and not (any atom in atoms { is_solid_within(800, site, atom) })
-    and (any atom in atoms {
-      is_solid_within(1300, site, atom) and atom.at.y > site.y + 750
-    })
-    and atoms.count(atom => is_solid_within(1300, site, atom)) >= 4
+    and (has_a_roof_and_rim(atoms, site) or has_no_way_up(atoms, site))
+}
+
+spec fn has_a_roof_and_rim(atoms: [Atom], site: Point) -> Bool {
+  (any atom in atoms {
+    is_solid_within(1300, site, atom) and atom.at.y > site.y + 750
+  }) and atoms.count(atom => is_solid_within(1300, site, atom)) >= 4
+}
+
+spec fn has_no_way_up(atoms: [Atom], site: Point) -> Bool {
+  y = min(site.y + 866, 30_000)
+  is_blocked(atoms, max(site.x - 500, 500), y)
+    and is_blocked(atoms, site.x, y)
+    and is_blocked(atoms, min(site.x + 500, 30_000), y)
+}
+
+spec fn is_blocked(atoms: [Atom], x: Int, y: Int) -> Bool {
+  any atom in atoms {
+    atom.is_settled()
+      and (x - atom.at.x) * (x - atom.at.x) + (y - atom.at.y) * (y - atom.at.y) <= 800 * 800
+  }
 }
 
 spec fn is_solid_within(reach: Size, site: Point, atom: Atom) -> Bool {
@@ -110,7 +128,7 @@ pub fn is_mismatched(field: Field, id: Size) -> Bool {
   })
 }
 
-// The sites next to this atom that are empty, roofed over and mostly walled in.
+// The sites next to this atom that are empty and closed in.
 pub fn holes_beside(field: Field, id: Size) -> List<Point> {
   require id < field.atoms.size
   claim every site: Point {
@@ -154,10 +172,24 @@ proof fn six_bonds_fill_every_face(field: Field, id: Size, tilt: Tilt, bonded: [
 fn is_hole(field: Field, site: Point) -> Bool {
   claim result == is_enclosed(field.atoms, site)
 
-  site.is_inside()
-    and field.has_room(site)
-    and is_roofed(field, site)
-    and neighbors_of(field, site).size >= least_rim
+  site.is_inside() and field.has_room(site) and (is_tight(field, site) or is_capped(field, site))
+}
+
+// Whether this site is roofed over and mostly walled in by atoms.
+pub fn is_tight(field: Field, site: Point) -> Bool {
+  claim result == has_a_roof_and_rim(field.atoms, site)
+
+  is_roofed(field, site) and neighbors_of(field, site).size >= least_rim
+}
+
+// Whether there's no room in the row above, straight up or on either slant. That's so at the top of
+// a cavity, however wide it is, and even if one of its sides is a wall.
+fn is_capped(field: Field, site: Point) -> Bool {
+  claim if site.is_inside() { result == has_no_way_up(field.atoms, site) }
+
+  [-spacing / 2, 0, spacing / 2].all(x => {
+    not field.has_room(site.plus(Point { x, y: row_height }).kept_inside())
+  })
 }
 
 // Whether a neighbor hangs over this site, so that the rain can't get in.

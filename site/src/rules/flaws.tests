@@ -71,12 +71,25 @@ fn cell_at(cells: [Cell], along: Int, across: Int) -> Cell {
   if 0 <= along < 6 and 0 <= across < 6 { cells[6 * across + along] } else { :empty }
 }
 
-// This finds neighbors by their row and column, and knows nothing of distances, bonds or searches.
+// Whether any atom of the patch would be in the way of one at this place.
+fn is_crowded(cells: [Cell], tilt: Tilt, x: Int, y: Int) -> Bool {
+  for i, cell in cells {
+    at = site_of(i % 6, i / 6, tilt)
+    if cell is :pure | :impurity and (at.x - x).pow(2) + (at.y - y).pow(2) <= 800 * 800 {
+      return true
+    }
+  }
+
+  false
+}
+
+// This finds neighbors by their row and column, and knows nothing of bonds or searches. It looks at
+// the sites round the patch too, since its underside is a ceiling.
 fn plain_holes(cells: [Cell], tilt: Tilt) -> List<Point> {
   var holes = List<Point>()
-  for i, cell in cells {
-    if cell is :pure | :impurity { continue }
-    (along, across) = (i % 6, i / 6)
+  for i in 0..8 * 8 {
+    (along, across) = (i % 8 - 1, i / 8 - 1)
+    if cell_at(cells, along, across) is :pure | :impurity { continue }
     site = site_of(along, across, tilt)
     var rim = 0, is_covered = false, has_lattice = false
     for (right, up) in [(1, 0), (0, 1), (-1, 1), (-1, 0), (0, -1), (1, -1)] {
@@ -87,7 +100,8 @@ fn plain_holes(cells: [Cell], tilt: Tilt) -> List<Point> {
       if site_of(along + right, across + up, tilt).y > site.y + 750 { is_covered = true }
     }
 
-    if rim >= 4 and is_covered and has_lattice { holes.push(site) }
+    is_shut = [-500, 0, 500].all(x => is_crowded(cells, tilt, site.x + x, site.y + 866))
+    if has_lattice and (is_shut or (rim >= 4 and is_covered)) { holes.push(site) }
   }
 
   holes

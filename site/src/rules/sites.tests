@@ -44,6 +44,18 @@ test "a site is strained above an impurity or a hole, and not above sound crysta
   expect not is_strained(sketch(pit), seed_site(1, 2))
 }
 
+test "a gap at the wall is a hole, but too loose to strain a site" {
+  wall = """
+     o o o
+    . o o
+     o o o
+    o o o
+    """
+  field = sketch(wall)
+  expect flaws.find_flaws(field).holes == [seed_site(0, 2)]
+  expect not is_strained(field, seed_site(0, 4))
+}
+
 test "a hole can be reached from below or from its own level, but not through its roof" {
   crystal = """
     o o o o o o o o o
