@@ -29,6 +29,15 @@ test "a number always brings the same crystal" {
   expect left_alone(:sapphire, 3).field.atoms != left_alone(:sapphire, 4).field.atoms
 }
 
+test "a tap that's too brief to melt anything doesn't change the score" {
+  var chamber = Chamber(:ice, 4)
+  while not chamber.is_finished() {
+    chamber.tick(if chamber.ticks is 10..=11 { seed_site(15, 2) } else { none })
+  }
+
+  expect largest_grain(chamber.field).size == largest_grain(left_alone(:ice, 4).field).size
+}
+
 // Each press is a place and a number of ticks. It may be outside the chamber, as a drag can be.
 type Coordinate = Int where -3000 <= it <= 34_000
 type Height = Int where -3000 <= it <= 7000
