@@ -263,6 +263,26 @@ test "however it's heated, a round soon ends with each pure atom in a grain or b
     == chamber.field.atoms.count(atom => atom.kind == :pure)
 }
 
+type Wait = Int where 0 <= it <= 200
+
+test "until heat melts an atom, every atom is just where it would have been if left alone" (
+  mineral: Mineral,
+  rain_number: Int,
+  taps: [(Across, Depth, Wait); 4],
+) {
+  set_time_limit(120s)
+  var touched = Chamber(mineral, rain_number), alone = Chamber(mineral, rain_number)
+  for (x, depth, wait) in taps {
+    press = Point { x, y: Skyline(touched.field.atoms).height_at(x) - depth }
+    for tick in 0..100 + wait {
+      touched.tick(if tick < 2 { press } else { none })
+      alone.tick(none)
+      if touched.field.atoms.any(atom => atom.state == :molten) { return }
+      expect touched.field.atoms == alone.field.atoms
+    }
+  }
+}
+
 test "a round waits for an atom that's still loose, however late it is" {
   var chamber = ice_with_one_loose(seed_site(10, 5))
   chamber.ticks += 60 * ticks_per_second
