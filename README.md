@@ -31,7 +31,8 @@ or Escape pauses and M mutes.
 
 Ice, emerald and sapphire rain harder in turn, and the browser keeps your best score for each.
 Leaving the window pauses the round. A link such as `?mineral=ice&rain=7` brings the same drops in
-the same order, though each leans toward wherever your crystal is lower.
+the same order, though each leans toward wherever your crystal is lower. Until you melt something,
+they grow just the crystal that they would have grown without you.
 
 ## The rules that it keeps
 
@@ -43,8 +44,8 @@ return, and don't rule out a panic.
 
 A *hole* is an empty lattice site that's either *tight*, with an atom over it and at least four
 neighbors, or has no room in the row above, straight up or on either slant. So a gap at the wall is
-a hole, and a wide cavity counts along its ceiling and in its tight corners. A crack between two
-grains may have no such site, and then gets no ring. Neighbors are settled atoms within 1.3
+a hole, and a wide cavity counts along its ceiling and in its tight corners. A crack beside a
+crooked grain may have no such site, and then gets no ring. Neighbors are settled atoms within 1.3
 spacings. Sites of two grains that are within 0.8 of a spacing count as one hole. Settled atoms move
 only by heat, so a patch that's undermined doesn't fall.
 
@@ -61,7 +62,7 @@ crystal meets the lid from wall to wall, would it jump straight to the nearest.
 |-|-|-|
 | The score is the exact count of atoms in the largest connected grain. | The atoms that a slice counts are all different and joined by bonds, and no larger such set exists. During a round, the count is made afresh every sixth tick. | That the page shows that number, and keeps it as your record. |
 | The slice is colored by grain. | Each grain of a slice is connected and whole, and each settled pure atom is in exactly one. The first fifteen lesser grains get different shades. A later one differs from the earlier ones that it touches, unless they've taken all fifteen. | That the shades look different from each other and from the largest grain, and that each atom is painted in its grain's, which is read back for every atom in a grain of three slices. |
-| Heating moves atoms without creating or deleting any. | The number of atoms depends only on the mineral and the clock. A tick keeps every atom and its kind, and can't change the rain to come. Every atom stays inside the walls. | That a rain number always brings the same rain. |
+| Heating moves atoms without creating or deleting any. | The number of atoms depends only on the mineral and the clock. A tick keeps every atom and its kind, and can't change the list of drops to come. Every atom stays inside the walls. | That a rain number always brings the same rain, and that heat doesn't change how drops land until it has melted something. |
 | A pure atom is lost to the lid only by boiling. | On the tick that a pure atom leaves, it's above boiling heat. | That a long press does boil atoms, that impurities float out, and the tally and its sound. |
 | When a round ends, every pure atom is in a grain or has boiled away. | A round isn't over until every atom is settled or on the lid. The score, the atoms in other grains and those boiled away then add up to the number of pure atoms. | That it does end, within five seconds of the clock, that a walled-in atom travels to its site in small steps, and that the page shows those figures. |
 | Melted atoms don't sink into sound crystal. | A melted atom never moves down to a place within 0.8 of a spacing of a settled one. While it has any heat, it never moves from outside that distance to inside it. | That its steps are too short to cross a layer, and that one that's walled in comes out. |

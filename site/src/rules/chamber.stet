@@ -18,6 +18,10 @@ pub const seed_size: Int = seed_rows * row_length
 // How long the fingertip still works after the last drop is let go.
 const last_call: Int = 6 * ticks_per_second
 
+// Drops land by dice of their own. If warm atoms rolled those too, then a touch that melted nothing
+// would still change how every later drop lands.
+data Dice { landing: Rng, heat: Rng }
+
 pub type Chamber {
   pub readonly mineral: Mineral,
   pub readonly field: Field,
@@ -25,7 +29,7 @@ pub type Chamber {
   pub readonly tip: Fingertip = Fingertip {},
   pub readonly ticks: Size = 0,
   rain: List<Drop>,
-  rng: Rng,
+  dice: Dice,
 }
   claim @heats.size == @field.atoms.size and @rain.size == @mineral.drops
   // The number of atoms depends on the clock alone, so no heating adds or removes one.
@@ -52,7 +56,8 @@ pub fn Chamber.new(mineral: Mineral, rain_number: Int) -> Chamber {
   }
 
   rain = forecast(mineral, edit rng)
-  Chamber { mineral, field, heats: List.filled(seed_size, 0), rain, rng }
+  dice = Dice { landing: rng, heat: random.stream(rain_number, 1) }
+  Chamber { mineral, field, heats: List.filled(seed_size, 0), rain, dice }
 }
 
 pub fn Chamber.ticks_left(self) -> Size {
@@ -109,7 +114,7 @@ pub fn Chamber.tick(edit self, press: Point?) {
   skyline = Skyline(@field.atoms)
   @tip = @tip.next(if @ticks_left() > 0 { press } else { none })
   warm(edit @heats, @field, skyline, @tip)
-  move_atoms(edit @field, @heats, @rain, edit @rng)
+  move_atoms(edit @field, @heats, @rain, edit @dice)
 
   fallen = @field.atoms.size - seed_size
   @ticks += 1
@@ -148,7 +153,7 @@ fn warm(edit heats: List<Heat>, field: Field, skyline: Skyline, tip: Fingertip) 
   }
 }
 
-fn move_atoms(edit field: Field, heats: [Heat], rain: [Drop], edit rng: Rng) {
+fn move_atoms(edit field: Field, heats: [Heat], rain: [Drop], edit dice: Dice) {
   claim field.atoms.size == old field.atoms.size
   claim every id, before in old field.atoms { field.atoms[id].kind == before.kind }
   claim every id, before in old field.atoms {
@@ -180,6 +185,7 @@ fn move_atoms(edit field: Field, heats: [Heat], rain: [Drop], edit rng: Rng) {
     // An atom is untouched until its turn comes.
     invariant every later in id..field.atoms.size { field.atoms[later] == (old field.atoms)[later] }
 
+    edit rng = if field.atoms[id].state == :falling { dice.landing } else { dice.heat }
     move = next_move(field, id, heats[id], rain.get(id - seed_size), edit rng) else continue
     field.put(id, move.to, move.state)
   }

@@ -293,14 +293,14 @@ test "a round waits for an atom that's still loose, however late it is" {
 // others on its faces. Each call starts from the same dice.
 fn times_freed(bonds: Int, tilt: Tilt, heat: Heat) -> Int {
   middle = seed_site(5, 5)
-  var field = Field(), rng = random.new(1), freed = 0
+  var field = Field(), dice = Dice { landing: random.new(2), heat: random.new(1) }, freed = 0
   for step in [Point {}] + steps(tilt)[..bonds] {
     field.add(Atom { at: middle.plus(step), state: :settled(tilt) })
   }
 
   heats: List<Heat> = List.filled_by(field.atoms.size, id => if id == 0 { heat } else { 0 })
   for _ in 0..2000 {
-    move_atoms(edit field, heats, [], edit rng)
+    move_atoms(edit field, heats, [], edit dice)
     if field.atoms[0].is_settled() { continue }
     freed += 1
     field.put(0, middle, :settled(tilt))
