@@ -48,3 +48,24 @@ test "the chamber has the keys again after a pause by the button" {
   tab.click("Resume")
   expect tab.is_focused(css("canvas"))
 }
+
+test "a round stays paused while Escape is held" {
+  tab = started()
+  tab.key_down("escape")
+  tab.key_repeat("escape")
+  expect tab.is_visible("Paused")
+}
+
+test "Space that's still held as the round ends doesn't scroll the slice out of sight" {
+  set_time_limit(120s)
+  tab = started()
+  tab.resize(700, 640)
+  wait(65s)
+  tab.key_down("space")
+  wait(6s)
+  expect tab.is_visible("Grow another")
+  before = tab.bounding_box(css("canvas"))
+  for _ in 0..3 { tab.key_repeat("space") }
+  wait(1s)
+  expect tab.bounding_box(css("canvas")) == before
+}
