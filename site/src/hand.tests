@@ -56,6 +56,31 @@ test "a round stays paused while Escape is held" {
   expect tab.is_visible("Paused")
 }
 
+fn setting_of(tab: BrowserTab) -> (Bool, Bool, Text?) {
+  sound = tab.attribute(css("header button"), "aria-pressed")
+  (tab.is_visible("Paused"), tab.is_visible("Start the rain"), sound)
+}
+
+test "wherever the focus is, a key's repeats don't pause, resume, start or mute anything" {
+  set_time_limit(120s)
+  control = each("The chamber", "Sound", "Pause", "Resume", "Give up")
+  tab = started()
+  for key in ["escape", "enter", "space", "p", "m"] {
+    if tab.is_visible("Start the rain") { tab.click("Start the rain") }
+    if tab.is_visible("Paused") { tab.click("Resume") }
+    if control is "Resume" | "Give up" { tab.click("Pause") }
+    tab.focus(control)
+    tab.key_down(key)
+    pressed_once = setting_of(tab)
+    for _ in 0..2 {
+      tab.key_repeat(key)
+      expect setting_of(tab) == pressed_once
+    }
+
+    tab.key_up(key)
+  }
+}
+
 test "Space that's still held as the round ends doesn't scroll the slice out of sight" {
   set_time_limit(120s)
   tab = started()
