@@ -3,6 +3,7 @@
 import widgets/shortcuts { Command }
 import widgets/toasts
 import ./game
+import ./hand
 import ./menu { Menu }
 import ./readout { Readout }
 import ./sound { SoundButton }
@@ -20,6 +21,7 @@ const commands: List<Command<Shortcut>> = [
 var listener = shortcuts.Listener()
 
 fn hear_key(event: KeyEvent) {
+  if event.repeat { return hand.stifle_repeat(event) }
   shortcut = @listener.press(event, commands) else return
   match shortcut {
     :pause => game.pause()

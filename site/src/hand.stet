@@ -46,6 +46,12 @@ pub fn key_down(event: KeyEvent) {
 
 pub fn key_up(event: KeyEvent) { @held_keys.swap_remove(event.key) }
 
+// A held key repeats into whatever has the focus by then, such as the dialog that it has just
+// opened. These ones mustn't close, press or scroll anything there.
+pub fn stifle_repeat(event: KeyEvent) {
+  if event.repeat and event.key is "Escape" | "Enter" | " " { event.prevent_default() }
+}
+
 // A key that's let go while something else has the focus is never reported.
 pub fn release_keys() { @held_keys = Set<Text>() }
 

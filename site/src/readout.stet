@@ -2,6 +2,7 @@
 import icons { Icon }
 import widgets/dialog
 import ./game
+import ./hand
 
 pub view Readout() {
   live flaws = game.round.survey.flaws
@@ -31,7 +32,11 @@ pub view Readout() {
     </p>
   </section>
   if game.phase == :paused {
-    <dialog.Dialog aria-label="Paused" on.close={game.resume()}>
+    <dialog.Dialog
+      aria-label="Paused"
+      on.close={game.resume()}
+      on.keydown={hand.stifle_repeat(event)}
+    >
       <h2>"Paused"</h2>
       <p>"The rain will wait."</p>
       <footer class="row">
