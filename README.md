@@ -63,9 +63,9 @@ crystal meets the lid from wall to wall, would it jump straight to the nearest.
 | The score is the exact count of atoms in the largest connected grain. | The atoms that a slice counts are all different and joined by bonds, and no larger such set exists. During a round, the count is made afresh every sixth tick. | That the page shows that number, and keeps it as your record. |
 | The slice is colored by grain. | Each grain of a slice is connected and whole, and each settled pure atom is in exactly one. The first fifteen lesser grains get different shades. A later one differs from the earlier ones that it touches, unless they've taken all fifteen. | That the shades look different from each other and from the largest grain, and that each atom is painted in its grain's, which is read back for every atom in a grain of three slices. |
 | Heating moves atoms without creating or deleting any. | The number of atoms depends only on the mineral and the clock. A tick keeps every atom and its kind, and can't change the list of drops to come. Every atom stays inside the walls. | That a rain number always brings the same rain, and that heat doesn't change how drops land until it has melted something. |
-| A pure atom is lost to the lid only by boiling. | On the tick that a pure atom leaves, it's above boiling heat. | That a long press does boil atoms, that impurities float out, and the tally and its sound. |
+| A pure atom is lost to the lid only by boiling. | On the tick that a pure atom leaves, it's above boiling heat. No atom that has left comes back. | That a long press does boil atoms, that impurities float out, and the tally and its sound. |
 | When a round ends, every pure atom is in a grain or has boiled away. | A round isn't over until every atom is settled or on the lid. The score, the atoms in other grains and those boiled away then add up to the number of pure atoms. | That it does end, within five seconds of the clock, that a walled-in atom travels to its site in small steps, and that the page shows those figures. |
-| Melted atoms don't sink into sound crystal. | A melted atom never moves down to a place within 0.8 of a spacing of a settled one. While it has any heat, it never moves from outside that distance to inside it. | That its steps are too short to cross a layer, and that one that's walled in comes out. |
+| Melted atoms don't sink into sound crystal. | A melted atom never moves down to a place within 0.8 of a spacing of a settled one. While it has any heat, it never moves from outside that distance to inside it. It settles within 1.8 spacings, unless the search for a site to travel to finds none. | That its steps are too short to cross a layer, that search, and that one that's walled in comes out. |
 | An atom with more bonds is never easier to shake loose. | Given the same dice, if a settled atom moves then so does any that's as hot and has no more bonds. The bonds counted are exactly the ones that it has when its turn comes, and each of the six raises the heat that it can stand. A tick gives every atom one turn at its own heat, and makes just those moves. That heat depends only on its last heat, its place, its depth and the fingertip. | That the dice are fair to every atom, and the odds themselves, which are measured for each number of bonds. How much heat reaches each place. |
 | Flaws are identified from each atom's actual neighbors. | The search for neighbors finds every atom in reach, once, and no others. The mismatched atoms are exactly the pure ones that touch a pure one without bonding, and the impurities exactly the settled ones. The holes listed are just those defined above, and none is listed twice. | That the definition gives a ring to every cavity that's sealed in one grain, or between the seed's lattice and a wall. Drawing each flaw in its place, and the tallies on the page. |
 
@@ -77,6 +77,7 @@ These are proved too:
   warms or changes.
 - An atom only warms under the press, and above the buried depth. Depth is measured from the highest
   settled atom in its column, though where the columns lie is only tested.
+- The fingertip gives no heat once the clock has run out.
 - A slice is graded perfect just if it has no flaws and every pure atom is in the largest grain.
 
 The rest is only tested: where atoms settle, that flaws spread upward, that a dab mends each kind,

@@ -111,6 +111,13 @@ pub fn Chamber.tick(edit self, press: Point?) {
     }
   }
 
+  // An atom that has left never comes back, and the fingertip stops working with the clock.
+  claim every id, before in old @field.atoms {
+    if before.has_departed() { @field.atoms[id].has_departed() }
+  }
+
+  claim if (old self).ticks_left() == 0 { @tip.at is none }
+
   skyline = Skyline(@field.atoms)
   @tip = @tip.next(if @ticks_left() > 0 { press } else { none })
   warm(edit @heats, @field, skyline, @tip)
@@ -170,6 +177,10 @@ fn move_atoms(edit field: Field, heats: [Heat], rain: [Drop], edit dice: Dice) {
 
   claim every id, before in old field.atoms {
     if before.at.is_inside() { field.atoms[id].at.is_inside() }
+  }
+
+  claim every id, before in old field.atoms {
+    if before.has_departed() { field.atoms[id].has_departed() }
   }
 
   // Each atom has one turn, at its own heat, and the moves that are made are just those proposed.

@@ -15,6 +15,7 @@ pub data Site { at: Point, tilt: Tilt, bonds: Size }
 // The empty sites within reach that continue some lattice.
 pub fn open_sites(field: Field, from: Point, reach: Size) -> List<Site> {
   claim every site in result { site.at.is_inside() and field.has_room(site.at) }
+  claim every site in result { from.lies_within(reach, site.at) }
 
   var sites = List<Site>()
   for id in field.near(from, reach + spacing + 2) {
