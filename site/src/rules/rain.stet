@@ -1,4 +1,5 @@
-// The rain for one round. It's all drawn in advance, so nothing that the player does can change it.
+// The rain for one round. The drops are drawn in advance, so nothing that the player does can
+// change them. Only whether one lands askew on a flaw is rolled later.
 import random { Rng }
 import ./atom { Kind }
 import ./geometry { Tilt, side, spacing }
