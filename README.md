@@ -12,26 +12,6 @@ It's written in Stet, whose pages are experimental. This one has only been tried
     stet prove
     stet release        # writes the site to site/dist
 
-## Open questions for the owner
-
-The spec doesn't settle these. Each says what the game does today, and what it could do instead.
-
-1. **Should every hole turn the atoms above it?** Only tight ones do, so a gap at the wall costs the
-   perfect grade but starts no crooked patch. If all did, the game would be harder, and rains that
-   have been shared as links would grow different crystals.
-2. **Should a drop's luck be fixed in advance?** Whether it lands askew on a flaw is rolled as it
-   lands, so melting something can deal the later drops different luck. That's then part of the
-   comparison with "Left alone". Drawing it with the rain would change every shared rain too.
-3. **Should an undermined patch fall?** It stays put, and about three in ten of the autopilot's
-   slices have atoms that touch nothing joined to the floor, sometimes fifty of them.
-4. **Should a cold drop ever go through the solid?** One with no uncovered site close by takes any
-   within four spacings. In about one untouched round in thirty, that fills a hole more than 1.8
-   spacings down. It could travel to a site on the surface, as a melted atom does.
-5. **Should giving up keep the rain?** It brings a new one, even if a friend's link is still in the
-   address bar, so a second try at their rain takes a reload.
-6. **Are fifteen shades enough?** Rounds have had up to twenty lesser grains. In about one in 300,
-   two that don't touch but are within 1.75 spacings share a shade.
-
 ## How to play
 
 Press and hold on a flaw, with a mouse or a finger. On a keyboard, the arrows move, Space warms, P
@@ -70,7 +50,12 @@ spacings. Sites of two grains that are within 0.8 of a spacing count as one hole
 only by heat, so a patch that's undermined doesn't fall.
 
 In the slice, the largest grain has the mineral's color, and the others have one of fifteen shades:
-five hues, each also paler and darker.
+five hues, each also paler and darker. A slice with more grains than that uses some shades twice,
+now and then for two that are close without touching.
+
+Only impurities and tight holes turn the atoms above them, so a loose gap at the wall costs the
+perfect grade but starts no crooked patch. Whether a drop lands askew on a flaw is rolled as it
+lands, so melting something can deal the later drops different luck from those in "Left alone".
 
 Melted atoms stay in their pool or on the surface, and don't sink into sound crystal, though one can
 roll into a hole within 1.8 spacings. If the crystal closes around one, or it cools with no site in
