@@ -44,10 +44,16 @@ return, and don't rule out a panic.
 
 A *hole* is an empty lattice site that's either *tight*, with an atom over it and at least four
 neighbors, or has no room in the row above, straight up or on either slant. So a gap at the wall is
-a hole, and a wide cavity counts along its ceiling and in its tight corners. A crack beside a
-crooked grain may have no such site, and then gets no ring. Neighbors are settled atoms within 1.3
-spacings. Sites of two grains that are within 0.8 of a spacing count as one hole. Settled atoms move
-only by heat, so a patch that's undermined doesn't fall.
+a hole. Neighbors are settled atoms within 1.3 spacings. Sites of two grains that are within 0.8 of
+a spacing count as one hole.
+
+A cavity is only sure of a ring if it's sealed inside one grain, or between the seed's lattice and a
+wall. One that lies between different grains, or between a crooked grain and a wall, may have none,
+even if it has room for several atoms. Its ceiling needn't line up with any site, so each site in it
+can have some room above and fewer than four neighbors. Ice with rain 35, left alone, has such a
+cavity 12.4 spacings from the left wall and 11.8 up.
+
+Settled atoms move only by heat, so a patch that's undermined doesn't fall.
 
 In the slice, the largest grain has the mineral's color, and the others have one of fifteen shades:
 five hues, each also paler and darker. A slice with more grains than that uses some shades twice,

@@ -221,6 +221,22 @@ test "ice with rain 41, left alone, has 380 of its 676 pure atoms in one grain" 
   expect (survey.flaws.impurities.size, survey.flaws.holes.size) == (14, 42)
 }
 
+test "emerald with rain 5, left alone, has 341 of its 705 pure atoms in one grain" {
+  survey = Slice(left_alone(:emerald, 5)).survey
+  expect (survey.score(), survey.pure_atoms, survey.boiled) == (341, 705, 0)
+  expect (survey.flaws.impurities.size, survey.flaws.holes.size) == (15, 56)
+}
+
+// README.md gives this as the limit of what a hole is.
+test "a cavity between crooked grains can have room for three atoms, and no ring" {
+  (field, middle) = (left_alone(:ice, 35).field, Point { x: 12_400, y: 11_800 })
+  for (x, y) in [(11_900, 11_200), (13_000, 11_200), (12_600, 12_150)] {
+    expect field.has_room(Point { x, y })
+  }
+
+  expect not find_flaws(field).holes.any(hole => hole.is_within(2 * spacing, middle))
+}
+
 type Depth = Int where -1000 <= it <= 6000
 type Across = Int where 0 <= it <= side
 
