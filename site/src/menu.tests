@@ -40,3 +40,16 @@ test "a round that's given up sets no record" {
   tab.click("Give up")
   expect tab.texts(css(".mineral small")) == ["A drizzle", "A steady rain", "A downpour"]
 }
+
+test "giving up a round of a friend's rain keeps that rain" {
+  set_time_limit(120s)
+  tab = started("/?mineral=ice&rain=41")
+  wait(5s)
+  tab.click("Pause")
+  tab.click("Give up")
+  tab.click("Start the rain")
+  wait(70s)
+  expect number_in(tab, css("#score")) == 380
+  tab.click("Challenge a friend")
+  expect tab.copied() is some(link) and link.ends_with("/?mineral=ice&rain=41")
+}
