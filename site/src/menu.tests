@@ -1,4 +1,4 @@
-import test_tabs { css, open_tab, role, wait }
+import test_tabs { BrowserTab, css, open_tab, role, wait }
 import ./playing { number_in, started, untouched_slice }
 
 with test_tabs
@@ -48,8 +48,53 @@ test "giving up a round of a friend's rain keeps that rain" {
   tab.click("Pause")
   tab.click("Give up")
   tab.click("Start the rain")
-  wait(70s)
+  expect link_at_the_end(tab).ends_with("/?mineral=ice&rain=41")
   expect number_in(tab, css("#score")) == 380
+}
+
+fn named_rain(tab: BrowserTab) -> List<Text> { tab.texts(css("#linked-rain b")) }
+
+test "the menu names the rain of a link, and no other" {
+  expect named_rain(open_tab("/?mineral=ice&rain=41")) == ["Rain 41"]
+  for address in ["/", "/?mineral=ice", "/?rain=", "/?rain=4x1", "/?rain=99999999999999999999"] {
+    expect named_rain(open_tab(address)).is_empty()
+  }
+}
+
+// Each route is the buttons that are pressed during and after a round of the link's rain.
+test "by every way back to the menu, it names the link's rain just if that's the one it starts" {
+  set_time_limit(240s)
+  (route, keeps_it) = each(
+    ("Give up", true),
+    ("Give up,Start the rain,Give up,Emerald", true),
+    ("Same rain again,Give up", true),
+    ("Grow another,Give up", false),
+    ("Choose another mineral", false),
+    ("Choose another mineral,Start the rain,Give up", false),
+  )
+  tab = started("/?mineral=ice&rain=41")
+  for button in route.split(',') {
+    if button is "Same rain again" | "Grow another" | "Choose another mineral" { wait(70s) }
+    if button == "Give up" { tab.click("Pause") }
+    tab.click(button)
+  }
+
+  named = named_rain(tab)
+  tab.click("Play")
+  expect link_at_the_end(tab).ends_with("&rain=41") == keeps_it
+  expect if keeps_it { named == ["Rain 41"] } else { named.is_empty() }
+}
+
+test "giving up any other round brings a new rain" {
+  set_time_limit(120s)
+  tab = started("/")
+  first = link_at_the_end(tab)
+  for button in ["Same rain again", "Pause", "Give up", "Start the rain"] { tab.click(button) }
+  expect link_at_the_end(tab) != first
+}
+
+fn link_at_the_end(tab: BrowserTab) -> Text {
+  wait(70s)
   tab.click("Challenge a friend")
-  expect tab.copied() is some(link) and link.ends_with("/?mineral=ice&rain=41")
+  tab.copied() else panic("no link was copied")
 }
