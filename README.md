@@ -34,6 +34,10 @@ Leaving the window pauses the round. A link such as `?mineral=ice&rain=7` brings
 the same order, though each leans toward wherever your crystal is lower. Until you melt something,
 they grow just the crystal that they would have grown without you.
 
+The menu names a link's rain whenever that's the one it will start, whichever mineral you pick.
+Giving up a round of that rain keeps it for another try. Giving up any other round, "Grow another"
+and "Choose another mineral" bring a new rain.
+
 ## The rules that it keeps
 
 Two atoms are *bonded* if both are pure and settled, they're turned the same way, and they meet

@@ -29,7 +29,10 @@ pub var phase = Phase.menu
 
 // A link can name the mineral and the rain, so that two people can try the same round.
 pub var mineral = Mineral.from_name(router.query("mineral") else "") else Mineral.ice
-pub var rain_number = router.query("rain")?.to_int() else random_rain()
+var linked_rain: Int? = router.query("rain")?.to_int()
+pub var rain_number = @linked_rain else random_rain()
+
+pub live is_linked_rain = @linked_rain == @rain_number
 
 pub var round = Round(:ice, 0)
 
@@ -66,8 +69,11 @@ pub fn resume() {
   @phase = :playing
 }
 
-pub fn quit() {
-  @rain_number = random_rain()
+// A friend's rain is kept for another try, so that the two scores are still of the same round.
+pub fn give_up() { open_menu(if @is_linked_rain { @rain_number } else { random_rain() }) }
+
+pub fn open_menu(next_rain: Int) {
+  @rain_number = next_rain
   @outcome = none
   @phase = :menu
 }

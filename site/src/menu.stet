@@ -20,6 +20,9 @@ pub view Menu() {
       <legend class="sr-only">"Mineral"</legend>
       for mineral in Mineral.all { <Choice mineral={mineral}/> }
     </fieldset>
+    if game.is_linked_rain {
+      <p id="linked-rain"><b>"Rain {game.rain_number}"</b> ", from the link that you opened."</p>
+    }
     <button class="primary start" autofocus on.click={game.start(game.rain_number)}>
       "Start the rain"
     </button>

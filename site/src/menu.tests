@@ -73,6 +73,9 @@ test "by every way back to the menu, it names the link's rain just if that's the
     ("Choose another mineral,Start the rain,Give up", false),
   )
   tab = started("/?mineral=ice&rain=41")
+
+  // A small canvas is quicker to draw.
+  tab.resize(360, 640)
   for button in route.split(',') {
     if button is "Same rain again" | "Grow another" | "Choose another mineral" { wait(70s) }
     if button == "Give up" { tab.click("Pause") }

@@ -41,7 +41,7 @@ pub view Readout() {
       <p>"The rain will wait."</p>
       <footer class="row">
         <button class="primary" autofocus on.click={game.resume()}>"Resume"</button>
-        <button on.click={game.quit()}>"Give up"</button>
+        <button on.click={game.give_up()}>"Give up"</button>
       </footer>
     </dialog.Dialog>
   }
