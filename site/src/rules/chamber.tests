@@ -335,3 +335,29 @@ test "each bond from none to six makes an atom come loose less often" {
     expect bonds == 0 or freed == 0 or freed < times_freed(bonds - 1, tilt, heat)
   }
 }
+
+test "a cold drop doesn't jump through the solid to fill a covered hole" {
+  var chamber = Chamber(:ice, 30)
+  for until in [178, 200] {
+    while chamber.ticks < until { chamber.tick(none) }
+    expect find_flaws(chamber.field).holes.has(Point { x: 22_000, y: 3098 })
+  }
+}
+
+fn expect_no_jump_and_no_loss(mineral: Mineral, rain_number: Int) {
+  var chamber = Chamber(mineral, rain_number)
+  while chamber.ticks_left() > 0 {
+    before = copy chamber.field.atoms
+    chamber.tick(none)
+    for id, was in before { expect was.at.is_within(1800, chamber.field.atoms[id].at) }
+  }
+
+  expect chamber.field.atoms.all(atom => atom.is_settled())
+}
+
+test "in rains whose drops once jumped, no atom goes over 1.8 spacings in a tick, or to the lid" {
+  set_time_limit(120s)
+  (mineral, rain_number) =
+    each((Mineral.ice, 30), (Mineral.sapphire, 6), (Mineral.sapphire, 24), (Mineral.sapphire, 47))
+  expect_no_jump_and_no_loss(mineral, rain_number)
+}
