@@ -70,7 +70,9 @@ pub fn resume() {
 }
 
 // A friend's rain is kept for another try, so that the two scores are still of the same round.
-pub fn give_up() { open_menu(if @is_linked_rain { @rain_number } else { random_rain() }) }
+pub fn give_up() {
+  open_menu(if @is_linked_rain { @rain_number } else { random_rain() })
+}
 
 pub fn open_menu(next_rain: Int) {
   @rain_number = next_rain

@@ -35,7 +35,9 @@ pub view Verdict(outcome: Outcome) {
       <button class="ghost" on.click={await keepsakes.copy_link(game.mineral, game.rain_number)}>
         <Icon name={icons.link}/>"Challenge a friend"
       </button>
-      <button class="ghost whole" on.click={game.open_menu(game.random_rain())}>"Choose another mineral"</button>
+      <button class="ghost whole" on.click={game.open_menu(game.random_rain())}>
+        "Choose another mineral"
+      </button>
     </div>
   </section>
 }
