@@ -361,3 +361,11 @@ test "in rains whose drops once jumped, no atom goes over 1.8 spacings in a tick
     each((Mineral.ice, 30), (Mineral.sapphire, 6), (Mineral.sapphire, 24), (Mineral.sapphire, 47))
   expect_no_jump_and_no_loss(mineral, rain_number)
 }
+
+test "in any untouched rain, no atom jumps, and every one has settled when the clock ends" (
+  mineral: Mineral,
+  rain_number: Int,
+) {
+  set_time_limit(120s)
+  expect_no_jump_and_no_loss(mineral, rain_number)
+}

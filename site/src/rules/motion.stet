@@ -54,9 +54,15 @@ pub fn next_move(field: Field, id: Size, heat: Heat, drop: Drop?, edit rng: Rng)
     move.to.y >= this.at.y and (heat == 0 or not field.has_room(this.at))
   }
 
-  // Nor does it jump through the solid as it settles, unless there's no site that it can travel to.
-  claim if this.state == :molten and result is some(move) and move.state is :settled(_) {
+  // No atom jumps through the solid as it settles, unless there's no site that it can travel to.
+  claim if result is some(move) and move.state is :settled(_) {
     this.at.lies_within(1800, move.to) or nearest_reachable_site(field, this.at) is none
+  }
+
+  // Only heat melts an atom, and only a melted one leaves for the lid.
+  claim if this.state != :molten and result is some(move) {
+    (move.state != :molten or heat >= 100)
+      and (move.state is not (:rising | :caught) or this.has_departed())
   }
 
   atom = field.atoms[id]
