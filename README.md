@@ -73,6 +73,10 @@ reach, you see it travel to the nearest site, on the surface if need be. It may 
 through the solid, but never down. Only if every site were roofed over and below it, as when a
 crystal meets the lid from wall to wall, would it jump straight to the nearest.
 
+A cold drop settles within 1.8 spacings of where it is, in a covered site only if it has no other.
+With no site that close, you see it travel as a cold melted atom does. It's still a drop on the way,
+so it can land askew, and an impurity stays in unless you warm it.
+
 | Rule | Proved | Only tested |
 |-|-|-|
 | The score is the exact count of atoms in the largest connected grain. | The atoms that a slice counts are all different and joined by bonds, and no larger such set exists. During a round, the count is made afresh every sixth tick. | That the page shows that number, and keeps it as your record. |

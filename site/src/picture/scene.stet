@@ -147,7 +147,7 @@ fn draw_loose(
   }
 
   pen.global_alpha = 1
-  if atom.state == :falling and atom.kind == :pure {
+  if atom.is_drop() and atom.kind == :pure {
     tumble = (id * 7 + chamber.ticks) % 20 * 3
     stamps.stamp(pen, :gem(color, tumble), spot, 0.72)
   } else {

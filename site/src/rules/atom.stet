@@ -6,6 +6,8 @@ pub type Kind = pure | impurity
 pub type State =
   // It's on its way down, and is cold.
   | falling
+  // It came down with no site in reach, and is making its way to one, still cold.
+  | traveling
   // It has been shaken loose, and is jostling for a new site.
   | molten
   // It's part of the solid, and doesn't move.
@@ -22,7 +24,10 @@ pub const touching_distance: Int = spacing * 13 / 10
 
 pub fn Atom.is_settled(self) -> Bool { @state is :settled(_) }
 
-pub fn Atom.is_moving(self) -> Bool { @state is :falling | :molten | :rising }
+pub fn Atom.is_moving(self) -> Bool { @is_drop() or @state is :molten | :rising }
+
+// Whether it's rain that has neither settled nor melted yet.
+pub fn Atom.is_drop(self) -> Bool { @state is :falling | :traveling }
 
 // Whether it has left for the lid, and is lost to the crystal.
 pub fn Atom.has_departed(self) -> Bool { @state is :rising | :caught }

@@ -196,7 +196,7 @@ fn move_atoms(edit field: Field, heats: [Heat], rain: [Drop], edit dice: Dice) {
     // An atom is untouched until its turn comes.
     invariant every later in id..field.atoms.size { field.atoms[later] == (old field.atoms)[later] }
 
-    edit rng = if field.atoms[id].state == :falling { dice.landing } else { dice.heat }
+    edit rng = if field.atoms[id].is_drop() { dice.landing } else { dice.heat }
     move = next_move(field, id, heats[id], rain.get(id - seed_size), edit rng) else continue
     field.put(id, move.to, move.state)
   }

@@ -301,6 +301,7 @@ test "until heat melts an atom, every atom is just where it would have been if l
 
 test "a round waits for an atom that's still loose, however late it is" {
   var chamber = ice_with_one_loose(seed_site(10, 5))
+  chamber.field.put(689, seed_site(10, 5), each(atom.State.molten, atom.State.traveling))
   chamber.ticks += 60 * ticks_per_second
   expect not chamber.is_finished()
 }
@@ -368,4 +369,22 @@ test "in any untouched rain, no atom jumps, and every one has settled when the c
 ) {
   set_time_limit(120s)
   expect_no_jump_and_no_loss(mineral, rain_number)
+}
+
+test "a tap that melts nothing changes nothing, even on a drop that's traveling" {
+  set_time_limit(120s)
+  (mineral, rain_number) = each((Mineral.ice, 30), (Mineral.sapphire, 6), (Mineral.sapphire, 47))
+  var chamber = Chamber(mineral, rain_number), taps = 0
+  while not chamber.is_finished() {
+    press = if taps < 2 {
+      chamber.field.atoms.first_where(atom => atom.state == :traveling)?.at
+    } else {
+      none
+    }
+
+    if press is not none { taps += 1 }
+    chamber.tick(press)
+  }
+
+  expect taps > 0 and chamber.field.atoms == left_alone(mineral, rain_number).field.atoms
 }

@@ -20,9 +20,6 @@ const seeking_speed = 90
 // A drop that has been warmed this much lands gently, whatever its temper.
 const gentle_heat = 100
 
-// How far a cold drop goes for a site when there's none within its rolling reach.
-const last_reach: Int = 4 * spacing
-
 // The percentage of cold atoms that land askew on a strained site.
 const strained_twists = 22
 
@@ -54,6 +51,11 @@ pub fn next_move(field: Field, id: Size, heat: Heat, drop: Drop?, edit rng: Rng)
     move.to.y >= this.at.y and (heat == 0 or not field.has_room(this.at))
   }
 
+  // Nor does a drop go down into the solid on its way to a site.
+  claim if result is some(move) and move.state == :traveling {
+    move.to.y >= this.at.y or field.has_room(move.to)
+  }
+
   // No atom jumps through the solid as it settles, unless there's no site that it can travel to.
   claim if result is some(move) and move.state is :settled(_) {
     this.at.lies_within(1800, move.to) or nearest_reachable_site(field, this.at) is none
@@ -68,6 +70,7 @@ pub fn next_move(field: Field, id: Size, heat: Heat, drop: Drop?, edit rng: Rng)
   atom = field.atoms[id]
   match atom.state {
     :falling => fall(field, atom.at, heat, try drop, edit rng)
+    :traveling => land(field, atom.at, heat, try drop, edit rng)
     :settled(_) => shake(field, id, heat, edit rng)
     :molten => jostle(field, atom, heat, edit rng)
     :rising => rise(atom.at, edit rng)
@@ -109,8 +112,13 @@ fn fall(field: Field, from: Point, heat: Heat, drop: Drop, edit rng: Rng) -> Mov
     return Move { to: Point { ..from, y: from.y - falling_speed }.kept_inside(), state: :falling }
   }
 
+  land(field, from, heat, drop, edit rng)
+}
+
+// A cold drop rolls into a site, or else travels until it has one in reach.
+fn land(field: Field, from: Point, heat: Heat, drop: Drop, edit rng: Rng) -> Move {
   if heat >= gentle_heat { return Move { to: from, state: :molten } }
-  site = landing_site(field, from, drop) else return Move { to: from, state: :molten }
+  site = landing_site(field, from, drop) else return seek_room(field, from, :traveling)
   is_askew =
     drop.temper == :twisted or (rng.below(100) < strained_twists and is_strained(field, site.at))
   settle_at(if is_askew and site.tilt == 0 { Site { ..site, tilt: drop.tilt } } else { site })
@@ -119,7 +127,7 @@ fn fall(field: Field, from: Point, heat: Heat, drop: Drop, edit rng: Rng) -> Mov
 fn landing_site(field: Field, from: Point, drop: Drop) -> Site? {
   sites = open_sites(field, from, rolling_reach)
   if drop.temper == :hasty and hasty_site(sites) is some(site) { return site }
-  cold_site(field, from, sites) else warm_site(from, open_sites(field, from, last_reach))
+  cold_site(field, from, sites) else warm_site(from, sites)
 }
 
 fn shake(field: Field, id: Size, heat: Heat, edit rng: Rng) -> Move? {
@@ -139,7 +147,7 @@ fn jostle(field: Field, atom: Atom, heat: Heat, edit rng: Rng) -> Move {
   if is_trying and try_settling(field, atom.at, heat) is some(move) { return move }
 
   // It has stopped trembling, or the crystal has closed around it.
-  if heat == 0 or not field.has_room(atom.at) { return seek_room(field, atom.at) }
+  if heat == 0 or not field.has_room(atom.at) { return seek_room(field, atom.at, :molten) }
 
   tremble = 20 + heat / 8
   drift = Point {
@@ -161,8 +169,9 @@ fn try_settling(field: Field, from: Point, heat: Heat) -> Move? {
 }
 
 // One step toward the nearest site, which may lead up or across through the solid, but never down.
-fn seek_room(field: Field, from: Point) -> Move {
-  goal = nearest_reachable_site(field, from) else return slip_under(field, from)
+// The atom is in this state until it settles.
+fn seek_room(field: Field, from: Point, state: State) -> Move {
+  goal = nearest_reachable_site(field, from) else return slip_under(field, from, state)
   way = goal.at.minus(from)
   to = from.plus(Point {
     x: way.x.clamp(-seeking_speed, seeking_speed),
@@ -170,14 +179,14 @@ fn seek_room(field: Field, from: Point) -> Move {
   })
 
   is_sinking = to.y < from.y and not field.has_room(to)
-  Move { to: if is_sinking { Point { ..to, y: from.y } } else { to }, state: :molten }
+  Move { to: if is_sinking { Point { ..to, y: from.y } } else { to }, state }
 }
 
 // If the crystal has met the lid from wall to wall, then every site is under it. The atom takes one
 // at once, since it must settle somewhere.
-fn slip_under(field: Field, from: Point) -> Move {
+fn slip_under(field: Field, from: Point, state: State) -> Move {
   site = open_sites(field, from, longest_reach).min_by(site => from.squared_distance(site.at))
-  settle_at(site else return Move { to: from, state: :molten })
+  settle_at(site else return Move { to: from, state })
 }
 
 // The push from the atoms that a molten one overlaps.

@@ -70,20 +70,46 @@ test "the dice free an atom about as often as its odds say" {
   expect (freed - 10 * odds).abs() < 150
 }
 
+const heap = """
+   . . . . . ~
+  . x x x x x x x x x x
+   . x x x x x x x x x
+  . x x x x x x x x x x
+   . x x x x x x x x x
+  o o o o o o o o o o o o o o
+  """
+
 test "a cold atom with no site near it goes round a heap of impurities, and down to the crystal" {
-  heap = """
-     . . . . . ~
-    . x x x x x x x x x x
-     . x x x x x x x x x
-    . x x x x x x x x x x
-     . x x x x x x x x x
-    o o o o o o o o o o o o o o
-    """
   field = sketch(heap)
   id = field.atoms.size - 1
 
   // The site by the wall is nearer, but the heap hangs over it.
   expect at_rest(field, id, 0) == Atom { at: seed_site(11, 1), state: :settled(0) }
+}
+
+test "a drop of either kind goes round that heap in small steps, and settles without melting" {
+  (kind, heat) = (each(atom.Kind.all), each(0, gentle_heat - 1))
+  drop = Drop { kind, temper: :twisted, aims: (500, 500), tilt: 25 }
+  var field = sketch(heap.replace("~", ".")), rng = random.new(5), ticks_on_the_way = 0
+  id = field.atoms.size
+  field.add(Atom { kind, at: seed_site(5, 7), state: :falling })
+  for _ in 0..200 {
+    from = field.atoms[id].at
+    move = next_move(field, id, heat, drop, edit rng) else break
+    expect from.is_within(if move.state is :settled(_) { 1800 } else { 190 }, move.to)
+    expect move.state != :molten and (move.to.y >= from.y or field.has_room(move.to))
+    if move.state == :traveling { ticks_on_the_way += 1 }
+    field.put(id, move.to, move.state)
+  }
+
+  expect ticks_on_the_way > 30 and field.atoms[id].state == :settled(25)
+}
+
+test "heat floats out an impurity that's traveling" {
+  drop = Drop { kind: :impurity, temper: :careful, aims: (500, 500), tilt: 25 }
+  var field = sketch(heap.replace("~", "."))
+  field.add(Atom { kind: :impurity, at: seed_site(5, 5), state: :traveling })
+  expect at_rest(field, field.atoms.size - 1, gentle_heat, drop: drop).state == :caught
 }
 
 test "a cold atom settles even if the crystal has met the lid from wall to wall" {
