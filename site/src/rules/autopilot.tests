@@ -1,6 +1,8 @@
 // These check the game's balance: that care pays, and that idling and scrubbing don't.
 import ./grains { largest_grain }
 import ./minerals { Mineral }
+import ./sketches { afloat }
+import ./slice { Slice }
 
 type Style = idle | careful | scrubbing
 
@@ -63,4 +65,26 @@ test "careful play loses only atoms that are boiling, and ends with nothing loos
   }
 
   expect not chamber.field.atoms.any(atom => atom.is_moving())
+}
+
+// Plays until the round ends, or the clock has been out for five seconds.
+fn played(mineral: Mineral, rain_number: Int) -> Chamber {
+  var chamber = Chamber(mineral, rain_number), pilot = Autopilot()
+  for _ in 0..chamber.ticks_left() + 5 * 60 {
+    if not chamber.is_finished() { chamber.tick(pilot.steer(chamber)) }
+  }
+
+  chamber
+}
+
+test "careful play ends on time, and leaves no crooked piece in the air" {
+  set_time_limit(120s)
+  chamber = played(each(Mineral.all), each(100..=111))
+  expect chamber.is_finished()
+  expect afloat(chamber.field.atoms) == []
+}
+
+test "careful play can grow perfect ice" {
+  set_time_limit(120s)
+  expect List.filled_by(12, i => 100 + i).any(rain => Slice(played(:ice, rain)).grade() == :perfect)
 }
