@@ -7,6 +7,7 @@ import ./geometry { Point, row_length, seed_site, side, spacing }
 import ./heat { Heat, boiling_heat, buried_depth, grip, next_heat }
 import ./minerals { Mineral }
 import ./motion { next_move }
+import ./pieces { is_anchored }
 import ./rain { Drop, forecast }
 import ./skyline { Skyline }
 
@@ -69,6 +70,9 @@ pub fn Chamber.is_finished(self) -> Bool {
   claim if result {
     every atom in @field.atoms { atom.is_settled() or atom.state == :caught }
   }
+
+  // Nor is any piece left with nothing to hold it up.
+  claim if result { is_anchored(@field.atoms) }
 
   @ticks_left() == 0 and not @field.atoms.any(atom => atom.is_moving())
 }

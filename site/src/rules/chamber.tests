@@ -1,6 +1,7 @@
 import ./flaws { find_flaws }
 import ./geometry { Tilt, steps }
 import ./grains { all_grains, largest_grain }
+import ./sketches { afloat }
 import ./slice { Slice }
 
 fn left_alone(mineral: Mineral, rain_number: Int) -> Chamber {
@@ -275,6 +276,7 @@ test "however it's heated, a round soon ends with each pure atom in a grain or b
   set_time_limit(120s)
   chamber = ending_with(mineral, rain_number, presses)
   expect chamber.is_finished()
+  expect afloat(chamber.field.atoms) == []
   expect atoms_in_grains(chamber) + boiled(chamber)
     == chamber.field.atoms.count(atom => atom.kind == :pure)
 }
