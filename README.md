@@ -18,7 +18,7 @@ Press and hold on a flaw, with a mouse or a finger. On a keyboard, the arrows mo
 or Escape pauses and M mutes. Holding one of those last three counts as one press.
 
 - **Crooked patches** (pink) tend to fan out as they climb. Melted atoms return to the seed's
-  lattice if they can reach it.
+  lattice if they can reach it. Melt a patch's root, and the rest of it comes down.
 - **Impurities** (green beads) have no bonds, so a touch floats them up to the lid.
 - **Holes** (rings) fill when you warm the atoms round them. Rain that lands on a tight hole's rim
   or on an impurity often starts a crooked patch.
@@ -57,7 +57,11 @@ even if it has room for several atoms. Its ceiling needn't line up with any site
 can have some room above and fewer than four neighbors. Ice with rain 35, left alone, has such a
 cavity 12.4 spacings from the left wall and 11.8 up.
 
-Settled atoms move only by heat, so a patch that's undermined doesn't fall.
+A *piece* is all the settled atoms, impurities too, that are joined as neighbors. An *anchor* is a
+pure atom on the seed's lattice. A piece with no anchor falls straight down, whole, at the speed of
+the rain, until it touches a piece that isn't falling. That melts nothing, turns nothing and breaks
+no bond, and the round waits for it. A piece with an anchor stays put, even in the air, since the
+crystal can grow back to it.
 
 In the slice, the largest grain has the mineral's color, and the others have one of fifteen shades:
 five hues, each also paler and darker. A slice with more grains than that uses some shades twice,

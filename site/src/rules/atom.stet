@@ -10,7 +10,7 @@ pub type State =
   | traveling
   // It has been shaken loose, and is jostling for a new site.
   | molten
-  // It's part of the solid, and doesn't move.
+  // It's part of the solid, and moves only if its whole piece falls.
   | settled(Tilt)
   // It's floating up to the lid.
   | rising

@@ -12,10 +12,10 @@ fn scrub(chamber: Chamber) -> Point {
   Point { x, y: Skyline(chamber.field.atoms).height_at(x) }
 }
 
-// The percentage of the pure atoms that end in the largest grain, over three rains.
-fn typical_share(mineral: Mineral, style: Style) -> Int {
+// The percentage of the pure atoms that end in the largest grain, over several rains.
+fn typical_share(mineral: Mineral, style: Style, rains: Int = 3) -> Int {
   var total = 0
-  for rain_number in 0..3 {
+  for rain_number in 0..rains {
     var chamber = Chamber(mineral, rain_number), pilot = Autopilot()
     while not chamber.is_finished() {
       chamber.tick(match style {
@@ -29,7 +29,7 @@ fn typical_share(mineral: Mineral, style: Style) -> Int {
       / chamber.field.atoms.count(atom => atom.kind == :pure)
   }
 
-  total / 3
+  total / rains
 }
 
 test "careful play grows nearly perfect ice" {
@@ -38,15 +38,18 @@ test "careful play grows nearly perfect ice" {
 }
 
 test "ice that's left alone, or scrubbed at blindly, is far from perfect" {
-  set_time_limit(120s)
-  expect typical_share(:ice, :idle) <= 50 and typical_share(:ice, :scrubbing) <= 75
+  set_time_limit(300s)
+  expect typical_share(:ice, :idle) <= 50
+
+  // Scrubbing gets anything from half of the atoms to nearly all, so it takes many rains to judge.
+  expect typical_share(:ice, :scrubbing, rains: 100) <= 75
 }
 
 test "each mineral is harder than the last" {
   set_time_limit(120s)
-  expect typical_share(:ice, :careful)
-    > typical_share(:emerald, :careful)
-    > typical_share(:sapphire, :careful)
+  expect typical_share(:ice, :careful, rains: 12)
+    > typical_share(:emerald, :careful, rains: 12)
+    > typical_share(:sapphire, :careful, rains: 12)
 }
 
 test "careful play loses only atoms that are boiling, and ends with nothing loose" {

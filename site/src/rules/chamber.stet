@@ -6,8 +6,8 @@ import ./fingertip { Fingertip }
 import ./geometry { Point, row_length, seed_site, side, spacing }
 import ./heat { Heat, boiling_heat, buried_depth, grip, next_heat }
 import ./minerals { Mineral }
-import ./motion { next_move }
-import ./pieces { is_anchored }
+import ./motion { falling_speed, next_move }
+import ./pieces { adrift_atoms, is_anchored }
 import ./rain { Drop, forecast }
 import ./skyline { Skyline }
 
@@ -74,7 +74,9 @@ pub fn Chamber.is_finished(self) -> Bool {
   // Nor is any piece left with nothing to hold it up.
   claim if result { is_anchored(@field.atoms) }
 
-  @ticks_left() == 0 and not @field.atoms.any(atom => atom.is_moving())
+  @ticks_left() == 0
+    and not @field.atoms.any(atom => atom.is_moving())
+    and adrift_atoms(@field).is_empty()
 }
 
 // `press` is where the fingertip is pressed, and none while it's lifted.
@@ -83,15 +85,24 @@ pub fn Chamber.tick(edit self, press: Point?) {
   claim every id, before in old @field.atoms { @field.atoms.get(id)?.kind == before.kind }
   claim @ticks == old @ticks + 1 and @mineral == old @mineral and @rain == old @rain
 
-  // Atoms move only by taking their turns, once a tick, at the heats that the chamber keeps.
+  // A single atom moves only by taking its turn, once a tick, at the heat that the chamber keeps.
   claim move_atoms.calls.size == 1
   claim every move_atoms(_, heats, _, _) returned _ { @heats[..heats.size] == heats }
   claim never uses Field.put except [move_atoms]
 
-  // A settled atom stays where it is, and it takes heat to melt it.
+  // Each piece with no anchor falls straight down, whole, at the rain's speed. The rest stay put.
   claim every id, before in old @field.atoms {
-    if before.is_settled() and @field.atoms[id] != before {
-      @field.atoms[id] == Atom { ..before, state: :molten } and @heats[id] > grip(0)
+    if before.is_settled() {
+      @field.atoms[id].at.x == before.at.x
+        and before.at.y - @field.atoms[id].at.y
+          == if adrift_atoms(old @field).has(id) { falling_speed } else { 0 }
+    }
+  }
+
+  // Falling or not, a settled atom never turns, and it takes heat to melt it.
+  claim every id, before in old @field.atoms {
+    if before.is_settled() and @field.atoms[id].state != before.state {
+      @field.atoms[id].state == :molten and @heats[id] > grip(0)
     }
   }
 
@@ -125,6 +136,8 @@ pub fn Chamber.tick(edit self, press: Point?) {
   skyline = Skyline(@field.atoms)
   @tip = @tip.next(if @ticks_left() > 0 { press } else { none })
   warm(edit @heats, @field, skyline, @tip)
+  adrift = adrift_atoms(@field)
+  if not adrift.is_empty() { @field.lower(adrift, falling_speed) }
   move_atoms(edit @field, @heats, @rain, edit @dice)
 
   fallen = @field.atoms.size - seed_size

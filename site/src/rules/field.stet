@@ -151,3 +151,14 @@ pub fn Field.put(edit self, id: Size, at: Point, state: State) {
   @atoms[id].at = at
   @atoms[id].state = state
 }
+
+// Moves these atoms straight down, all at once, since one may be going where another is now.
+pub fn Field.lower(edit self, ids: [Size], distance: Size) {
+  var lowered = Field()
+  for id, atom in @atoms {
+    y = if ids.has(id) { atom.at.y - distance } else { atom.at.y }
+    lowered.add(Atom { ..atom, at: Point { ..atom.at, y } })
+  }
+
+  self = lowered
+}

@@ -12,7 +12,7 @@ import ./sites {
 }
 
 // Speeds are in lengths a tick.
-const falling_speed = 190
+pub const falling_speed = 190
 const sinking_speed = 45
 const rising_speed = 170
 const seeking_speed = 90
