@@ -31,7 +31,10 @@ pub type Chamber {
   pub readonly ticks: Size = 0,
   rain: List<Drop>,
   dice: Dice,
+  // Only melting can cut a piece off, so most ticks needn't look for one.
+  may_have_adrift: Bool = true,
 }
+  claim @may_have_adrift or is_anchored(@field.atoms)
   claim @heats.size == @field.atoms.size and @rain.size == @mineral.drops
   // The number of atoms depends on the clock alone, so no heating adds or removes one.
   claim @field.atoms.size == seed_size + drops_by(@mineral, @ticks)
@@ -136,9 +139,10 @@ pub fn Chamber.tick(edit self, press: Point?) {
   skyline = Skyline(@field.atoms)
   @tip = @tip.next(if @ticks_left() > 0 { press } else { none })
   warm(edit @heats, @field, skyline, @tip)
-  adrift = adrift_atoms(@field)
+  adrift = if @may_have_adrift { adrift_atoms(@field) } else { List<Size>() }
   if not adrift.is_empty() { @field.lower(adrift, falling_speed) }
-  move_atoms(edit @field, @heats, @rain, edit @dice)
+  has_melted = move_atoms(edit @field, @heats, @rain, edit @dice)
+  @may_have_adrift = has_melted or not adrift.is_empty()
 
   fallen = @field.atoms.size - seed_size
   @ticks += 1
@@ -177,7 +181,8 @@ fn warm(edit heats: List<Heat>, field: Field, skyline: Skyline, tip: Fingertip) 
   }
 }
 
-fn move_atoms(edit field: Field, heats: [Heat], rain: [Drop], edit dice: Dice) {
+// Returns whether a settled atom melted.
+fn move_atoms(edit field: Field, heats: [Heat], rain: [Drop], edit dice: Dice) -> Bool {
   claim field.atoms.size == old field.atoms.size
   claim every id, before in old field.atoms { field.atoms[id].kind == before.kind }
   claim every id, before in old field.atoms {
@@ -209,14 +214,18 @@ fn move_atoms(edit field: Field, heats: [Heat], rain: [Drop], edit dice: Dice) {
 
   claim after next_move(_, id, _, _, _) returned some(_) { Field.put(id: id) called }
 
+  var has_melted = false
   for id in 0..field.atoms.size {
     // An atom is untouched until its turn comes.
     invariant every later in id..field.atoms.size { field.atoms[later] == (old field.atoms)[later] }
 
     edit rng = if field.atoms[id].is_drop() { dice.landing } else { dice.heat }
     move = next_move(field, id, heats[id], rain.get(id - seed_size), edit rng) else continue
+    if field.atoms[id].is_settled() { has_melted = true }
     field.put(id, move.to, move.state)
   }
+
+  has_melted
 }
 
 fn released(drop: Drop, skyline: Skyline) -> Atom {

@@ -319,7 +319,7 @@ fn times_freed(bonds: Int, tilt: Tilt, heat: Heat) -> Int {
 
   heats: List<Heat> = List.filled_by(field.atoms.size, id => if id == 0 { heat } else { 0 })
   for _ in 0..2000 {
-    move_atoms(edit field, heats, [], edit dice)
+    _ = move_atoms(edit field, heats, [], edit dice)
     if field.atoms[0].is_settled() { continue }
     freed += 1
     field.put(0, middle, :settled(tilt))
