@@ -7,7 +7,7 @@ import ./geometry { Point, row_length, seed_site, side, spacing }
 import ./heat { Heat, boiling_heat, buried_depth, grip, next_heat }
 import ./minerals { Mineral }
 import ./motion { falling_speed, next_move }
-import ./pieces { adrift_atoms, is_anchored }
+import ./pieces { adrift_atoms, is_anchored, let_pieces_fall, stays_anchored }
 import ./rain { Drop, forecast }
 import ./skyline { Skyline }
 
@@ -77,9 +77,7 @@ pub fn Chamber.is_finished(self) -> Bool {
   // Nor is any piece left with nothing to hold it up.
   claim if result { is_anchored(@field.atoms) }
 
-  @ticks_left() == 0
-    and not @field.atoms.any(atom => atom.is_moving())
-    and adrift_atoms(@field).is_empty()
+  @ticks_left() == 0 and not @may_have_adrift and not @field.atoms.any(atom => atom.is_moving())
 }
 
 // `press` is where the fingertip is pressed, and none while it's lifted.
@@ -139,15 +137,19 @@ pub fn Chamber.tick(edit self, press: Point?) {
   skyline = Skyline(@field.atoms)
   @tip = @tip.next(if @ticks_left() > 0 { press } else { none })
   warm(edit @heats, @field, skyline, @tip)
-  adrift = if @may_have_adrift { adrift_atoms(@field) } else { List<Size>() }
-  if not adrift.is_empty() { @field.lower(adrift, falling_speed) }
+  has_fallen = @may_have_adrift and let_pieces_fall(edit @field)
   has_melted = move_atoms(edit @field, @heats, @rain, edit @dice)
-  @may_have_adrift = has_melted or not adrift.is_empty()
+  @may_have_adrift = has_fallen or has_melted
 
   fallen = @field.atoms.size - seed_size
   @ticks += 1
   if fallen < drops_by(@mineral, @ticks) {
+    spec before = @field.atoms
     @field.add(released(@rain[fallen], skyline))
+    prove if is_anchored(before) { is_anchored(@field.atoms) } by {
+      if is_anchored(before) { stays_anchored(before, @field.atoms, before.size) }
+    }
+
     @heats.push(0)
   }
 }
@@ -205,6 +207,8 @@ fn move_atoms(edit field: Field, heats: [Heat], rain: [Drop], edit dice: Dice) -
     if before.has_departed() { field.atoms[id].has_departed() }
   }
 
+  claim if is_anchored(old field.atoms) { result or is_anchored(field.atoms) }
+
   // Each atom has one turn, at its own heat, and the moves that are made are just those proposed.
   claim next_move.calls.size == field.atoms.size
   claim before next_move(_, id, heat, _, _) { id == next_move.calls.size and heat == heats[id] }
@@ -218,11 +222,16 @@ fn move_atoms(edit field: Field, heats: [Heat], rain: [Drop], edit dice: Dice) -
   for id in 0..field.atoms.size {
     // An atom is untouched until its turn comes.
     invariant every later in id..field.atoms.size { field.atoms[later] == (old field.atoms)[later] }
+    invariant if is_anchored(old field.atoms) { has_melted or is_anchored(field.atoms) }
 
     edit rng = if field.atoms[id].is_drop() { dice.landing } else { dice.heat }
     move = next_move(field, id, heats[id], rain.get(id - seed_size), edit rng) else continue
     if field.atoms[id].is_settled() { has_melted = true }
+    spec before = field.atoms
     field.put(id, move.to, move.state)
+    prove if is_anchored(before) { has_melted or is_anchored(field.atoms) } by {
+      if is_anchored(before) and not has_melted { stays_anchored(before, field.atoms, id) }
+    }
   }
 
   has_melted

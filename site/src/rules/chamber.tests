@@ -304,6 +304,7 @@ test "until heat melts an atom, every atom is just where it would have been if l
 test "a round waits for an atom that's still loose, however late it is" {
   var chamber = ice_with_one_loose(seed_site(10, 5))
   chamber.field.put(689, seed_site(10, 5), each(atom.State.molten, atom.State.traveling))
+  chamber.may_have_adrift = false
   chamber.ticks += 60 * ticks_per_second
   expect not chamber.is_finished()
 }
@@ -484,6 +485,7 @@ test "a round waits for a piece that's still falling" {
     ticks += 1
   }
 
-  // It starts 9,526 above the top row, and touches it from 1,200.
-  expect ticks == 44 and afloat(chamber.field.atoms) == []
+  // It starts 9,526 above the top row and touches it from 1,200, which takes 44 steps. The next
+  // tick finds that it has stopped.
+  expect ticks == 45 and afloat(chamber.field.atoms) == []
 }

@@ -154,11 +154,41 @@ pub fn Field.put(edit self, id: Size, at: Point, state: State) {
 
 // Moves these atoms straight down, all at once, since one may be going where another is now.
 pub fn Field.lower(edit self, ids: [Size], distance: Size) {
+  // None of them comes down on a settled atom that's staying put.
+  proved require every id in ids {
+    id < @atoms.size and every other, atom in @atoms {
+      ids.has(other) or not atom.is_settled() or is_clear_below(@atoms[id].at, distance, atom.at)
+    }
+  }
+
+  claim @atoms.size == old @atoms.size
+  claim every id, atom in old @atoms {
+    is_lowered(atom, if ids.has(id) { distance } else { 0 }, @atoms[id])
+  }
+
   var lowered = Field()
   for id, atom in @atoms {
+    invariant lowered.atoms.size == id
+    invariant every done, now in lowered.atoms {
+      is_lowered(@atoms[done], if ids.has(done) { distance } else { 0 }, now)
+    }
+
     y = if ids.has(id) { atom.at.y - distance } else { atom.at.y }
     lowered.add(Atom { ..atom, at: Point { ..atom.at, y } })
   }
 
   self = lowered
+}
+
+pub spec fn is_lowered(before: Atom, distance: Int, after: Atom) -> Bool {
+  after.kind == before.kind
+    and after.state == before.state
+    and after.at.x == before.at.x
+    and after.at.y == before.at.y - distance
+}
+
+// Whether an atom that came down this far would still be clear of the other.
+pub spec fn is_clear_below(from: Point, distance: Int, other: Point) -> Bool {
+  (across, up) = (from.x - other.x, from.y - distance - other.y)
+  across * across + up * up > clearance * clearance
 }

@@ -200,6 +200,13 @@ pub fn is_roofed(field: Field, site: Point) -> Bool {
 // The settled atoms that an atom at this site would touch.
 pub fn neighbors_of(field: Field, site: Point) -> List<Size> {
   claim result.size == field.atoms.count(atom => is_solid_within(1300, site, atom))
+  claim every id in result {
+    id < field.atoms.size and is_solid_within(1300, site, field.atoms[id])
+  }
+
+  claim every id, atom in field.atoms {
+    if is_solid_within(1300, site, atom) { result.has(id) }
+  }
 
   found = field.near(site, touching_distance).filter(id => field.atoms[id].is_settled())
   proof lists_each_once(field.atoms, found, atom => is_solid_within(1300, site, atom))

@@ -5,6 +5,7 @@ import ./field { Field }
 import ./flaws { neighbors_of }
 import ./geometry { Point, spacing }
 import ./heat { Heat, Luck, boils, grip, luck_range, shakes_loose }
+import ./pieces { touches_the_solid }
 import ./rain { Drop }
 import ./sites {
   Site, cold_site, hasty_site, is_strained, longest_reach, nearest_reachable_site, open_sites,
@@ -42,7 +43,10 @@ pub fn next_move(field: Field, id: Size, heat: Heat, drop: Drop?, edit rng: Rng)
     }
   }
 
-  claim if result is some(move) and move.state is :settled(_) { field.has_room(move.to) }
+  claim if result is some(move) and move.state is :settled(_) {
+    field.has_room(move.to) and touches_the_solid(field.atoms, move.to)
+  }
+
   claim if result is some(move) and this.at.is_inside() { move.to.is_inside() }
 
   // A molten atom only goes down where it's clear of the solid. While it's warm, one that's clear

@@ -2,6 +2,7 @@
 import ./field { Field, clearance }
 import ./flaws { holes_beside, is_lodged_impurity, is_roofed, is_tight, neighbors_of }
 import ./geometry { Point, Tilt, side, spacing, steps }
+import ./pieces { touches_the_solid }
 
 // How far an atom will roll to reach a site.
 pub const rolling_reach: Int = spacing * 9 / 5
@@ -16,6 +17,7 @@ pub data Site { at: Point, tilt: Tilt, bonds: Size }
 pub fn open_sites(field: Field, from: Point, reach: Size) -> List<Site> {
   claim every site in result { site.at.is_inside() and field.has_room(site.at) }
   claim every site in result { from.lies_within(reach, site.at) }
+  claim every site in result { touches_the_solid(field.atoms, site.at) }
 
   var sites = List<Site>()
   for id in field.near(from, reach + spacing + 2) {
