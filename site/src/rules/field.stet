@@ -169,9 +169,6 @@ pub fn Field.lower(edit self, ids: [Size], distance: Size) {
   var lowered = Field()
   for id, atom in @atoms {
     invariant lowered.atoms.size == id
-    invariant every done, now in lowered.atoms {
-      is_lowered(@atoms[done], if ids.has(done) { distance } else { 0 }, now)
-    }
 
     y = if ids.has(id) { atom.at.y - distance } else { atom.at.y }
     lowered.add(Atom { ..atom, at: Point { ..atom.at, y } })

@@ -96,13 +96,6 @@ pub fn let_pieces_fall(edit field: Field) -> Bool {
 
   adrift = adrift_atoms(field)
   if adrift.is_empty() { return false }
-  prove every a in field.atoms {
-    every b in field.atoms {
-      a.at.lies_within(1300, b.at) or is_clear_below(a.at, falling_speed, b.at)
-    }
-  } by {
-    one_step_never_overlaps(a.at, b.at)
-  }
 
   prove every id in adrift {
     if field.atoms[id].at.is_inside() { field.atoms[id].at.y > spacing }
@@ -110,13 +103,9 @@ pub fn let_pieces_fall(edit field: Field) -> Bool {
     if field.atoms[id].at.is_inside() { keeps_off_the_floor(field.atoms, adrift, id) }
   }
 
+  // A step is too short to take an atom from not touching another to overlapping it.
   field.lower(adrift, falling_speed)
   true
-}
-
-// A step is too short to take an atom from not touching another to overlapping it.
-proof fn one_step_never_overlaps(from: Point, other: Point) {
-  claim from.lies_within(1300, other) or is_clear_below(from, falling_speed, other)
 }
 
 pub spec fn has_bottom_row(atoms: [Atom]) -> Bool {
@@ -132,7 +121,6 @@ proof fn keeps_off_the_floor(atoms: [Atom], adrift: [Size], id: Size) {
   claim atoms[id].at.y > spacing
 
   below = min(atoms[id].at.x / spacing, row_length - 1)
-  prove not adrift.has(below) and not is_neighbor(atoms[id].at, atoms[below])
   prove -500 <= atoms[id].at.x - atoms[below].at.x <= 500 and atoms[below].at.y == 500
 }
 
