@@ -1,8 +1,8 @@
-import test_tabs { wait }
+import test_tabs { BrowserTab, wait }
 import ./playing { color_of, press_at, started, untouched_slice }
 import ./rules/chamber { Chamber }
 import ./rules/flaws { find_flaws }
-import ./rules/geometry { Point, seed_site }
+import ./rules/geometry { Point, seed_site, side }
 
 with test_tabs
 
@@ -65,4 +65,51 @@ test "every hole has a ring, and an atom has a dot just if it's mismatched" {
     has_dot = middle.r + middle.g + middle.b > face.r + face.g + face.b + 30
     expect has_dot == flaws.mismatches.has(id)
   }
+}
+
+test "a patch whose root is melted is seen to come down" {
+  set_time_limit(120s)
+  var model = Chamber(:sapphire, 63)
+  while model.ticks < 360 { model.tick(none) }
+  before = copy model.field.atoms
+
+  // This is where the keyboard's fingertip starts.
+  while model.ticks < 420 { model.tick(Point { x: side / 2, y: side / 8 }) }
+  while model.ticks < 480 { model.tick(none) }
+  after = model.field.atoms
+  top = List
+      .filled_by(before.size, id => id)
+      .filter(id => before[id].is_settled() and after[id].state == before[id].state)
+      .filter(id => after[id].at.y < before[id].at.y - 1000)
+      .max_by(id => before[id].at.y)
+    else panic("nothing fell")
+
+  // The canvas is a frame behind the round, which here is a quarter of a second.
+  tab = started("/?mineral=sapphire&rain=63")
+  wait(6s)
+  tab.key_down("space")
+  wait(250ms)
+  expect is_pink(tab, before[top].at)
+  wait(750ms)
+  tab.key_up("space")
+  wait(1250ms)
+  expect is_pink(tab, after[top].at) and not is_pink(tab, before[top].at)
+}
+
+fn is_pink(tab: BrowserTab, at: Point) -> Bool {
+  face = color_of(tab, at.plus(Point { x: 220 }))
+  face.r > 120 and face.r > face.g and face.b > face.g
+}
+
+test "a drop is seen on its way to a site" {
+  set_time_limit(120s)
+  var model = Chamber(:sapphire, 229)
+  while model.ticks < 2460 { model.tick(none) }
+  drop = model.field.atoms.first_where(atom => atom.state == :traveling) else panic("none travels")
+
+  tab = started("/?mineral=sapphire&rain=229")
+  wait(41s)
+  expect color_of(tab, drop.at).b < 100
+  wait(250ms)
+  expect color_of(tab, drop.at).b > 200
 }
