@@ -72,10 +72,10 @@ perfect grade but starts no crooked patch. Whether a drop lands askew on a flaw 
 lands, so melting something can deal the later drops different luck from those in "Left alone".
 
 Melted atoms stay in their pool or on the surface, and don't sink into sound crystal, though one can
-roll into a hole within 1.8 spacings. If the crystal closes around one, or it cools with no site in
-reach, you see it travel to the nearest site, on the surface if need be. It may go up or across
-through the solid, but never down. Only if every site were roofed over and below it, as when a
-crystal meets the lid from wall to wall, would it jump straight to the nearest.
+roll into a hole within 1.8 spacings. If the crystal closes around one or falls on it, or it cools
+with no site in reach, you see it travel to the nearest site, on the surface if need be. It may go
+up or across through the solid, but never down. Only if every site were roofed over and below it, as
+when a crystal meets the lid from wall to wall, would it jump straight to the nearest.
 
 A cold drop settles within 1.8 spacings of where it is, in a covered site only if it has no other.
 With no site that close, you see it travel as a cold melted atom does. It's still a drop on the way,
@@ -89,15 +89,17 @@ so it can land askew, and an impurity stays in unless you warm it.
 | A pure atom is lost to the lid only by boiling. | On the tick that a pure atom leaves, it's above boiling heat. No atom that has left comes back. | That a long press does boil atoms, that impurities float out, and the tally and its sound. |
 | When a round ends, every pure atom is in a grain or has boiled away. | A round isn't over until every atom is settled or on the lid. The score, the atoms in other grains and those boiled away then add up to the number of pure atoms. | That it does end, within five seconds of the clock, that a walled-in atom travels to its site in small steps, and that the page shows those figures. |
 | Melted atoms don't sink into sound crystal. | A melted atom never moves down to a place within 0.8 of a spacing of a settled one. While it has any heat, it never moves from outside that distance to inside it. It settles within 1.8 spacings, unless the search for a site to travel to finds none. | That its steps are too short to cross a layer, that search, and that one that's walled in comes out. |
-| An atom with more bonds is never easier to shake loose. | Given the same dice, if a settled atom moves then so does any that's as hot and has no more bonds. The bonds counted are exactly the ones that it has when its turn comes, and each of the six raises the heat that it can stand. A tick gives every atom one turn at its own heat, and makes just those moves. That heat depends only on its last heat, its place, its depth and the fingertip. | That the dice are fair to every atom, and the odds themselves, which are measured for each number of bonds. How much heat reaches each place. |
+| A cold drop doesn't jump through the solid. | It settles within 1.8 spacings, with that same exception. As it travels, it never moves down to a place within 0.8 of a spacing of a settled atom. Only heat melts a drop, and only a melted atom leaves for the lid, even if it's an impurity. | That it travels in small steps and does arrive, that a tap too brief to melt it changes nothing, and that it's drawn on the way. |
+| A settled atom moves only by melting, or by falling with its whole piece. | On each tick, every atom of every piece with no anchor goes one step of the rain straight down, and every other settled atom stays where it is. None turns, and a cold one never melts. | That a pure atom that isn't turned is on one of the seed's sites, since the code knows an anchor by its tilt. That a piece keeps its bonds and stops on top of what it meets, and that the page shows it come down. |
+| When a round ends, every piece has a pure atom on the seed's lattice. | A round isn't over until every piece has an anchor. | That it still ends within five seconds of the clock. |
+| An atom with more bonds is never easier to shake loose. | Given the same dice, if a settled atom melts then so does any that's as hot and has no more bonds. The bonds counted are exactly the ones that it has when its turn comes, and each of the six raises the heat that it can stand. A tick gives every atom one turn at its own heat, and apart from falling pieces makes just those moves. That heat depends only on its last heat, its place, its depth and the fingertip. | That the dice are fair to every atom, and the odds themselves, which are measured for each number of bonds. How much heat reaches each place. |
 | Flaws are identified from each atom's actual neighbors. | The search for neighbors finds every atom in reach, once, and no others. The mismatched atoms are exactly the pure ones that touch a pure one without bonding, and the impurities exactly the settled ones. The holes listed are just those defined above, and none is listed twice. | That the definition gives a ring to every cavity that's sealed in one grain, or between the seed's lattice and a wall. Drawing each flaw in its place, and the tallies on the page. |
 
 These are proved too:
 
 - Settled atoms are always more than 0.8 of a spacing apart. For the seed's own atoms, that's checked
   at run time, as each round begins.
-- A settled atom stays where it is until it melts, and a cold one never melts. The bottom row never
-  warms or changes.
+- The bottom row never warms or changes.
 - An atom only warms under the press, and above the buried depth. Depth is measured from the highest
   settled atom in its column, though where the columns lie is only tested.
 - The fingertip gives no heat once the clock has run out.
@@ -105,8 +107,9 @@ These are proved too:
 
 The rest is only tested: where atoms settle, that flaws spread upward, that a dab mends each kind,
 and that an autopilot beats both idling and blind scrubbing. Page tests cover the pointer, touch,
-keys, pausing, records and small screens. The choice of sound and its switch are tested, but nobody
-has listened to it, and the difficulty was tuned with scripted players and not with people.
+keys, pausing, records, links, saved pictures and small screens. The choice of sound and its switch
+are tested, but nobody has listened to it, and the difficulty was tuned with scripted players and
+not with people.
 
 ## The code
 
