@@ -38,6 +38,37 @@ The menu names a link's rain whenever that's the one it will start, whichever mi
 Giving up a round of that rain keeps it for another try. Giving up any other round, "Grow another"
 and "Choose another mineral" bring a new rain.
 
+## Looking back, and taking over
+
+**What cost the most.** The verdict lists the showing slice's three largest crooked grains of five
+atoms or more, never counting the grain that scores. Each row has the number and the color that its
+patch has in the slice, and a saved picture has no such numbers. A patch's *root* is the atom of it
+that has stayed settled longest, and falling with its piece doesn't unsettle it. A row gives the time
+that the root last settled, rounded up to a tenth of a second. Of equal patches, the one whose root
+settled on the earlier tick comes first. Any other tie, between patches or for the root, goes to the
+leftmost root, and then to the lowest.
+
+Choosing a row opens the replay, stopped, two seconds before that time, but not before 0. Yellow
+corners mark where the root will settle, even if it falls later, and stay until you leave the replay.
+
+**"Watch it grow"** replays the crystal whose tab is showing, in silence, with the fingertip wherever
+it was pressed. It starts at normal speed, and offers a quarter and four times. It stops at the end,
+on whatever pauses a round, and when you move the slider. A stopped replay is always on a whole tenth
+of a second, the one that the panel gave, or at the very end, whose time is rounded up. "Play" at the
+end starts it over. "Back" returns to the verdict as you left it.
+
+**"Take over from here"** starts a practice from the moment on show, if the clock had time left.
+Everything is as it was, and the old round's later presses are forgotten. During the count of three
+you can aim, hold a press and pause, and nothing in the chamber changes. The latest practice to finish
+has a third tab, which compares it with "Your crystal", and can be watched from the start of its rain
+and taken over in turn. Its picture says "practice" in its caption and its name. Giving one up returns
+to the verdict as you left it. A practice never sets a best score or earns "New best".
+
+Replays and the practice last until the next real round, the menu or a reload.
+
+A round ends on the first tick at which the clock has run out and everything is at rest, even if the
+screen's frame had more ticks to run. So the same presses grow the same crystal on any screen.
+
 ## The rules that it keeps
 
 Two atoms are *bonded* if both are pure and settled, they're turned the same way, and they meet
