@@ -23,10 +23,15 @@ const last_call: Int = 6 * ticks_per_second
 // would still change how every later drop lands.
 data Dice { landing: Rng, heat: Rng }
 
+// When an atom joined the solid, and where. It may have fallen with its piece since.
+pub data Settling { tick: Size, at: Point }
+
 pub type Chamber {
   pub readonly mineral: Mineral,
   pub readonly field: Field,
   pub readonly heats: List<Heat>,
+  // When each atom last settled, which is none while it's loose.
+  pub readonly settlings: List<Settling?>,
   pub readonly tip: Fingertip = Fingertip {},
   pub readonly ticks: Size = 0,
   rain: List<Drop>,
@@ -36,6 +41,8 @@ pub type Chamber {
 }
   claim @may_have_adrift or is_anchored(@field.atoms)
   claim @heats.size == @field.atoms.size and @rain.size == @mineral.drops
+  claim @settlings.size == @field.atoms.size
+  claim every id, atom in @field.atoms { (@settlings[id] is not none) == atom.is_settled() }
   // The number of atoms depends on the clock alone, so no heating adds or removes one.
   claim @field.atoms.size == seed_size + drops_by(@mineral, @ticks)
   // The atoms are the seed's pure ones and then the rain's, in order, and none is outside the
@@ -61,7 +68,8 @@ pub fn Chamber.new(mineral: Mineral, rain_number: Int) -> Chamber {
 
   rain = forecast(mineral, edit rng)
   dice = Dice { landing: rng, heat: random.stream(rain_number, 1) }
-  Chamber { mineral, field, heats: List.filled(seed_size, 0), rain, dice }
+  settlings = field.atoms.map(atom => some(Settling { tick: 0, at: atom.at }))
+  Chamber { mineral, field, heats: List.filled(seed_size, 0), settlings, rain, dice }
 }
 
 pub fn Chamber.ticks_left(self) -> Size {
@@ -134,6 +142,18 @@ pub fn Chamber.tick(edit self, press: Point?) {
 
   claim if (old self).ticks_left() == 0 { @tip.at is none }
 
+  // An atom's settling is noted as it happens, and stands for as long as the atom stays settled.
+  claim every id, atom in @field.atoms {
+    if atom.is_settled() {
+      @settlings[id]
+        == if (old @field.atoms).get(id)?.is_settled() == true {
+          (old @settlings)[id]
+        } else {
+          Settling { tick: @ticks, at: atom.at }
+        }
+    }
+  }
+
   skyline = Skyline(@field.atoms)
   @tip = @tip.next(if @ticks_left() > 0 { press } else { none })
   warm(edit @heats, @field, skyline, @tip)
@@ -143,6 +163,7 @@ pub fn Chamber.tick(edit self, press: Point?) {
 
   fallen = @field.atoms.size - seed_size
   @ticks += 1
+  note_settlings(edit @settlings, @field.atoms, @ticks)
   if fallen < drops_by(@mineral, @ticks) {
     spec before = @field.atoms
     @field.add(released(@rain[fallen], skyline))
@@ -151,6 +172,28 @@ pub fn Chamber.tick(edit self, press: Point?) {
     }
 
     @heats.push(0)
+    @settlings.push(none)
+  }
+}
+
+// An atom has one turn a tick, so none can melt and settle again unseen.
+fn note_settlings(edit settlings: List<Settling?>, atoms: [Atom], tick: Size) {
+  claim settlings.size == old settlings.size
+  claim every id, atom in atoms {
+    settlings[id]
+      == if atom.is_settled() {
+        some((old settlings)[id] else Settling { tick, at: atom.at })
+      } else {
+        none
+      }
+  }
+
+  for id, atom in atoms {
+    if not atom.is_settled() {
+      settlings[id] = none
+    } else if settlings[id] is none {
+      settlings[id] = Settling { tick, at: atom.at }
+    }
   }
 }
 

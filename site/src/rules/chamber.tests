@@ -196,7 +196,8 @@ fn ice_with_one_loose(at: Point) -> Chamber {
   }
 
   field.add(Atom { at, state: :molten })
-  Chamber { ..Chamber(:ice, 1), field, heats: List.filled(690, 0), ticks: 66 * ticks_per_second }
+  (heats, settlings) = (List<Heat>.filled(690, 0), List<Settling?>.filled(690, none))
+  Chamber { ..Chamber(:ice, 1), field, heats, settlings, ticks: 66 * ticks_per_second }
 }
 
 test "a cold atom that's walled in six spacings down travels up and joins the crystal" {
@@ -402,6 +403,7 @@ fn seed_under(atoms: [Atom]) -> Chamber {
   for atom in atoms {
     chamber.field.add(atom)
     chamber.heats.push(0)
+    chamber.settlings.push(none)
   }
 
   chamber
@@ -488,4 +490,28 @@ test "a round waits for a piece that's still falling" {
   // It starts 9,526 above the top row and touches it from 1,200, which takes 44 steps. The next
   // tick finds that it has stopped.
   expect ticks == 45 and afloat(chamber.field.atoms) == []
+}
+
+test "an atom's settling is the latest time that it joined the solid, wherever it has fallen since" {
+  var chamber = Chamber(:sapphire, 63), history: List<List<Atom>> = [chamber.field.atoms]
+  while chamber.ticks < 600 {
+    chamber.tick(if chamber.ticks is 360..=419 { Point { x: side / 2, y: side / 8 } } else { none })
+    history.push(chamber.field.atoms)
+  }
+
+  var fallen = 0, resettled = 0
+  for id, atom in chamber.field.atoms {
+    last_loose = history.find_last_where(atoms => atoms.get(id)?.is_settled() != true)
+    tick = (last_loose else -1) + 1
+    if not atom.is_settled() {
+      expect chamber.settlings[id] is none
+      continue
+    }
+
+    expect chamber.settlings[id] == Settling { tick, at: history[tick][id].at }
+    if atom.at != history[tick][id].at { fallen += 1 }
+    if history[..tick].any(atoms => atoms.get(id)?.is_settled() == true) { resettled += 1 }
+  }
+
+  expect fallen > 0 and resettled > 0
 }
