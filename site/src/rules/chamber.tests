@@ -398,7 +398,7 @@ fn rosette(middle: Point, tilt: Tilt) -> List<Atom> {
   ([Point {}] + steps(tilt)).map(step => Atom { at: middle.plus(step), state: :settled(tilt) })
 }
 
-fn seed_under(atoms: [Atom]) -> Chamber {
+pub fn seed_under(atoms: [Atom]) -> Chamber {
   var chamber = Chamber(:ice, 1)
   for atom in atoms {
     chamber.field.add(atom)
