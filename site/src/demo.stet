@@ -18,14 +18,14 @@ task play {
   var pacer = Pacer { ticked_until: await Window.next_frame() }
   loop {
     now = await Window.next_frame()
-    for _ in 0..pacer.ticks_due(now) { @round.tick(@pilot.steer(@round.chamber)) }
-    if @round.chamber.is_finished() { start_over() }
+    for _ in 0..pacer.ticks_due(now) { @round.tick(@pilot.steer(@round.chamber())) }
+    if @round.chamber().is_finished() { start_over() }
   }
 }
 
 fn start_over() {
   var fresh = Round(game.mineral, game.random_rain()), hand = Autopilot()
-  for _ in 0..head_start_ticks { fresh.tick(hand.steer(fresh.chamber)) }
+  for _ in 0..head_start_ticks { fresh.tick(hand.steer(fresh.chamber())) }
   (@round, @pilot) = (fresh, hand)
 }
 

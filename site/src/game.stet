@@ -3,8 +3,9 @@ import router
 import ./cues { cue_between }
 import ./hand
 import ./records
-import ./rules/chamber { Chamber, ticks_per_second }
+import ./rules/chamber { ticks_per_second }
 import ./rules/minerals { Mineral }
+import ./rules/recording { Recording }
 import ./rules/round { Pacer, Round }
 import ./rules/slice { Slice }
 import ./sound
@@ -37,13 +38,13 @@ pub live is_linked_rain = @linked_rain == @rain_number
 pub var round = Round(:ice, 0)
 
 // The same rain also falls in a second chamber that nobody touches, to compare with at the end.
-var untouched = Chamber(:ice, 0)
+var untouched = Recording(:ice, 0)
 
 // This is none until the round has finished.
 pub var outcome: Outcome? = none
 pub var showing = Showing.yours
 
-pub live seconds_left = @round.chamber.ticks_left().ceil_div(ticks_per_second)
+pub live seconds_left = @round.chamber().ticks_left().ceil_div(ticks_per_second)
 
 pub fn random_rain() -> Int { Random.below(1_000_000) }
 
@@ -54,7 +55,7 @@ pub fn show(which: Showing) { @showing = which }
 pub fn start(number: Int) {
   @rain_number = number
   @round = Round(@mineral, number)
-  @untouched = Chamber(@mineral, number)
+  @untouched = Recording(@mineral, number)
   @outcome = none
   resume()
 }
@@ -84,7 +85,7 @@ task keep_time {
   run while @phase == :playing
 
   var pacer = Pacer { ticked_until: await Window.next_frame() }
-  while not @round.chamber.is_finished() {
+  while not @round.chamber().is_finished() {
     now = await Window.next_frame()
     for _ in 0..pacer.ticks_due(now) {
       hand.follow_keys()
@@ -97,10 +98,10 @@ task keep_time {
 }
 
 fn finish() {
-  while not @untouched.is_finished() { @untouched.tick(none) }
-  yours = Slice(@round.chamber)
+  while not @untouched.chamber.is_finished() { @untouched.tick(none) }
+  yours = Slice(@round.chamber())
   has_beaten_record = records.submit(yours.mineral, yours.survey.score())
-  @outcome = Outcome { yours, untouched: Slice(@untouched), has_beaten_record }
+  @outcome = Outcome { yours, untouched: Slice(@untouched.chamber), has_beaten_record }
   @showing = :yours
   @phase = :finished
   sound.play(:finished)
@@ -112,7 +113,7 @@ task play_sounds {
   loop {
     before = copy @round.survey
     await sleep(150ms)
-    is_heating = @round.chamber.tip.at is not none
+    is_heating = @round.chamber().tip.at is not none
     if cue_between(before, @round.survey, is_heating) is some(cue) { sound.play(cue) }
   }
 }

@@ -10,7 +10,7 @@ import ./picture/specimen { still_seconds }
 
 live advice: Advice? = match game.phase {
   :menu => :demo
-  :playing => advice_for(game.round.chamber)
+  :playing => advice_for(game.round.chamber())
   :paused | :finished => none
 }
 

@@ -31,9 +31,9 @@ pub fn Scene.show(
   hover: Point?,
   seconds: F64,
 ) {
-  @follow(round.chamber, seconds)
-  @draw(pen, edit stamps, round.chamber, round.survey.flaws)
-  if hover is some(at) { ring.draw(pen, edit stamps, round.chamber.tip, at) }
+  @follow(round.chamber(), seconds)
+  @draw(pen, edit stamps, round.chamber(), round.survey.flaws)
+  if hover is some(at) { ring.draw(pen, edit stamps, round.chamber().tip, at) }
 }
 
 fn Scene.follow(edit self, chamber: Chamber, seconds: F64) {

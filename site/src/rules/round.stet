@@ -1,26 +1,29 @@
-// A chamber that runs in real time, with a recent survey of it.
+// A chamber that runs in real time, with its recording and a recent survey of it.
 import ./chamber { Chamber, ticks_per_second }
 import ./geometry { Point }
 import ./minerals { Mineral }
+import ./recording { Recording }
 import ./survey { Survey }
 
 // A survey looks at every atom, so it's only taken ten times a second.
 const ticks_per_survey = 6
 
-pub type Round { pub readonly chamber: Chamber, pub readonly survey: Survey }
+pub type Round { pub readonly recording: Recording, pub readonly survey: Survey }
 
 pub fn Round.new(mineral: Mineral, rain_number: Int) -> Round {
-  chamber = Chamber(mineral, rain_number)
-  Round { survey: Survey(chamber.field), chamber }
+  recording = Recording(mineral, rain_number)
+  Round { survey: Survey(recording.chamber.field), recording }
 }
+
+pub fn Round.chamber(self) -> read Chamber { @recording.chamber }
 
 pub fn Round.tick(edit self, press: Point?) {
   // The figures are never more than five ticks old.
-  claim @chamber.ticks == old @chamber.ticks + 1
-  claim if @chamber.ticks % 6 == 0 { @survey == Survey(@chamber.field) }
+  claim (old self).chamber().is_finished() or @chamber().ticks == (old self).chamber().ticks + 1
+  claim if @chamber().ticks % 6 == 0 { @survey == Survey(@chamber().field) }
 
-  @chamber.tick(press)
-  if @chamber.ticks % ticks_per_survey == 0 { @survey = Survey(@chamber.field) }
+  @recording.tick(press)
+  if @chamber().ticks % ticks_per_survey == 0 { @survey = Survey(@chamber().field) }
 }
 
 const tick_ms: F64 = 1000.0 / F64(ticks_per_second)
