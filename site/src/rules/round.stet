@@ -4,10 +4,9 @@ import ./geometry { Point }
 import ./minerals { Mineral }
 import ./recording { Recording }
 import ./survey { Survey }
+import ./tenths { ticks_per_tenth }
 
 // A survey looks at every atom, so it's only taken ten times a second.
-const ticks_per_survey = 6
-
 pub type Round { pub readonly recording: Recording, pub readonly survey: Survey }
 
 pub fn Round.new(mineral: Mineral, rain_number: Int) -> Round {
@@ -23,7 +22,7 @@ pub fn Round.tick(edit self, press: Point?) {
   claim if @chamber().ticks % 6 == 0 { @survey == Survey(@chamber().field) }
 
   @recording.tick(press)
-  if @chamber().ticks % ticks_per_survey == 0 { @survey = Survey(@chamber().field) }
+  if @chamber().ticks % ticks_per_tenth == 0 { @survey = Survey(@chamber().field) }
 }
 
 const tick_ms: F64 = 1000.0 / F64(ticks_per_second)
