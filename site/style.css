@@ -74,6 +74,8 @@ canvas.playing { cursor: crosshair; touch-action: none; }
 }
 .advice .hot { border-color: #ff5a52; background: rgb(90 14 12 / 0.85); }
 
+.stage .corner { position: absolute; top: 0.5rem; left: 0.5rem; margin: 0; padding: 0.1rem 0.6rem; border-radius: 1rem; background: var(--mineral); color: #05070f; font-size: 0.85rem; font-weight: 600; pointer-events: none; }
+
 .panel { grid-area: panel; display: flex; flex-direction: column; gap: 1rem; }
 .game :is(h1, h2, .panel > p, .figure) { margin: 0; }
 
@@ -85,6 +87,10 @@ canvas.playing { cursor: crosshair; touch-action: none; }
 .actions button { min-height: 2.6rem; }
 
 .actions .whole { grid-column: 1 / -1; }
+
+.viewer input { width: 100%; height: 1.75rem; margin: 0; accent-color: var(--mineral); }
+.viewer .segmented { display: flex; }
+.viewer .segmented button { flex: 1; min-height: 0; height: auto; padding-inline: 0; }
 
 [role="tablist"] > * { flex: 1; justify-content: center; }
 [role="tab"][aria-selected="true"] { border-color: var(--mineral); }

@@ -5,10 +5,12 @@ import widgets/toasts
 import ./game
 import ./hand
 import ./menu { Menu }
+import ./playback
 import ./readout { Readout }
 import ./sound { SoundButton }
 import ./stage { Stage }
 import ./verdict { Verdict }
+import ./viewer { Viewer }
 
 type Shortcut = pause | mute
 
@@ -40,6 +42,7 @@ view Page() {
       :menu => <Menu/>
       :playing | :paused => <Readout/>
       :finished => if game.outcome is some(outcome) { <Verdict outcome={outcome}/> }
+      :watching => if playback.replay is some(replay) { <Viewer replay={replay}/> }
     }
     <toasts.ToastList/>
   </main>

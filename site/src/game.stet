@@ -1,25 +1,27 @@
 // The round that's on the screen, and the clock that drives it.
+import browser
 import router
 import ./cues { cue_between }
 import ./hand
+import ./playback
 import ./records
 import ./rules/chamber { ticks_per_second }
+import ./rules/crystal { Crystal }
 import ./rules/minerals { Mineral }
 import ./rules/recording { Recording }
 import ./rules/round { Pacer, Round }
-import ./rules/slice { Slice }
 import ./sound
 
-pub type Phase = menu | playing | paused | finished
+pub type Phase = menu | playing | paused | finished | watching
 
 pub table Showing | title: Str {
   yours           | "Your crystal"
   untouched       | "Left alone"
 }
 
-pub data Outcome { yours: Slice, untouched: Slice, has_beaten_record: Bool }
+pub data Outcome { yours: Crystal, untouched: Crystal, has_beaten_record: Bool }
 
-pub fn Outcome.slice(self, which: Showing) -> read Slice {
+pub fn Outcome.crystal(self, which: Showing) -> read Crystal {
   match which {
     :yours => @yours
     :untouched => @untouched
@@ -44,6 +46,10 @@ var untouched = Recording(:ice, 0)
 pub var outcome: Outcome? = none
 pub var showing = Showing.yours
 
+// Where the verdict was left: the id of the button that was pressed, and how far it was scrolled.
+data Bookmark { button: Text = "", scroll: Int = 0 }
+var bookmark = Bookmark {}
+
 pub live seconds_left = @round.chamber().ticks_left().ceil_div(ticks_per_second)
 
 pub fn random_rain() -> Int { Random.below(1_000_000) }
@@ -62,6 +68,7 @@ pub fn start(number: Int) {
 
 pub fn pause() {
   if @phase == :playing { @phase = :paused }
+  playback.stop()
 }
 
 pub fn resume() {
@@ -79,6 +86,22 @@ pub fn open_menu(next_rain: Int) {
   @rain_number = next_rain
   @outcome = none
   @phase = :menu
+}
+
+// Replays the crystal that's showing. `button` is the id of the one that asked.
+pub fn watch(button: Str) {
+  finished = @outcome else return
+  playback.open(finished.crystal(@showing).recording)
+  @bookmark = Bookmark { button, scroll: window.scroll_y.to_int_clamped() }
+  Window.scroll("html", 0, 0)
+  @phase = :watching
+}
+
+pub fn return_to_verdict() {
+  playback.close()
+  @phase = :finished
+  Window.focus(@bookmark.button)
+  Window.scroll("html", 0, @bookmark.scroll)
 }
 
 task keep_time {
@@ -99,9 +122,9 @@ task keep_time {
 
 fn finish() {
   while not @untouched.chamber.is_finished() { @untouched.tick(none) }
-  yours = Slice(@round.chamber())
-  has_beaten_record = records.submit(yours.mineral, yours.survey.score())
-  @outcome = Outcome { yours, untouched: Slice(@untouched.chamber), has_beaten_record }
+  yours = Crystal(@round.recording)
+  has_beaten_record = records.submit(yours.slice.mineral, yours.score())
+  @outcome = Outcome { yours, untouched: Crystal(@untouched), has_beaten_record }
   @showing = :yours
   @phase = :finished
   sound.play(:finished)

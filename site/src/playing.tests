@@ -1,5 +1,5 @@
 // Steps that the page tests share.
-import test_tabs { BrowserTab, TestColor, css, open_tab, wait }
+import test_tabs { BrowserTab, TestColor, css, open_tab, role, wait }
 import ./rules/chamber { Chamber }
 import ./rules/minerals { Mineral }
 import ./rules/slice { Slice }
@@ -48,4 +48,30 @@ pub fn untouched_slice(mineral: Mineral = :ice, rain_number: Int = 7) -> Slice {
   var model = Chamber(mineral, rain_number)
   while not model.is_finished() { model.tick(none) }
   Slice(model)
+}
+
+// The verdict on Ice with rain 41, left alone, on a phone, whose small canvas is quick to draw.
+pub fn ice_41_verdict() -> BrowserTab {
+  tab = started("/?mineral=ice&rain=41")
+  tab.resize(360, 640)
+  wait(70s)
+  tab
+}
+
+// Moves a replay's slider to this many tenths of a second.
+pub fn slide_to(tab: BrowserTab, tenths: Int) { tab.type("Time", "{tenths}") }
+
+pub fn time_shown(tab: BrowserTab) -> Text {
+  tab.texts(role(:timer)).first() else panic("no time is showing")
+}
+
+// The score and the four tallies of a round or a replay.
+pub fn figures(tab: BrowserTab) -> List<Int> {
+  tallies = ["Mismatched atoms", "Impurities", "Holes", "Boiled away"].map(name => tally(tab, name))
+  [number_in(tab, css("#score"))] + tallies
+}
+
+pub fn is_in_view(tab: BrowserTab, target: Str, height: F64 = 640.0) -> Bool {
+  box = tab.bounding_box(target)
+  box.y >= 0.0 and box.y + box.height <= height
 }

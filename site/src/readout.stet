@@ -3,23 +3,15 @@ import icons { Icon }
 import widgets/dialog
 import ./game
 import ./hand
+import ./rules/survey { Survey }
 
 pub view Readout() {
-  live flaws = game.round.survey.flaws
-
   <section class="panel" aria-label="This round">
     <div class="figures">
-      <p class="figure">
-        <strong id="score">{game.round.survey.score()}</strong>"atoms in the largest grain"
-      </p>
+      <Score survey={game.round.survey}/>
       <p class="figure second"><strong role="timer">{game.seconds_left}</strong>"seconds left"</p>
     </div>
-    <ul class="legend">
-      <Tally swatch="mismatch" name="Mismatched atoms" count={@flaws.mismatches.size}/>
-      <Tally swatch="impurity" name="Impurities" count={@flaws.impurities.size}/>
-      <Tally swatch="hole" name="Holes" count={@flaws.holes.size}/>
-      <Tally swatch="frost" name="Boiled away" count={game.round.survey.boiled}/>
-    </ul>
+    <Tallies survey={game.round.survey}/>
     <button on.click={game.pause()}><Icon name={icons.pause}/>"Pause"</button>
     <p class="keys muted">
       "On a keyboard, the arrows move, "
@@ -45,6 +37,19 @@ pub view Readout() {
       </footer>
     </dialog.Dialog>
   }
+}
+
+pub view Score(survey: Survey) {
+  <p class="figure"><strong id="score">{survey.score()}</strong>"atoms in the largest grain"</p>
+}
+
+pub view Tallies(survey: Survey) {
+  <ul class="legend">
+    <Tally swatch="mismatch" name="Mismatched atoms" count={survey.flaws.mismatches.size}/>
+    <Tally swatch="impurity" name="Impurities" count={survey.flaws.impurities.size}/>
+    <Tally swatch="hole" name="Holes" count={survey.flaws.holes.size}/>
+    <Tally swatch="frost" name="Boiled away" count={survey.boiled}/>
+  </ul>
 }
 
 pub view Tally(swatch: Literal, name: Str, count: Int) {

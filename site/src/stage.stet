@@ -4,6 +4,7 @@ import ./coach { Advice, advice_for }
 import ./demo { prefers_stillness }
 import ./game
 import ./hand
+import ./playback
 import ./picture/gems { Stamps }
 import ./picture/scene { Scene }
 import ./picture/specimen { still_seconds }
@@ -11,7 +12,7 @@ import ./picture/specimen { still_seconds }
 live advice: Advice? = match game.phase {
   :menu => :demo
   :playing => advice_for(game.round.chamber())
-  :paused | :finished => none
+  :paused | :finished | :watching => none
 }
 
 pub view Stage() {
@@ -41,6 +42,7 @@ pub view Stage() {
         on.click={game.start(game.rain_number)}
       ></button>
     }
+    if game.phase == :watching { <p class="corner">"Replay: {game.showing.title}"</p> }
     <div class="advice" role="status">
       if @advice is some(shown) { <p class.hot={shown.is_warning}>{shown.text}</p> }
     </div>
@@ -57,15 +59,30 @@ fn animate(canvas: HTMLCanvasElement) {
     fit_to_screen(canvas)
     stamps.fit(canvas.width)
 
-    if game.outcome is some(outcome) {
-      seconds_on_show = if prefers_stillness() { still_seconds } else { seconds_on_show + seconds }
-      specimen.draw(pen, edit stamps, outcome.slice(game.showing), seconds_on_show)
-    } else {
-      seconds_on_show = 0.0
-      if game.phase == :menu {
-        scene.show(pen, edit stamps, demo.round, demo.pilot.at, seconds)
-      } else {
-        scene.show(pen, edit stamps, game.round, hand.at, seconds)
+    if game.outcome is none { seconds_on_show = 0.0 }
+    match game.phase {
+      :menu => {
+        flaws = demo.round.survey.flaws
+        scene.show(pen, edit stamps, demo.round.chamber(), flaws, demo.pilot.at, seconds)
+      }
+      :playing | :paused => {
+        flaws = game.round.survey.flaws
+        scene.show(pen, edit stamps, game.round.chamber(), flaws, hand.at, seconds)
+      }
+      :finished => if game.outcome is some(outcome) {
+        seconds_on_show = if prefers_stillness() {
+          still_seconds
+        } else {
+          seconds_on_show + seconds
+        }
+
+        specimen.draw(pen, edit stamps, outcome.crystal(game.showing).slice, seconds_on_show)
+      }
+      :watching => if playback.replay is some(replay) {
+        // A new scene has every atom just where it is, with nothing left of the moment before.
+        if not playback.is_running { scene = Scene() }
+        played = seconds * F64(playback.speed.quarters) / 4.0
+        scene.show(pen, edit stamps, replay.chamber, replay.survey.flaws, replay.press(), played)
       }
     }
   }

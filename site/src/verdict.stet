@@ -3,19 +3,19 @@ import icons { Icon }
 import widgets/tabs
 import ./game { Outcome, Showing }
 import ./keepsakes
-import ./readout { Tally }
+import ./readout { Score, Tally }
 import ./rules/slice { Slice }
 
 pub view Verdict(outcome: Outcome) {
+  live crystal = outcome.crystal(game.showing)
+
   <section class="panel" aria-label="Your crystal">
     // The heading takes the focus, so that a key that's still held can't press a button.
     <div class="heading">
-      <h2 tabindex="-1" autofocus>{outcome.yours.grade().title}</h2>
+      <h2 tabindex="-1" autofocus>{outcome.yours.slice.grade().title}</h2>
       if outcome.has_beaten_record { <span class="badge primary">"New best"</span> }
     </div>
-    <p id="comparison">
-      {comparison(outcome.yours.survey.score(), outcome.untouched.survey.score())}
-    </p>
+    <p id="comparison">{comparison(outcome.yours.score(), outcome.untouched.score())}</p>
     <tabs.Tabs
       id="slices"
       aria-label="Slices"
@@ -25,11 +25,16 @@ pub view Verdict(outcome: Outcome) {
     >
       view label(which) { {which.title} }
     </tabs.Tabs>
-    <tabs.Panel id="slices"><Measurements slice={outcome.slice(game.showing)}/></tabs.Panel>
+    <tabs.Panel id="slices">
+      <Measurements slice={@crystal.slice}/>
+      <button id="watch" on.click={game.watch("watch")}>
+        <Icon name={icons.play}/>"Watch it grow"
+      </button>
+    </tabs.Panel>
     <div class="actions">
       <button class="primary" on.click={game.start(game.random_rain())}>"Grow another"</button>
       <button on.click={game.start(game.rain_number)}>"Same rain again"</button>
-      <button class="ghost" on.click={await keepsakes.save_picture(outcome.slice(game.showing))}>
+      <button class="ghost" on.click={await keepsakes.save_picture(@crystal.slice)}>
         <Icon name={icons.download}/>"Save picture"
       </button>
       <button class="ghost" on.click={await keepsakes.copy_link(game.mineral, game.rain_number)}>
@@ -56,7 +61,7 @@ view Measurements(slice: Slice) {
   live survey = slice.survey
 
   <div class="figures">
-    <p class="figure"><strong id="score">{@survey.score()}</strong>"atoms in the largest grain"</p>
+    <Score survey={@survey}/>
     <p class="figure second">
       <strong id="percent">"{slice.percent()}%"</strong>"of {@survey.pure_atoms} pure atoms"
     </p>

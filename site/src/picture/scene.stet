@@ -5,7 +5,6 @@ import ../rules/chamber { Chamber }
 import ../rules/flaws { Flaws }
 import ../rules/geometry { Point }
 import ../rules/heat { Heat, boiling_heat, exposure }
-import ../rules/round { Round }
 import ../rules/skyline { Skyline }
 import ./colors { Color }
 import ./frame { Spot, gem_width, spot_of, stroke_arc }
@@ -27,13 +26,14 @@ pub fn Scene.show(
   edit self,
   pen: CanvasRenderingContext2D,
   edit stamps: Stamps,
-  round: Round,
+  chamber: Chamber,
+  flaws: Flaws,
   hover: Point?,
   seconds: F64,
 ) {
-  @follow(round.chamber(), seconds)
-  @draw(pen, edit stamps, round.chamber(), round.survey.flaws)
-  if hover is some(at) { ring.draw(pen, edit stamps, round.chamber().tip, at) }
+  @follow(chamber, seconds)
+  @draw(pen, edit stamps, chamber, flaws)
+  if hover is some(at) { ring.draw(pen, edit stamps, chamber.tip, at) }
 }
 
 fn Scene.follow(edit self, chamber: Chamber, seconds: F64) {
