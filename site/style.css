@@ -47,6 +47,7 @@ h1 em { color: var(--mineral); }
 
 .stage {
   grid-area: stage;
+  container-type: inline-size;
   position: sticky;
   top: var(--edge);
   align-self: start;
@@ -76,6 +77,31 @@ canvas.playing { cursor: crosshair; touch-action: none; }
 
 .stage .corner { position: absolute; top: 0.5rem; left: 0.5rem; margin: 0; padding: 0.1rem 0.6rem; border-radius: 1rem; background: var(--mineral); color: #05070f; font-size: 0.85rem; font-weight: 600; pointer-events: none; }
 
+.pin { position: absolute; display: flex; translate: -50% 50%; pointer-events: none; }
+.root-mark {
+  flex: none;
+  width: max(5.4cqw, 1.4rem);
+  max-width: none;
+  height: max(5.4cqw, 1.4rem);
+  fill: none;
+  stroke: #ffe14d;
+  stroke-width: 2.2;
+  filter: drop-shadow(0 0 1px #000) drop-shadow(0 0 1px #000);
+}
+.patch-number {
+  display: grid;
+  flex: none;
+  place-content: center;
+  width: 1.7em;
+  height: 1.7em;
+  border: 0.22em solid;
+  border-radius: 0.4em;
+  background: #05070f;
+  color: #fff;
+  font-weight: 700;
+}
+.pin .patch-number { box-shadow: 0 0 0 1px #fff; font-size: clamp(0.7rem, 2.4cqw, 1.1rem); }
+
 .panel { grid-area: panel; display: flex; flex-direction: column; gap: 1rem; }
 .game :is(h1, h2, .panel > p, .figure) { margin: 0; }
 
@@ -87,6 +113,11 @@ canvas.playing { cursor: crosshair; touch-action: none; }
 .actions button { min-height: 2.6rem; }
 
 .actions .whole { grid-column: 1 / -1; }
+
+.costs { display: grid; gap: 0.15rem; margin-top: 0.35rem; }
+.costs :is(h3, p) { margin: 0; font-size: inherit; }
+.costs button { justify-content: start; gap: 0.6rem; min-height: 2.25rem; padding-inline: 0.25rem; font-weight: 400; }
+.costs button svg { margin-inline-start: auto; }
 
 .viewer input { width: 100%; height: 1.75rem; margin: 0; accent-color: var(--mineral); }
 .viewer .segmented { display: flex; }
@@ -158,6 +189,13 @@ canvas.playing { cursor: crosshair; touch-action: none; }
 
 @media (hover: none) {
   .keys { display: none; }
+}
+
+/* The verdict is the longest panel, so it's the first to be packed more tightly. */
+@media (max-height: 58rem) {
+  .panel.verdict, .verdict [role="tabpanel"] { gap: 0.5rem; }
+  .verdict .legend li { padding: 0.25rem 0; }
+  .verdict .actions button { min-height: 2.25rem; }
 }
 
 /* A short window keeps the whole chamber in view, and packs the panel more tightly. */

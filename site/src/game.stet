@@ -8,6 +8,7 @@ import ./records
 import ./rules/chamber { ticks_per_second }
 import ./rules/crystal { Crystal }
 import ./rules/minerals { Mineral }
+import ./rules/patches { Patch }
 import ./rules/recording { Recording }
 import ./rules/round { Pacer, Round }
 import ./sound
@@ -89,9 +90,9 @@ pub fn open_menu(next_rain: Int) {
 }
 
 // Replays the crystal that's showing. `button` is the id of the one that asked.
-pub fn watch(button: Str) {
+pub fn watch(button: Str, patch: Patch? = none) {
   finished = @outcome else return
-  playback.open(finished.crystal(@showing).recording)
+  playback.open(finished.crystal(@showing).recording, patch)
   @bookmark = Bookmark { button, scroll: window.scroll_y.to_int_clamped() }
   Window.scroll("html", 0, 0)
   @phase = :watching

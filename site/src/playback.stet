@@ -1,4 +1,6 @@
 // The replay that's on the screen, and the clock that drives it.
+import ./rules/geometry { Point }
+import ./rules/patches { Patch }
 import ./rules/recording { Recording }
 import ./rules/replay { Replay }
 import ./rules/round { Pacer }
@@ -13,10 +15,15 @@ pub var replay: Replay? = none
 pub var is_running = false
 pub var speed = Speed.normal
 
-pub fn open(take recording: Recording) {
-  @replay = Replay(recording, 0)
+// Where the root of the patch that was chosen settles.
+pub var mark: Point? = none
+
+// It plays from the start, or with a patch it waits shortly before that began.
+pub fn open(take recording: Recording, patch: Patch?) {
+  @replay = Replay(recording, patch?.replay_start() else 0)
+  @mark = patch?.root.at
   @speed = :normal
-  @is_running = true
+  @is_running = patch is none
 }
 
 pub fn close() {

@@ -71,6 +71,9 @@ pub fn figures(tab: BrowserTab) -> List<Int> {
   [number_in(tab, css("#score"))] + tallies
 }
 
+// The rows under "What cost the most".
+pub fn rows(tab: BrowserTab) -> List<Text> { tab.texts(css(".costs button")) }
+
 pub fn is_in_view(tab: BrowserTab, target: Str, height: F64 = 640.0) -> Bool {
   box = tab.bounding_box(target)
   box.y >= 0.0 and box.y + box.height <= height

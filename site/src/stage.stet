@@ -4,6 +4,7 @@ import ./coach { Advice, advice_for }
 import ./demo { prefers_stillness }
 import ./game
 import ./hand
+import ./marks { PatchPins, RootMark }
 import ./playback
 import ./picture/gems { Stamps }
 import ./picture/scene { Scene }
@@ -42,7 +43,13 @@ pub view Stage() {
         on.click={game.start(game.rain_number)}
       ></button>
     }
-    if game.phase == :watching { <p class="corner">"Replay: {game.showing.title}"</p> }
+    if game.phase == :finished and game.outcome is some(outcome) {
+      <PatchPins crystal={outcome.crystal(game.showing)}/>
+    }
+    if game.phase == :watching {
+      <p class="corner">"Replay: {game.showing.title}"</p>
+      if playback.mark is some(root) { <RootMark at={root}/> }
+    }
     <div class="advice" role="status">
       if @advice is some(shown) { <p class.hot={shown.is_warning}>{shown.text}</p> }
     </div>

@@ -3,13 +3,15 @@ import icons { Icon }
 import widgets/tabs
 import ./game { Outcome, Showing }
 import ./keepsakes
+import ./marks { PatchNumber }
 import ./readout { Score, Tally }
-import ./rules/slice { Slice }
+import ./rules/crystal { Crystal }
+import ./rules/tenths { in_seconds }
 
 pub view Verdict(outcome: Outcome) {
   live crystal = outcome.crystal(game.showing)
 
-  <section class="panel" aria-label="Your crystal">
+  <section class="panel verdict" aria-label="Your crystal">
     // The heading takes the focus, so that a key that's still held can't press a button.
     <div class="heading">
       <h2 tabindex="-1" autofocus>{outcome.yours.slice.grade().title}</h2>
@@ -25,12 +27,7 @@ pub view Verdict(outcome: Outcome) {
     >
       view label(which) { {which.title} }
     </tabs.Tabs>
-    <tabs.Panel id="slices">
-      <Measurements slice={@crystal.slice}/>
-      <button id="watch" on.click={game.watch("watch")}>
-        <Icon name={icons.play}/>"Watch it grow"
-      </button>
-    </tabs.Panel>
+    <tabs.Panel id="slices"><Measurements crystal={@crystal}/></tabs.Panel>
     <div class="actions">
       <button class="primary" on.click={game.start(game.random_rain())}>"Grow another"</button>
       <button on.click={game.start(game.rain_number)}>"Same rain again"</button>
@@ -57,19 +54,44 @@ fn comparison(yours: Int, untouched: Int) -> Text {
   "Your grain is {gap} {direction} than this rain would have grown by itself."
 }
 
-view Measurements(slice: Slice) {
-  live survey = slice.survey
+view Measurements(crystal: Crystal) {
+  live survey = crystal.slice.survey
 
   <div class="figures">
     <Score survey={@survey}/>
     <p class="figure second">
-      <strong id="percent">"{slice.percent()}%"</strong>"of {@survey.pure_atoms} pure atoms"
+      <strong id="percent">"{crystal.slice.percent()}%"</strong>"of {@survey.pure_atoms} pure atoms"
     </p>
   </div>
+  <Costs crystal={crystal}/>
+  <button id="watch" on.click={game.watch("watch")}>
+    <Icon name={icons.play}/>"Watch it grow"
+  </button>
   <ul class="legend">
-    <Tally swatch="grains" name="Atoms in other grains" count={slice.atoms_in_other_grains()}/>
+    <Tally
+      swatch="grains"
+      name="Atoms in other grains"
+      count={crystal.slice.atoms_in_other_grains()}
+    />
     <Tally swatch="frost" name="Boiled away" count={@survey.boiled}/>
     <Tally swatch="impurity" name="Impurities left in" count={@survey.flaws.impurities.size}/>
     <Tally swatch="hole" name="Holes" count={@survey.flaws.holes.size}/>
   </ul>
+}
+
+view Costs(crystal: Crystal) {
+  <section class="costs" aria-labelledby="costs">
+    <h3 id="costs">"What cost the most"</h3>
+    if crystal.patches.is_empty() {
+      <p class="muted">"No crooked patch of five atoms or more cost you anything."</p>
+    }
+    for row, patch in crystal.patches key row {
+      <button id="patch-{row}" class="ghost" on.click={game.watch("patch-{row}", patch: patch)}>
+        <PatchNumber crystal={crystal} row={row}/>
+        " "
+        <span><b>"{patch.atoms} atoms"</b> ", from {in_seconds(patch.began())} seconds"</span>
+        <Icon name={icons.chevron_right}/>
+      </button>
+    }
+  </section>
 }

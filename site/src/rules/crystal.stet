@@ -1,11 +1,17 @@
 // What a finished round leaves behind.
+import ./patches { Patch, costliest_patches }
 import ./recording { Recording }
 import ./slice { Slice }
 
-pub type Crystal { pub readonly recording: Recording, pub readonly slice: Slice }
+pub type Crystal {
+  pub readonly recording: Recording,
+  pub readonly slice: Slice,
+  pub readonly patches: List<Patch>,
+}
 
 pub fn Crystal.new(take recording: Recording) -> Crystal {
-  Crystal { slice: Slice(recording.chamber), recording }
+  slice = Slice(recording.chamber)
+  Crystal { patches: costliest_patches(slice, recording.chamber.settlings), slice, recording }
 }
 
 pub fn Crystal.score(self) -> Size { @slice.survey.score() }

@@ -17,7 +17,7 @@ fn patches_of(chamber: Chamber) -> List<Patch> {
   costliest_patches(Slice(chamber), chamber.settlings)
 }
 
-pub fn rows(patches: [Patch]) -> Text {
+fn rows(patches: [Patch]) -> Text {
   patches.map(patch => "{patch.atoms} at {in_seconds(patch.began())}").join(", ")
 }
 
