@@ -11,6 +11,7 @@ pub type Recording {
   pub readonly chamber: Chamber,
   // Where the fingertip was pressed on each tick so far, even if it gave no heat.
   pub readonly presses: List<Point?> = [],
+  pub readonly is_practice: Bool = false,
   checkpoints: List<Frozen<Chamber>>,
 }
 
@@ -35,4 +36,16 @@ pub fn Recording.at(self, ticks: Size) -> Chamber {
   var chamber = copy @checkpoints[ticks / ticks_per_checkpoint].value
   while chamber.ticks < ticks { chamber.tick(@presses[chamber.ticks]) }
   chamber
+}
+
+// A practice that has the same past up to this moment, and has forgotten the rest.
+pub fn Recording.taken_over(self, ticks: Size) -> Recording {
+  require ticks <= @presses.size
+
+  Recording {
+    chamber: @at(ticks),
+    presses: @presses[..ticks],
+    is_practice: true,
+    checkpoints: @checkpoints[..ticks / ticks_per_checkpoint + 1],
+  }
 }

@@ -7,21 +7,35 @@ import ./survey { Survey }
 import ./tenths { ticks_per_tenth }
 
 // A survey looks at every atom, so it's only taken ten times a second.
-pub type Round { pub readonly recording: Recording, pub readonly survey: Survey }
+pub type Round {
+  pub readonly recording: Recording,
+  pub readonly survey: Survey,
+  // The ticks that are left of the count that a practice begins with.
+  pub readonly count: Size = 0,
+}
 
 pub fn Round.new(mineral: Mineral, rain_number: Int) -> Round {
   recording = Recording(mineral, rain_number)
   Round { survey: Survey(recording.chamber.field), recording }
 }
 
+// A practice that goes on from this moment of an earlier round, after a count of three.
+pub fn Round.practice(earlier: Recording, ticks: Size) -> Round {
+  recording = earlier.taken_over(ticks)
+  Round { survey: Survey(recording.chamber.field), recording, count: 3 * ticks_per_second }
+}
+
 pub fn Round.chamber(self) -> read Chamber { @recording.chamber }
 
 pub fn Round.tick(edit self, press: Point?) {
   // The figures are never more than five ticks old.
-  claim (old self).chamber().is_finished() or @chamber().ticks == (old self).chamber().ticks + 1
+  claim if old @count == 0 and not (old self).chamber().is_finished() {
+    @chamber().ticks == (old self).chamber().ticks + 1
+  }
+
   claim if @chamber().ticks % 6 == 0 { @survey == Survey(@chamber().field) }
 
-  @recording.tick(press)
+  if @count > 0 { @count -= 1 } else { @recording.tick(press) }
   if @chamber().ticks % ticks_per_tenth == 0 { @survey = Survey(@chamber().field) }
 }
 
