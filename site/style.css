@@ -73,6 +73,7 @@ canvas.playing { cursor: crosshair; touch-action: none; }
   font-size: clamp(0.8rem, 2vmin, 1.05rem);
   text-align: center;
 }
+.advice .count { width: 2em; padding: 0; border-radius: 50%; color: var(--mineral); font-size: 6.5cqw; line-height: 2; }
 .advice .hot { border-color: #ff5a52; background: rgb(90 14 12 / 0.85); }
 
 .stage .corner { position: absolute; top: 0.5rem; left: 0.5rem; margin: 0; padding: 0.1rem 0.6rem; border-radius: 1rem; background: var(--mineral); color: #05070f; font-size: 0.85rem; font-weight: 600; pointer-events: none; }
@@ -106,6 +107,9 @@ canvas.playing { cursor: crosshair; touch-action: none; }
 .game :is(h1, h2, .panel > p, .figure) { margin: 0; }
 
 .panel h2 { font-family: var(--font-heading); font-size: 1.7rem; font-weight: 500; outline: none; }
+
+/* The tabs stay put, though the practice's sentence may take fewer lines than the others'. */
+#comparison.steady { min-height: 2lh; }
 
 .heading { display: flex; flex-wrap: wrap; align-items: center; gap: 0.25rem 0.75rem; }
 

@@ -18,14 +18,26 @@ pub type Phase = menu | playing | paused | finished | watching
 pub table Showing | title: Str {
   yours           | "Your crystal"
   untouched       | "Left alone"
+  practice        | "Practice"
 }
 
-pub data Outcome { yours: Crystal, untouched: Crystal, has_beaten_record: Bool }
+// `practice` is the latest one to finish.
+pub data Outcome {
+  yours: Crystal,
+  untouched: Crystal,
+  has_beaten_record: Bool,
+  practice: Crystal? = none,
+}
+
+pub fn Outcome.tabs(self) -> List<Showing> {
+  Showing.all.filter(which => which != :practice or @practice is not none)
+}
 
 pub fn Outcome.crystal(self, which: Showing) -> read Crystal {
   match which {
     :yours => @yours
     :untouched => @untouched
+    :practice => @practice else panic("there's no such tab until a practice has finished")
   }
 }
 
@@ -43,14 +55,17 @@ pub var round = Round(:ice, 0)
 // The same rain also falls in a second chamber that nobody touches, to compare with at the end.
 var untouched = Recording(:ice, 0)
 
-// This is none until the round has finished.
+// This is none until the real round has finished, and lasts through its replays and practices.
 pub var outcome: Outcome? = none
 pub var showing = Showing.yours
+pub var rounds_finished = 0
 
 // Where the verdict was left: the id of the button that was pressed, and how far it was scrolled.
 data Bookmark { button: Text = "", scroll: Int = 0 }
 var bookmark = Bookmark {}
 
+pub live is_practicing = @phase is :playing | :paused and @round.recording.is_practice
+pub live count = @round.count.ceil_div(ticks_per_second)
 pub live seconds_left = @round.chamber().ticks_left().ceil_div(ticks_per_second)
 
 pub fn random_rain() -> Int { Random.below(1_000_000) }
@@ -70,6 +85,7 @@ pub fn start(number: Int) {
 pub fn pause() {
   if @phase == :playing { @phase = :paused }
   playback.stop()
+  hand.let_go()
 }
 
 pub fn resume() {
@@ -80,6 +96,7 @@ pub fn resume() {
 
 // A friend's rain is kept for another try, so that the two scores are still of the same round.
 pub fn give_up() {
+  if @is_practicing { return return_to_verdict() }
   open_menu(if @is_linked_rain { @rain_number } else { random_rain() })
 }
 
@@ -105,6 +122,16 @@ pub fn return_to_verdict() {
   Window.scroll("html", 0, @bookmark.scroll)
 }
 
+// A press that's already held is kept, and works as soon as the count ends.
+pub fn take_over() {
+  playback.stop()
+  replay = playback.replay else return
+  if not replay.can_be_taken_over() { return }
+  @round = Round.practice(replay.recording, replay.chamber.ticks)
+  playback.close()
+  @phase = :playing
+}
+
 task keep_time {
   run while @phase == :playing
 
@@ -122,13 +149,24 @@ task keep_time {
 }
 
 fn finish() {
+  crystal = Crystal(@round.recording)
+  if crystal.recording.is_practice { keep_practice(crystal) } else { judge(crystal) }
+  @rounds_finished += 1
+  @phase = :finished
+  sound.play(:finished)
+}
+
+fn judge(take yours: Crystal) {
   while not @untouched.chamber.is_finished() { @untouched.tick(none) }
-  yours = Crystal(@round.recording)
   has_beaten_record = records.submit(yours.slice.mineral, yours.score())
   @outcome = Outcome { yours, untouched: Crystal(@untouched), has_beaten_record }
   @showing = :yours
-  @phase = :finished
-  sound.play(:finished)
+}
+
+fn keep_practice(take practice: Crystal) {
+  edit verdict = @outcome else panic("a practice comes from a verdict")
+  verdict.practice = practice
+  @showing = :practice
 }
 
 task play_sounds {

@@ -78,3 +78,15 @@ pub fn is_in_view(tab: BrowserTab, target: Str, height: F64 = 640.0) -> Bool {
   box = tab.bounding_box(target)
   box.y >= 0.0 and box.y + box.height <= height
 }
+
+// A spread of the canvas's pixels.
+pub fn glimpse(tab: BrowserTab) -> List<TestColor> {
+  List.filled_by(60, i => color_of(tab, Point { x: 300 + 497 * i, y: 2000 + i * 1700 % 27_000 }))
+}
+
+// From the verdict, takes over the showing crystal at this many tenths of a second.
+pub fn take_over_at(tab: BrowserTab, tenths: Int) {
+  tab.click("Watch it grow")
+  slide_to(tab, tenths)
+  tab.click("Take over from here")
+}

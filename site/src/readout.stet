@@ -29,7 +29,10 @@ pub view Readout() {
       on.close={game.resume()}
       on.keydown={hand.stifle_repeat(event)}
     >
-      <h2>"Paused"</h2>
+      <div class="heading">
+        <h2>"Paused"</h2>
+        if game.is_practicing { <span class="badge primary">"Practice"</span> }
+      </div>
       <p>"The rain will wait."</p>
       <footer class="row">
         <button class="primary" autofocus on.click={game.resume()}>"Resume"</button>

@@ -7,11 +7,14 @@ import ./hand
 import ./marks { PatchPins, RootMark }
 import ./playback
 import ./picture/gems { Stamps }
+import ./picture/ring
 import ./picture/scene { Scene }
 import ./picture/specimen { still_seconds }
+import ./rules/fingertip { Fingertip }
 
 live advice: Advice? = match game.phase {
   :menu => :demo
+  :playing if game.count > 0 => none
   :playing => advice_for(game.round.chamber())
   :paused | :finished | :watching => none
 }
@@ -50,7 +53,9 @@ pub view Stage() {
       <p class="corner">"Replay: {game.showing.title}"</p>
       if playback.mark is some(root) { <RootMark at={root}/> }
     }
+    if game.is_practicing { <p class="corner">"Practice"</p> }
     <div class="advice" role="status">
+      if game.phase == :playing and game.count > 0 { <p class="count">{game.count}</p> }
       if @advice is some(shown) { <p class.hot={shown.is_warning}>{shown.text}</p> }
     </div>
   </div>
@@ -58,7 +63,7 @@ pub view Stage() {
 
 fn animate(canvas: HTMLCanvasElement) {
   pen = canvas.get_context("2d", alpha: false) else return
-  var stamps = Stamps(), scene = Scene(), last_frame = 0.0, seconds_on_show = 0.0
+  var stamps = Stamps(), scene = Scene(), last_frame = 0.0, seconds_on_show = 0.0, rounds_seen = 0
   loop {
     now = await Window.next_frame()
     seconds = (now - last_frame) / 1000.0
@@ -66,11 +71,24 @@ fn animate(canvas: HTMLCanvasElement) {
     fit_to_screen(canvas)
     stamps.fit(canvas.width)
 
-    if game.outcome is none { seconds_on_show = 0.0 }
+    // A slice is counted up when it's new, and not on coming back to it.
+    if rounds_seen != game.rounds_finished {
+      (rounds_seen, seconds_on_show) = (game.rounds_finished, 0.0)
+    }
+
     match game.phase {
       :menu => {
         flaws = demo.round.survey.flaws
         scene.show(pen, edit stamps, demo.round.chamber(), flaws, demo.pilot.at, seconds)
+      }
+      :playing | :paused if game.count > 0 => {
+        scene = Scene()
+        chamber = game.round.chamber()
+        scene.show(pen, edit stamps, chamber, game.round.survey.flaws, none, seconds)
+
+        // The old round's press is forgotten, and a new one gives no heat yet.
+        lifted = Fingertip { ..chamber.tip, at: none }
+        if hand.at is some(at) { ring.draw(pen, edit stamps, lifted, at) }
       }
       :playing | :paused => {
         flaws = game.round.survey.flaws

@@ -1,7 +1,7 @@
 // The panel beside a finished slice.
 import icons { Icon }
 import widgets/tabs
-import ./game { Outcome, Showing }
+import ./game { Outcome }
 import ./keepsakes
 import ./marks { PatchNumber }
 import ./readout { Score, Tally }
@@ -10,18 +10,26 @@ import ./rules/tenths { in_seconds }
 
 pub view Verdict(outcome: Outcome) {
   live crystal = outcome.crystal(game.showing)
+  live is_practice = game.showing == :practice
+  live graded = if @is_practice { @crystal } else { outcome.yours }
 
   <section class="panel verdict" aria-label="Your crystal">
     // The heading takes the focus, so that a key that's still held can't press a button.
     <div class="heading">
-      <h2 tabindex="-1" autofocus>{outcome.yours.slice.grade().title}</h2>
-      if outcome.has_beaten_record { <span class="badge primary">"New best"</span> }
+      <h2 tabindex="-1" autofocus>{@graded.slice.grade().title}</h2>
+      if outcome.has_beaten_record and not @is_practice { <span class="badge primary">"New best"</span> }
     </div>
-    <p id="comparison">{comparison(outcome.yours.score(), outcome.untouched.score())}</p>
+    <p id="comparison" class.steady={outcome.practice is not none}>
+      if @is_practice {
+        {practice_comparison(@crystal.score(), outcome.yours.score())}
+      } else {
+        {comparison(outcome.yours.score(), outcome.untouched.score())}
+      }
+    </p>
     <tabs.Tabs
       id="slices"
       aria-label="Slices"
-      items={Showing.all}
+      items={outcome.tabs()}
       selected={game.showing}
       on.select={game.show(value)}
     >
@@ -49,9 +57,18 @@ fn comparison(yours: Int, untouched: Int) -> Text {
     return "That's just what this rain would have grown by itself."
   }
 
-  gap = (yours - untouched).abs().with_noun("atom", "atoms")
-  direction = if yours > untouched { "larger" } else { "smaller" }
-  "Your grain is {gap} {direction} than this rain would have grown by itself."
+  "Your grain is {difference(yours, untouched)} than this rain would have grown by itself."
+}
+
+fn practice_comparison(practice: Int, yours: Int) -> Text {
+  if practice == yours { return "This practice's grain is the same size as “Your crystal”." }
+  "This practice's grain is {difference(practice, yours)} than “Your crystal”."
+}
+
+fn difference(score: Int, other: Int) -> Text {
+  gap = (score - other).abs().with_noun("atom", "atoms")
+  direction = if score > other { "larger" } else { "smaller" }
+  "{gap} {direction}"
 }
 
 view Measurements(crystal: Crystal) {

@@ -108,6 +108,8 @@ test "the same rain grows the same crystal again, and new rain doesn't" {
 test "the comparison says which grain is larger, and by how much" {
   expect comparison(300, 278).starts_with("Your grain is 22 atoms larger than")
   expect comparison(277, 278).starts_with("Your grain is 1 atom smaller than")
+  expect practice_comparison(625, 380).ends_with("is 245 atoms larger than “Your crystal”.")
+  expect practice_comparison(379, 380).ends_with("is 1 atom smaller than “Your crystal”.")
 }
 
 test "after a round of scorching, the other tab has what the rain would have grown" {

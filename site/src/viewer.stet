@@ -43,6 +43,9 @@ pub view Viewer(replay: Replay) {
         }
       </div>
       <button on.click={game.return_to_verdict()}><Icon name={icons.arrow_left}/>"Back"</button>
+      <button class="primary" disabled={not replay.can_be_taken_over()} on.click={game.take_over()}>
+        "Take over from here"
+      </button>
     </div>
     <Tallies survey={replay.survey}/>
   </section>

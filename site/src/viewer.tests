@@ -1,15 +1,10 @@
-import test_tabs { BrowserTab, TestColor, css, role, wait }
+import test_tabs { BrowserTab, css, role, wait }
 import ./playing {
-  color_of, figures, ice_41_verdict, is_in_view, number_in, press_at, slide_to, started, time_shown,
+  color_of, figures, glimpse, ice_41_verdict, is_in_view, number_in, press_at, slide_to, started, time_shown,
 }
 import ./rules/geometry { Point, seed_site }
 
 with test_tabs
-
-// A spread of the canvas's pixels.
-fn glimpse(tab: BrowserTab) -> List<TestColor> {
-  List.filled_by(60, i => color_of(tab, Point { x: 300 + 497 * i, y: 2000 + i * 1700 % 27_000 }))
-}
 
 test "a moment is the same from either end, and pressing in the chamber changes none of it" {
   set_time_limit(120s)

@@ -35,6 +35,8 @@ pub fn Replay.tick(edit self) {
 
 pub fn Replay.is_over(self) -> Bool { @chamber.ticks == @recording.presses.size }
 
+pub fn Replay.can_be_taken_over(self) -> Bool { @chamber.ticks_left() > 0 }
+
 pub fn Replay.length(self) -> Size { tenth_after(@recording.presses.size) }
 
 // The time that the survey is of.
