@@ -3,21 +3,22 @@ import browser
 import widgets/toasts
 import ./picture/gems { Stamps }
 import ./picture/specimen { still_seconds }
+import ./rules/crystal { Crystal }
 import ./rules/minerals { Mineral }
-import ./rules/slice { Slice }
 
 const picture_pixels = 1464
 
 // The picture is drawn afresh, so it's whole and sharp whatever is on the screen.
-pub fn save_picture(slice: Slice) {
-  name = "{slice.mineral.name}-{slice.survey.score()}.png"
+pub fn save_picture(crystal: Crystal) {
+  suffix = if crystal.recording.is_practice { "-practice" } else { "" }
+  name = "{crystal.slice.mineral.name}-{crystal.score()}{suffix}.png"
   canvas = document.create_element("canvas")
   canvas.width = picture_pixels
   canvas.height = picture_pixels
   if canvas.get_context("2d") is some(pen) {
     var stamps = Stamps()
     stamps.fit(picture_pixels)
-    specimen.draw(pen, edit stamps, slice, still_seconds)
+    specimen.draw(pen, edit stamps, crystal, still_seconds)
   }
 
   match await canvas.blob("image/png") {

@@ -1,5 +1,7 @@
 import test_tabs { BrowserTab, becomes_true, css, role, wait }
-import ./playing { finished, number_in, press_at, started, untouched_slice }
+import ./playing {
+  finished, ice_41_verdict, number_in, press_at, started, take_over_at, untouched_slice,
+}
 import ./rules/geometry { seed_site }
 
 test "a finished crystal can be saved as a picture, and its rain shared as a link" with test_tabs {
@@ -44,4 +46,16 @@ test "the picture that's saved is of the slice that's showing" with test_tabs {
   tab.click("Same rain again")
   wait(70s)
   expect saved_from(tab) == alone
+}
+
+test "a practice's picture says so, even if its crystal is the same" with test_tabs {
+  set_time_limit(120s)
+  tab = ice_41_verdict()
+  real = saved_from(tab)
+  take_over_at(tab, 659)
+  wait(4s)
+  practice = saved_from(tab)
+  expect (real.0, practice.0) == ("ice-380.png", "ice-380-practice.png") and real.1 != practice.1
+  tab.click("Your crystal")
+  expect saved_from(tab) == real
 }

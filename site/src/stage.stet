@@ -101,7 +101,7 @@ fn animate(canvas: HTMLCanvasElement) {
           seconds_on_show + seconds
         }
 
-        specimen.draw(pen, edit stamps, outcome.crystal(game.showing).slice, seconds_on_show)
+        specimen.draw(pen, edit stamps, outcome.crystal(game.showing), seconds_on_show)
       }
       :watching => if playback.replay is some(replay) {
         // A new scene has every atom just where it is, with nothing left of the moment before.

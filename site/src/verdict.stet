@@ -39,7 +39,7 @@ pub view Verdict(outcome: Outcome) {
     <div class="actions">
       <button class="primary" on.click={game.start(game.random_rain())}>"Grow another"</button>
       <button on.click={game.start(game.rain_number)}>"Same rain again"</button>
-      <button class="ghost" on.click={await keepsakes.save_picture(@crystal.slice)}>
+      <button class="ghost" on.click={await keepsakes.save_picture(@crystal)}>
         <Icon name={icons.download}/>"Save picture"
       </button>
       <button class="ghost" on.click={await keepsakes.copy_link(game.mineral, game.rain_number)}>

@@ -2,6 +2,7 @@
 // counted.
 import browser
 import math { tau }
+import ../rules/crystal { Crystal }
 import ../rules/geometry { Point, steps }
 import ../rules/slice { Slice }
 import ./colors { Color }
@@ -15,7 +16,8 @@ const counting_seconds = 1.8
 pub const still_seconds = 3.0
 
 // `seconds` is how long the slice has been on show.
-pub fn draw(pen: CanvasRenderingContext2D, edit stamps: Stamps, slice: Slice, seconds: F64) {
+pub fn draw(pen: CanvasRenderingContext2D, edit stamps: Stamps, crystal: Crystal, seconds: F64) {
+  slice = crystal.slice
   frame.clear(pen)
   draw_leftovers(pen, edit stamps, slice)
   for rank, grain in slice.other_grains {
@@ -28,7 +30,7 @@ pub fn draw(pen: CanvasRenderingContext2D, edit stamps: Stamps, slice: Slice, se
   draw_largest(pen, edit stamps, slice, counted, seconds)
   pen.global_alpha = ((seconds - counting_seconds) * 2.0).clamp(0.0, 1.0)
   draw_outline(pen, slice)
-  draw_caption(pen, slice, counted)
+  draw_caption(pen, crystal, counted)
 }
 
 fn draw_leftovers(pen: CanvasRenderingContext2D, edit stamps: Stamps, slice: Slice) {
@@ -106,22 +108,27 @@ fn trace_face(pen: CanvasRenderingContext2D, inside: Point, outside: Point) {
   pen.line_to(middle.x + half_side.x, middle.y + half_side.y)
 }
 
+fn caption_of(crystal: Crystal, counted: Int) -> Text {
+  caption = "{counted} atoms of {crystal.slice.mineral.name} in one grain"
+  if crystal.recording.is_practice { "{caption} (practice)" } else { caption }
+}
+
 // Browsers won't set type that's one unit high, so the caption is drawn large and scaled down.
-fn draw_caption(pen: CanvasRenderingContext2D, slice: Slice, counted: Int) {
+fn draw_caption(pen: CanvasRenderingContext2D, crystal: Crystal, counted: Int) {
   pen.save()
   pen.translate(frame.width / 2.0, 3.0)
   pen.scale(0.04, 0.04)
   pen.global_alpha = 1
   pen.text_align = :center
   pen.font = "italic 40px 'Iowan Old Style', 'Palatino Linotype', Palatino, Georgia, serif"
-  pen.fill_style = colors.of_mineral(slice.mineral).css(lighter: 25)
-  caption = "{counted} atoms of {slice.mineral.name} in one grain"
+  pen.fill_style = colors.of_mineral(crystal.slice.mineral).css(lighter: 25)
+  (caption, widest) = (caption_of(crystal, counted), (frame.width - 2.0) / 0.04)
 
   // A dark edge keeps it readable where a tall crystal reaches up behind it.
   pen.stroke_style = frame.backdrop
   pen.line_width = 8
   pen.line_join = :round
-  pen.stroke_text(caption, 0, 0)
-  pen.fill_text(caption, 0, 0)
+  pen.stroke_text(caption, 0, 0, widest)
+  pen.fill_text(caption, 0, 0, widest)
   pen.restore()
 }
