@@ -51,18 +51,17 @@ h1 em { color: var(--mineral); }
   position: sticky;
   top: var(--edge);
   align-self: start;
-  overflow: hidden;
   border-radius: 8px;
   box-shadow: 0 0 0 1px var(--line);
   user-select: none;
   -webkit-user-select: none;
 }
 
-canvas { display: block; width: 100%; height: auto; aspect-ratio: 1; }
-canvas:focus-visible { outline: 1px solid var(--mineral); outline-offset: -1px; border-radius: 8px; }
+canvas { display: block; width: 100%; height: auto; aspect-ratio: 1; border-radius: 8px; }
+canvas:focus-visible { outline: 1px solid var(--mineral); outline-offset: -1px; }
 canvas.playing { cursor: crosshair; touch-action: none; }
 
-.stage .cover { position: absolute; inset: 0; width: 100%; height: 100%; background: none; outline-offset: -2px; }
+.stage .cover { position: absolute; inset: 0; width: 100%; height: 100%; border-radius: 8px; background: none; outline-offset: -2px; }
 
 .advice { position: absolute; inset: 7% 0.5rem auto; display: flex; justify-content: center; pointer-events: none; }
 .advice p {

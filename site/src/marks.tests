@@ -28,6 +28,9 @@ test "each row's number lies on its own patch, and has the same color there" {
   wait(70s)
   slice = untouched_slice(mineral: mineral, rain_number: rain_number)
   expect rows(tab).size == 3 and tab.texts(css(".pin")) == ["1", "2", "3"]
+
+  // The sapphire's third patch is against the wall, and its number reaches past the chamber's edge.
+  expect not tab.overflows_horizontally(css("html"))
   for row, (atoms, time) in listed {
     expect rows(tab)[row] == "{row + 1} {atoms} atoms, from {time} seconds"
     pin = css(".pin .patch-number", text: "{row + 1}")
