@@ -1,6 +1,7 @@
 import test_tabs { BrowserTab, css, role, wait }
 import ./playing {
-  color_of, figures, glimpse, ice_41_verdict, is_in_view, number_in, press_at, slide_to, started, time_shown,
+  color_of, figures, glimpse, ice_41_verdict, is_in_view, number_in, press_at, slide_to, started,
+  time_shown,
 }
 import ./rules/geometry { Point, seed_site }
 
@@ -139,4 +140,29 @@ test "Back returns to the verdict as it was left, down to the focus and the scro
   tab.click("Back")
   expect tab.screen() == screen and tab.attribute("Left alone", "aria-selected") == "true"
   expect tab.is_focused("Watch it grow") and tab.bounding_box("Watch it grow") == place
+}
+
+test "the slider can be dragged by a finger or the mouse, to either end" {
+  set_time_limit(120s)
+  tab = ice_41_verdict()
+  tab.tap("Watch it grow")
+  width = tab.bounding_box("Time").width
+  tab.finger_down("Time", 8.0, 14.0)
+  tab.finger_move("Time", width - 1.0, 14.0)
+  tab.finger_up()
+  expect time_shown(tab) == "66.0"
+  tab.point_at("Time", width - 8.0, 14.0)
+  tab.pointer_down()
+  tab.point_at("Time", width / 2.0, 14.0)
+  expect time_shown(tab) == "33.0"
+  tab.point_at("Time", -5.0, 14.0)
+  tab.pointer_up()
+  expect time_shown(tab) == "0.0"
+}
+
+test "random use of a replay breaks nothing" {
+  set_time_limit(180s)
+  tab = ice_41_verdict()
+  tab.click("Watch it grow")
+  tab.run_random_steps(40)
 }
