@@ -157,8 +157,10 @@ fn finish() {
 }
 
 fn judge(take yours: Crystal) {
+  proved require not yours.recording.is_practice
+
   while not @untouched.chamber.is_finished() { @untouched.tick(none) }
-  has_beaten_record = records.submit(yours.slice.mineral, yours.score())
+  has_beaten_record = records.submit(yours)
   @outcome = Outcome { yours, untouched: Crystal(@untouched), has_beaten_record }
   @showing = :yours
 }

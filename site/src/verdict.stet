@@ -17,7 +17,9 @@ pub view Verdict(outcome: Outcome) {
     // The heading takes the focus, so that a key that's still held can't press a button.
     <div class="heading">
       <h2 tabindex="-1" autofocus>{@graded.slice.grade().title}</h2>
-      if outcome.has_beaten_record and not @is_practice { <span class="badge primary">"New best"</span> }
+      if outcome.has_beaten_record and not @is_practice {
+        <span class="badge primary">"New best"</span>
+      }
     </div>
     <p id="comparison" class.steady={outcome.practice is not none}>
       if @is_practice {
@@ -61,7 +63,10 @@ fn comparison(yours: Int, untouched: Int) -> Text {
 }
 
 fn practice_comparison(practice: Int, yours: Int) -> Text {
-  if practice == yours { return "This practice's grain is the same size as “Your crystal”." }
+  if practice == yours {
+    return "This practice's grain is the same size as “Your crystal”."
+  }
+
   "This practice's grain is {difference(practice, yours)} than “Your crystal”."
 }
 

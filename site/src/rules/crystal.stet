@@ -10,6 +10,9 @@ pub type Crystal {
 }
 
 pub fn Crystal.new(take recording: Recording) -> Crystal {
+  claim identical(result.recording, recording)
+  claim result.slice.atoms == recording.chamber.field.atoms
+
   slice = Slice(recording.chamber)
   Crystal { patches: costliest_patches(slice, recording.chamber.settlings), slice, recording }
 }

@@ -10,8 +10,18 @@ pub type Replay {
   pub readonly chamber: Chamber,
   pub readonly survey: Survey,
 }
+  // However it got here, it has the very chamber that there was at this moment.
+  claim @chamber.ticks <= @recording.presses.size
+    and identical(@chamber, @recording.moments[@chamber.ticks])
+  // On each tenth of a second and at the end, the figures are that moment's.
+  claim if @chamber.ticks % 6 == 0 or @chamber.ticks == @recording.presses.size {
+    @survey == Survey(@chamber.field)
+  }
 
 pub fn Replay.new(take recording: Recording, tenths: Size) -> Replay {
+  claim identical(result.recording, recording)
+  claim result.chamber.ticks == min(6 * tenths, recording.presses.size)
+
   chamber = recording.at(tick_of(recording, tenths))
   Replay { survey: Survey(chamber.field), recording, chamber }
 }
@@ -22,15 +32,22 @@ fn tick_of(recording: Recording, tenths: Size) -> Size {
 }
 
 pub fn Replay.go_to(edit self, tenths: Size) {
+  claim identical(@recording, old @recording)
+  claim @chamber.ticks == min(6 * tenths, @recording.presses.size)
+
   @chamber = @recording.at(tick_of(@recording, tenths))
   @survey = Survey(@chamber.field)
 }
 
 // Plays one more tick, unless it's over.
 pub fn Replay.tick(edit self) {
+  claim identical(@recording, old @recording)
+  claim @chamber.ticks == min(old @chamber.ticks + 1, @recording.presses.size)
+
   if @is_over() { return }
   @chamber.tick(@recording.presses[@chamber.ticks])
-  if @chamber.ticks % ticks_per_tenth == 0 or @is_over() { @survey = Survey(@chamber.field) }
+  is_last = @chamber.ticks == @recording.presses.size
+  if @chamber.ticks % ticks_per_tenth == 0 or is_last { @survey = Survey(@chamber.field) }
 }
 
 pub fn Replay.is_over(self) -> Bool { @chamber.ticks == @recording.presses.size }

@@ -21,6 +21,8 @@ pub fn Round.new(mineral: Mineral, rain_number: Int) -> Round {
 
 // A practice that goes on from this moment of an earlier round, after a count of three.
 pub fn Round.practice(earlier: Recording, ticks: Size) -> Round {
+  claim identical(result.recording, earlier.taken_over(ticks)) and result.count == 180
+
   recording = earlier.taken_over(ticks)
   Round { survey: Survey(recording.chamber.field), recording, count: 3 * ticks_per_second }
 }
@@ -28,9 +30,18 @@ pub fn Round.practice(earlier: Recording, ticks: Size) -> Round {
 pub fn Round.chamber(self) -> read Chamber { @recording.chamber }
 
 pub fn Round.tick(edit self, press: Point?) {
+  // The count changes nothing in the chamber, and a practice never turns into a real round.
+  claim if old @count > 0 {
+    @count == old @count - 1 and identical(@recording, old @recording)
+  }
+
+  claim @recording.is_practice == old @recording.is_practice
+
   // The figures are never more than five ticks old.
   claim if old @count == 0 and not (old self).chamber().is_finished() {
-    @chamber().ticks == (old self).chamber().ticks + 1
+    @count == 0
+      and @chamber().ticks == (old self).chamber().ticks + 1
+      and @recording.presses == old @recording.presses + [press]
   }
 
   claim if @chamber().ticks % 6 == 0 { @survey == Survey(@chamber().field) }
