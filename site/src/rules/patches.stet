@@ -90,8 +90,8 @@ fn root_of(grain: [Size], settlings: [Settling?]) -> Settling {
 pub fn Patch.began(self) -> Size { tenth_after(@root.tick) }
 
 pub fn Patch.replay_start(self) -> Size {
-  // The replay opens before the root has settled, unless that was at the very start.
-  claim 6 * result < @root.tick or result == 0
+  // It's two seconds before the root settles, less up to a tenth, or else the very start.
+  claim if @root.tick > 120 { 114 < @root.tick - 6 * result <= 120 } else { result == 0 }
 
   max(0, @began() - lead_in)
 }

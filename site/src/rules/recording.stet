@@ -68,6 +68,7 @@ pub fn Recording.at(self, ticks: Size) -> Chamber {
 
   var chamber = copy @checkpoints[ticks / ticks_per_checkpoint].value
   while chamber.ticks < ticks {
+    // The same press on the same chamber gives the moment that really came next.
     invariant chamber.ticks <= ticks and identical(chamber, @moments[chamber.ticks])
 
     chamber.tick(@presses[chamber.ticks])
