@@ -58,7 +58,8 @@ of a second, the one that the panel gave, or at the very end, whose time is roun
 end starts it over. "Back" returns to the verdict as you left it.
 
 **"Take over from here"** starts a practice from the moment on show, if the clock had time left.
-Everything is as it was, and the old round's later presses are forgotten. During the count of three
+Everything is as it was, and the old round's later presses are forgotten. The fingertip starts where
+it had last pressed by then. During the count of three
 you can aim, hold a press and pause, and nothing in the chamber changes. The latest practice to finish
 has a third tab, which compares it with "Your crystal", and can be watched from the start of its rain
 and taken over in turn. Its picture says "practice" in its caption and its name. Giving one up returns

@@ -128,6 +128,7 @@ pub fn take_over() {
   replay = playback.replay else return
   if not replay.can_be_taken_over() { return }
   @round = Round.practice(replay.recording, replay.chamber.ticks)
+  hand.place(@round.recording.latest_press())
   playback.close()
   @phase = :playing
 }

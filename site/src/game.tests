@@ -1,10 +1,10 @@
 // Taking over, and the practice that follows.
 import test_tabs { BrowserTab, css, role, wait }
 import ./playing {
-  figures, glimpse, ice_41_verdict, is_in_view, number_in, press_at, rows, slide_to, started,
-  take_over_at, time_shown,
+  color_of, figures, glimpse, ice_41_verdict, is_in_view, number_in, press_at, rows, slide_to,
+  started, take_over_at, time_shown,
 }
-import ./rules/geometry { seed_site }
+import ./rules/geometry { Point, seed_site }
 
 with test_tabs
 
@@ -103,6 +103,48 @@ test "a press that's held during the count works as soon as it ends, and no soon
 
     for button in ["Pause", "Give up"] { tab.click(button) }
   }
+}
+
+fn is_glowing(tab: BrowserTab, point: Point) -> Bool {
+  color_of(tab, point).r > color_of(tab, point).b
+}
+
+test "the keys take over from where the fingertip had last pressed, and can aim during the count" {
+  set_time_limit(120s)
+  tab = started("/?mineral=ice&rain=41")
+  tab.resize(360, 640)
+  (first, second) = (seed_site(20, 25), seed_site(10, 25))
+  for point in [first, second] {
+    press_at(tab, point)
+    wait(500ms)
+    tab.pointer_up()
+    wait(500ms)
+  }
+
+  wait(68s)
+  for is_aimed in [false, true] {
+    take_over_at(tab, 8)
+    tab.key_down("space")
+    if is_aimed { tab.key_down("right") }
+    wait(2s)
+    expect not is_glowing(tab, first)
+    if is_aimed { tab.key_up("right") }
+    wait(1500ms)
+    expect is_glowing(tab, first) != is_aimed and not is_glowing(tab, second)
+    expect is_glowing(tab, Point { ..first, x: 30_000 }) == is_aimed
+    tab.key_up("space")
+    for button in ["Pause", "Give up"] { tab.click(button) }
+  }
+}
+
+test "a press that began before the count is still held when it ends" {
+  set_time_limit(120s)
+  tab = ice_41_verdict()
+  tab.click("Watch it grow")
+  press_at(tab, seed_site(20, 25))
+  tab.press_in("Take over from here", "enter")
+  wait(3500ms)
+  expect is_glowing(tab, seed_site(20, 25))
 }
 
 test "a fingertip that had cut out gives no heat until the round is 7.5 seconds old" {

@@ -60,6 +60,11 @@ pub fn let_go() {
   release_keys()
 }
 
+// Puts the fingertip somewhere for the keys to steer from, unless a pointer is holding it down.
+pub fn place(point: Point?) {
+  if @pressing_pointer is none { @at = point }
+}
+
 // Moves the fingertip by one tick's worth of the arrow keys.
 pub fn follow_keys() {
   (across, up) = (axis("ArrowLeft", "ArrowRight"), axis("ArrowDown", "ArrowUp"))

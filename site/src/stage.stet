@@ -5,11 +5,11 @@ import ./demo { prefers_stillness }
 import ./game
 import ./hand
 import ./marks { PatchPins, RootMark }
-import ./playback
 import ./picture/gems { Stamps }
 import ./picture/ring
 import ./picture/scene { Scene }
 import ./picture/specimen { still_seconds }
+import ./playback
 import ./rules/fingertip { Fingertip }
 
 live advice: Advice? = match game.phase {
