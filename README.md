@@ -59,11 +59,11 @@ end starts it over. "Back" returns to the verdict as you left it.
 
 **"Take over from here"** starts a practice from the moment on show, if the clock had time left.
 Everything is as it was, and the old round's later presses are forgotten. The fingertip starts where
-it had last pressed by then. During the count of three
-you can aim, hold a press and pause, and nothing in the chamber changes. The latest practice to finish
-has a third tab, which compares it with "Your crystal", and can be watched from the start of its rain
-and taken over in turn. Its picture says "practice" in its caption and its name. Giving one up returns
-to the verdict as you left it. A practice never sets a best score or earns "New best".
+it had last pressed by then. During the count of three you can aim, hold a press and pause, and
+nothing in the chamber changes. The latest practice to finish has a third tab, which compares it
+with "Your crystal", and can be watched from the start of its rain and taken over in turn. Its
+picture says "practice" in its caption and its name. Giving one up returns to the verdict as you
+left it. A practice never sets a best score or earns "New best".
 
 Replays and the practice last until the next real round, the menu or a reload.
 
@@ -126,6 +126,10 @@ so it can land askew, and an impurity stays in unless you warm it.
 | When a round ends, every piece has a pure atom on the seed's lattice. | A round isn't over until every piece has an anchor. | That it still ends within five seconds of the clock. |
 | An atom with more bonds is never easier to shake loose. | Given the same dice, if a settled atom melts then so does any that's as hot and has no more bonds. The bonds counted are exactly the ones that it has when its turn comes, and each of the six raises the heat that it can stand. A tick gives every atom one turn at its own heat, and apart from falling pieces makes just those moves. That heat depends only on its last heat, its place, its depth and the fingertip. | That the dice are fair to every atom, and the odds themselves, which are measured for each number of bonds. How much heat reaches each place. |
 | Flaws are identified from each atom's actual neighbors. | The search for neighbors finds every atom in reach, once, and no others. The mismatched atoms are exactly the pure ones that touch a pure one without bonding, and the impurities exactly the settled ones. The holes listed are just those defined above, and none is listed twice. | That the definition gives a ring to every cavity that's sealed in one grain, or between the seed's lattice and a wall. Drawing each flaw in its place, and the tallies on the page. |
+| A replay shows exactly what happened. | By playing or by the slider, a replay has the very chamber that the round had at that tick, with its heat, fingertip and dice. On each tenth of a second and at the end, its figures are counted from that chamber. A recording takes no tick after its round has finished. | That the page draws that chamber and the fingertip, and gives its time and figures. The speeds, stopping, and that pressing changes nothing. |
+| Taking over, and then pressing as before, grows the same crystal. | A practice begins with the very chamber of that moment and the same past, and has none of the later presses. Nothing in it changes for 180 ticks. It then goes on by the same tick as a real round, so the rules above hold in it. Two finished rounds that share a moment, and are pressed alike from then on, end with the same chamber. | That the page takes over at the moment on show, only while the clock had time left, and passes on the presses. |
+| Practice never sets a best score or earns "New best". | A round that was taken over is marked as a practice, and stays so. No such round is ever offered to the records. | That the badge is hidden on its tab, and that the other two tabs stay as they were. |
+| The verdict lists what cost the most. | The rows are up to three different crooked grains of five atoms or more, from among those that don't score. They go by size, then by their roots' ticks, and then from the left. One is left out only for three that come before it. A root is the atom of its grain that last settled earliest, and each atom's settling is noted on the tick that it happens. | That the rows are worked out from the round's own settlings, that the last tie goes to the lowest, and the rows, numbers and mark on the page. |
 
 These are proved too:
 
@@ -139,17 +143,22 @@ These are proved too:
 
 The rest is only tested: where atoms settle, that flaws spread upward, that a dab mends each kind,
 and that an autopilot beats both idling and blind scrubbing. Page tests cover the pointer, touch,
-keys, pausing, records, links, saved pictures and small screens. The choice of sound and its switch
-are tested, but nobody has listened to it, and the difficulty was tuned with scripted players and
-not with people.
+keys, pausing, records, links, saved pictures and small screens. Sounds are only played during a
+round and as it ends, and no test listens to a replay. The choice of sound and its switch are
+tested, but nobody has listened to it, and the difficulty was tuned with scripted players and not
+with people.
 
 ## The code
 
 - site/src/rules/ is the simulation, with no vars or views. Start at chamber.stet. Positions are
-  whole numbers, so whether two atoms line up is an exact question.
+  whole numbers, so whether two atoms line up is an exact question. recording.stet keeps each
+  tick's press and a copy of the chamber every second, so any moment is at most 59 ticks' work away.
 - site/src/picture/ draws on the canvas.
-- site/src/ has the state (game, hand, demo and records) and the views.
+- site/src/ has the state (game, playback, hand, demo and records) and the views.
 
 It uses Stet's look, icons, dialog, tabs, toasts and shortcuts. The keys that are held down to steer
 are handled by hand, since shortcuts only hears presses. The four tallies are a legend with nothing
-to sort or filter, so they're a list and not an extra/data_table.
+to sort or filter, so they're a list and not an extra/data_table. For the same reason, the three
+costliest patches are plain buttons. The replay's slider is the browser's own, since
+widgets/range_slider has two thumbs. extra/undo steps through whole copies one at a time, so it
+doesn't suit a replay of 4,000 ticks.
