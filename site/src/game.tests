@@ -1,5 +1,5 @@
 // Taking over, and the practice that follows.
-import test_tabs { BrowserTab, css, role, wait }
+import test_tabs { BrowserTab, css, open_blank_tab, role, wait }
 import ./playing {
   color_of, figures, glimpse, ice_41_verdict, is_in_view, number_in, press_at, rows, slide_to,
   started, take_over_at, time_shown,
@@ -16,7 +16,15 @@ fn showing_tab(tab: BrowserTab) -> List<Text> { tab.texts(css("[aria-selected=tr
 
 test "a round can be taken over only while its clock had time left, all in view on a phone" {
   set_time_limit(120s)
-  tab = ice_41_verdict()
+
+  // A touch screen gets larger type and taller buttons.
+  tab = open_blank_tab()
+  if each(false, true) { tab.add_touch_screen() }
+  tab.visit("/?mineral=ice&rain=41")
+  tab.set_frame_rate(4)
+  tab.resize(360, 640)
+  tab.click("Start the rain")
+  wait(70s)
   tab.click("Watch it grow")
   for target in [css("canvas"), "Time", "Take over from here"] { expect is_in_view(tab, target) }
   expect not tab.overflows_horizontally(css("html"))
@@ -28,6 +36,7 @@ test "a round can be taken over only while its clock had time left, all in view 
   expect time_shown(tab) == "1" and is_in_view(tab, css("canvas")) and tab.is_focused(css("canvas"))
   wait(3250ms)
   expect showing_tab(tab) == ["Practice"] and number_in(tab, css("#score")) == 380
+  expect not tab.overflows_horizontally(css("html, [role=tablist]"))
 }
 
 test "a practice waits for a count of three, which can be paused, and hands off is the same 380" {

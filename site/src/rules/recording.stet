@@ -77,7 +77,9 @@ pub fn Recording.at(self, ticks: Size) -> Chamber {
   chamber
 }
 
-pub fn Recording.latest_press(self) -> Point? { try @presses.last_where(press => press is not none) }
+pub fn Recording.latest_press(self) -> Point? {
+  try @presses.last_where(press => press is not none)
+}
 
 // A practice that has the same past up to this moment, and has forgotten the rest.
 pub fn Recording.taken_over(self, ticks: Size) -> Recording {
