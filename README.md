@@ -12,13 +12,22 @@ It's written in Stet, whose pages are experimental. This one has only been tried
     stet prove
     stet release        # writes the site to site/dist
 
+## An open question for the owner
+
+**Should a crooked atom with five or six bonds give way at 350 too?** The ticket that capped crooked
+atoms says so, but SPEC.md says that an atom with more bonds is never easier to shake loose. At 350,
+they'd go sooner than an atom on the seed's lattice with four bonds, which has to stay at 430. So
+the spec's rule is kept, and they stand 430 and 560, the least that it allows. A flat cap would need
+that rule to compare crooked atoms only with each other.
+
 ## How to play
 
 Press and hold on a flaw, with a mouse or a finger. On a keyboard, the arrows move, Space warms, P
 or Escape pauses and M mutes. Holding one of those last three counts as one press.
 
 - **Crooked patches** (pink) tend to fan out as they climb. Melted atoms return to the seed's
-  lattice if they can reach it. Melt a patch's root, and the rest of it comes down.
+  lattice if they can reach it. Melt a patch's root, and the rest of it comes down. One that has
+  filled out still gives way sooner than sound crystal.
 - **Impurities** (green beads) have no bonds, so a touch floats them up to the lid.
 - **Holes** (rings) fill when you warm the atoms round them. Rain that lands on a tight hole's rim
   or on an impurity often starts a crooked patch.
@@ -77,6 +86,17 @@ exactly face to face. A *grain* is all the atoms that bonds join together. It's 
 code's bonds are just those, that they're mutual, and that each is one spacing long. That the six
 faces point the way an atom is turned is only tested, at every tilt. The proofs cover calls that
 return, and don't rule out a panic.
+
+Heat runs from 0 to 1,000. Each degree above what a settled atom can stand gives it one chance in
+1,000 of coming loose on each tick. A *crooked* atom is a pure, settled one that's turned from the
+seed's lattice by any angle, even if its grain scores or its piece is falling. What it can stand is
+capped at 350, but is never less than an atom on the seed's lattice stands with one bond fewer. An
+impurity has no bonds, and stands 140.
+
+| Bonds | 0 | 1 | 2 | 3 | 4 | 5 | 6 |
+|-|-|-|-|-|-|-|-|
+| On the seed's lattice | 140 | 200 | 260 | 330 | 430 | 560 | 720 |
+| Crooked | 140 | 200 | 260 | 330 | 350 | 430 | 560 |
 
 A *hole* is an empty lattice site that's either *tight*, with an atom over it and at least four
 neighbors, or has no room in the row above, straight up or on either slant. So a gap at the wall is
