@@ -37,6 +37,9 @@ pub fn Atom.lattice_tilt(self) -> Tilt? {
   if @kind == :pure and @state is :settled(tilt) { tilt } else { none }
 }
 
+// Whether it's part of a lattice that's turned away from the seed's.
+pub fn Atom.is_crooked(self) -> Bool { @lattice_tilt() is some(tilt) and tilt != 0 }
+
 pub fn Atom.touches(self, other: Atom) -> Bool {
   @is_settled() and other.is_settled() and @at.is_within(touching_distance, other.at)
 }

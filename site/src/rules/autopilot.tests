@@ -42,7 +42,7 @@ test "ice that's left alone, or scrubbed at blindly, is far from perfect" {
   expect typical_share(:ice, :idle) <= 50
 
   // Scrubbing gets anything from half of the atoms to nearly all, so it takes many rains to judge.
-  expect typical_share(:ice, :scrubbing, rains: 100) <= 75
+  expect typical_share(:ice, :scrubbing, rains: 100) <= 80
 }
 
 test "each mineral is harder than the last" {

@@ -1,6 +1,7 @@
 import ./flaws { find_flaws }
 import ./geometry { Tilt, steps }
 import ./grains { all_grains, largest_grain }
+import ./heat { cluster }
 import ./sketches { afloat }
 import ./slice { Slice }
 
@@ -313,12 +314,9 @@ test "a round waits for an atom that's still loose, however late it is" {
 // How many times in 2,000 turns the first atom comes loose. Only it is warm, and it has this many
 // others on its faces. Each call starts from the same dice.
 fn times_freed(bonds: Int, tilt: Tilt, heat: Heat) -> Int {
-  middle = seed_site(5, 5)
-  var field = Field(), dice = Dice { landing: random.new(2), heat: random.new(1) }, freed = 0
-  for step in [Point {}] + steps(tilt)[..bonds] {
-    field.add(Atom { at: middle.plus(step), state: :settled(tilt) })
-  }
-
+  var field = cluster(bonds, tilt), freed = 0
+  var dice = Dice { landing: random.new(2), heat: random.new(1) }
+  middle = field.atoms[0].at
   heats: List<Heat> = List.filled_by(field.atoms.size, id => if id == 0 { heat } else { 0 })
   for _ in 0..2000 {
     _ = move_atoms(edit field, heats, [], edit dice)
@@ -334,7 +332,8 @@ test "each bond from none to six makes an atom come loose less often" {
   (tilt, heat) = (each(0, 25), each(300, 600, 1000))
 
   // These are the odds in 1,000 at full heat, and each degree less takes one off.
-  for bonds, best_odds in [860, 800, 740, 670, 570, 440, 280] {
+  (in_line, crooked) = ([860, 800, 740, 670, 570, 440, 280], [860, 800, 740, 670, 650, 570, 440])
+  for bonds, best_odds in if tilt == 0 { in_line } else { crooked } {
     (freed, odds) = (times_freed(bonds, tilt, heat), max(0, best_odds - (1000 - heat)))
     expect (freed - 2 * odds).abs() < 60 and (freed == 0) == (odds == 0)
     expect bonds == 0 or freed == 0 or freed < times_freed(bonds - 1, tilt, heat)

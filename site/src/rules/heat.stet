@@ -1,4 +1,5 @@
 // How the fingertip warms atoms, and what it takes to shake one loose.
+import ./atom { Atom }
 import ./field { Field }
 import ./fingertip { Fingertip }
 import ./geometry { Point, spacing }
@@ -17,7 +18,7 @@ pub const buried_depth: Int = spacing * 6
 pub const luck_range = 1000
 pub type Luck = Int where 0 <= it < luck_range
 
-// The most heat that an atom with this many bonds can always stand.
+// The most heat that an atom with this many bonds can always stand, unless it's crooked.
 pub table grip(bonds: Size) -> Heat {
   0    => 140
   1    => 200
@@ -28,11 +29,22 @@ pub table grip(bonds: Size) -> Heat {
   else => 720
 }
 
-// Every bond counts.
-claim every bonds in 0..6 { grip(bonds) < grip(bonds + 1) }
+const crooked_cap = 350
 
-// Whether a settled atom comes loose on this tick. Its kind and its tilt matter only through the
-// bonds that it has.
+// The same for a crooked atom. The cap gives way where it would make an atom easier to shake loose
+// than one with fewer bonds, which is at five bonds and six.
+fn crooked_grip(bonds: Size) -> Heat {
+  capped = min(grip(bonds), crooked_cap)
+  if bonds == 0 { capped } else { max(capped, grip(bonds - 1)) }
+}
+
+// Every bond counts.
+claim every bonds in 0..6 {
+  grip(bonds) < grip(bonds + 1) and crooked_grip(bonds) < crooked_grip(bonds + 1)
+}
+
+// Whether a settled atom comes loose on this tick. That depends on nothing about it but its bonds,
+// and whether it's crooked.
 pub fn shakes_loose(field: Field, id: Size, heat: Heat, luck: Luck) -> Bool {
   require id < field.atoms.size
 
@@ -40,14 +52,37 @@ pub fn shakes_loose(field: Field, id: Size, heat: Heat, luck: Luck) -> Bool {
   claim if heat == 0 { not result }
   claim if heat == max_heat and luck == 0 { result }
 
-  // Some roll frees it just if it's hotter than its bonds can stand.
-  spec is_too_hot = heat > grip(field.bonded_to(id).size)
-  claim if luck == 0 { result == is_too_hot } else { is_too_hot or not result }
+  // One more roll frees it for each degree that it's hotter than it can stand.
+  claim result == (luck < heat - heat_withstood(field.atoms[id], field.bonded_to(id).size))
 
-  luck < heat - grip(field.bonded_to(id).size)
+  bonds = field.bonded_to(id).size
+  luck < heat - if field.atoms[id].is_crooked() { crooked_grip(bonds) } else { grip(bonds) }
 }
 
-// Given the same heat and the same luck, whatever frees an atom frees any that has no more bonds.
+// The table in README.md.
+spec fn heat_withstood(atom: Atom, bonds: Int) -> Int {
+  is_turned = atom.kind == :pure and atom.state is :settled(tilt) and tilt != 0
+  match bonds {
+    0 => 140
+    1 => 200
+    2 => 260
+    3 => 330
+    4 => if is_turned { 350 } else { 430 }
+    5 => if is_turned { 430 } else { 560 }
+    6 => if is_turned { 560 } else { 720 }
+    else => 720
+  }
+}
+
+// Whether `strong` has more bonds than `weak`, whatever their tilts, or has just as many and isn't
+// the only crooked one of the two.
+pub spec fn is_held_as_firmly(field: Field, strong: Size, weak: Size) -> Bool {
+  lead = field.bonded_to(strong).size - field.bonded_to(weak).size
+  lead > 0
+    or (lead == 0 and (field.atoms[weak].is_crooked() or not field.atoms[strong].is_crooked()))
+}
+
+// Given the same heat and luck, whatever frees an atom frees any that's held no more firmly.
 pub proof fn more_bonds_are_never_easier(
   field: Field,
   strong: Size,
@@ -56,7 +91,7 @@ pub proof fn more_bonds_are_never_easier(
   luck: Luck,
 ) {
   require strong < field.atoms.size and weak < field.atoms.size
-  require field.bonded_to(strong).size >= field.bonded_to(weak).size
+  require is_held_as_firmly(field, strong, weak)
   claim if shakes_loose(field, strong, heat, luck) { shakes_loose(field, weak, heat, luck) }
 }
 

@@ -1,3 +1,4 @@
+import ./geometry { Tilt, seed_site, steps }
 import ./sketches { sketch }
 
 // How many of the possible rolls free this atom.
@@ -20,6 +21,35 @@ test "an impurity goes first, then a corner, then the surface, and the bulk goes
   (impurity, corner, surface, bulk) = (14, 10, 12, 6)
   expect [impurity, corner, surface, bulk].map(id => odds(field, id, 800)) == [660, 540, 370, 80]
   expect [impurity, corner, surface, bulk].map(id => odds(field, id, 300)) == [160, 40, 0, 0]
+}
+
+// Its first atom has this many others on its faces.
+pub fn cluster(bonds: Int, tilt: Tilt, kind: atom.Kind = :pure) -> Field {
+  middle = seed_site(5, 5)
+  var field = Field()
+  field.add(Atom { kind, at: middle, state: :settled(tilt) })
+  for step in steps(tilt)[..bonds] {
+    field.add(Atom { at: middle.plus(step), state: :settled(tilt) })
+  }
+
+  field
+}
+
+test "at any angle, a crooked atom with four bonds stands 350, and one that's in line stands 430" {
+  tilt: Tilt = each(0..60)
+  expect [350, 351, 400, 600].map(heat => odds(cluster(4, tilt), 0, heat))
+    == if tilt == 0 { [0, 0, 0, 170] } else { [0, 1, 50, 250] }
+}
+
+test "the cap doesn't touch a crooked atom with up to three bonds, or an impurity in a patch" {
+  expect [0, 1, 2, 3].map(bonds => odds(cluster(bonds, 25), 0, 400)) == [260, 200, 140, 70]
+  expect odds(cluster(6, 25, kind: :impurity), 0, 400) == 260
+}
+
+test "a crooked atom with five or six bonds goes just as often as one in line with a bond fewer" {
+  (bonds, heat, expected) = each((5, 430, 0), (5, 431, 1), (5, 600, 170), (6, 560, 0), (6, 600, 40))
+  expect odds(cluster(bonds, 25), 0, heat) == expected
+  expect odds(cluster(bonds - 1, 0), 0, heat) == expected
 }
 
 fn heat_after(ticks: Int, distance: Int, depth: Int) -> Heat {

@@ -4,7 +4,7 @@ import ./atom { Atom, State }
 import ./field { Field }
 import ./flaws { neighbors_of }
 import ./geometry { Point, spacing }
-import ./heat { Heat, Luck, boils, grip, luck_range, shakes_loose }
+import ./heat { Heat, Luck, boils, grip, is_held_as_firmly, luck_range, shakes_loose }
 import ./pieces { touches_the_solid }
 import ./rain { Drop }
 import ./sites {
@@ -93,8 +93,9 @@ fn move_with(field: Field, id: Size, heat: Heat, rng: Rng) -> Move? {
   next_move(field, id, heat, none, edit dice)
 }
 
-// Given the same dice, if a settled atom moves then so does any that's as hot and has no more
-// bonds, whatever its kind, tilt or place.
+// Given the same dice, if a settled atom moves then so does any that's as hot and has fewer bonds,
+// whatever its kind, tilt or place. So does one with just as many, unless only the first is
+// crooked.
 pub proof fn more_bonds_never_move_sooner(
   field: Field,
   strong: Size,
@@ -105,7 +106,7 @@ pub proof fn more_bonds_never_move_sooner(
 ) {
   require strong < field.atoms.size and field.atoms[strong].is_settled()
   require weak < field.atoms.size and field.atoms[weak].is_settled()
-  require field.bonded_to(strong).size >= field.bonded_to(weak).size and strong_heat <= weak_heat
+  require is_held_as_firmly(field, strong, weak) and strong_heat <= weak_heat
   claim move_with(field, strong, strong_heat, rng) is none
     or move_with(field, weak, weak_heat, rng) is not none
 }

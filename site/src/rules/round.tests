@@ -38,7 +38,7 @@ test "for a count of three seconds nothing moves, warms or cools, and then a hel
   expect round.chamber().ticks == 401 and round.chamber().tip.at == seed_site(5, 3)
 }
 
-test "taking over at 20 seconds grows the same 380 hands off, and 625 with the demo's player" {
+test "taking over at 20 seconds grows the same 380 hands off, and 585 with the demo's player" {
   var idle = counted_in(ice_41(), 1200)
   expect idle.chamber().ticks_left() == 46 * 60
   while not idle.chamber().is_finished() { idle.tick(none) }
@@ -47,9 +47,9 @@ test "taking over at 20 seconds grows the same 380 hands off, and 625 with the d
   var played = counted_in(idle.recording, 1200), pilot = Autopilot()
   while not played.chamber().is_finished() { played.tick(pilot.steer(played.chamber())) }
   crystal = Crystal(played.recording)
-  expect crystal.score() == 625 and crystal.slice.grade().title == "Fine and clear"
+  expect crystal.score() == 585 and crystal.slice.grade().title == "Fine and clear"
   expect crystal.patches.map(patch => "{patch.atoms} at {in_seconds(patch.began())}")
-    == ["18 at 32.6", "17 at 53.8", "10 at 48.7"]
+    == ["74 at 14.9", "11 at 38.7"]
   expect Replay(crystal.recording, 100).survey.score() == 167
 }
 
