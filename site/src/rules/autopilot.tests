@@ -4,7 +4,7 @@ import ./minerals { Mineral }
 import ./sketches { afloat }
 import ./slice { Slice }
 
-type Style = idle | careful | scrubbing
+type Style = idle | careful | lapsing | scrubbing
 
 fn scrub(chamber: Chamber) -> Point {
   swing = chamber.ticks % 110
@@ -21,6 +21,7 @@ fn typical_share(mineral: Mineral, style: Style, rains: Int = 3) -> Int {
       chamber.tick(match style {
         :idle => none
         :careful => pilot.steer(chamber)
+        :lapsing => if chamber.ticks is 600..=1199 { none } else { pilot.steer(chamber) }
         :scrubbing => scrub(chamber)
       })
     }
@@ -43,6 +44,12 @@ test "ice that's left alone, or scrubbed at blindly, is far from perfect" {
 
   // Scrubbing gets anything from half of the atoms to nearly all, so it takes many rains to judge.
   expect typical_share(:ice, :scrubbing, rains: 100) <= 80
+}
+
+// This was 70% while a crooked patch was as tough as sound crystal.
+test "a player who looks away from 10 to 20 seconds wins back a good part of an emerald" {
+  set_time_limit(300s)
+  expect typical_share(:emerald, :lapsing, rains: 60) >= 74
 }
 
 test "each mineral is harder than the last" {

@@ -397,8 +397,8 @@ fn rosette(middle: Point, tilt: Tilt) -> List<Atom> {
   ([Point {}] + steps(tilt)).map(step => Atom { at: middle.plus(step), state: :settled(tilt) })
 }
 
-pub fn seed_under(atoms: [Atom]) -> Chamber {
-  var chamber = Chamber(:ice, 1)
+pub fn seed_under(atoms: [Atom], mineral: Mineral = :ice) -> Chamber {
+  var chamber = Chamber(mineral, 1)
   for atom in atoms {
     chamber.field.add(atom)
     chamber.heats.push(0)
@@ -419,6 +419,50 @@ const mid_air = Point { x: 15_000, y: 10_000 }
 fn is_within_reach_of_the_seed(chamber: Chamber, reach: Int) -> Bool {
   atoms = chamber.field.atoms
   atoms[90..].any(atom => atoms[..90].any(seed => seed.at.is_within(reach, atom.at)))
+}
+
+// Warms one atom so that it's at heat 400 on the next tick, and tries that tick with many dice. It
+// must melt on just the 50 luckiest rolls.
+fn expect_odds_of_50_at_400(start: Chamber, id: Size) {
+  expect start.field.bonded_to(id).size == 4
+  var melts = 0
+  for dice in 0..200 {
+    var chamber = copy start
+    chamber.heats[id] = 412
+    chamber.dice.heat = random.new(dice)
+    is_lucky = motion.next_luck(chamber.dice.heat) < 50
+    chamber.tick(none)
+    expect chamber.heats[id] == 400 and (chamber.field.atoms[id].state == :molten) == is_lucky
+    if is_lucky { melts += 1 }
+  }
+
+  expect melts > 0
+}
+
+test "in every mineral, a crooked atom gives way as soon while its piece is falling" {
+  chamber = seed_under(rosette(mid_air, each(1, 30, 59))[..5], mineral: each(Mineral.all))
+  expect adrift_atoms(chamber.field).has(90)
+  expect_odds_of_50_at_400(chamber, 90)
+}
+
+test "a crooked atom gives way as soon when its grain is the one that scores" {
+  chamber = left_alone(:sapphire, 5)
+  grain = largest_grain(chamber.field)
+  id = grain.first_where(id => chamber.field.bonded_to(id).size == 4) else panic("none has four")
+  expect grain.size == 324 and chamber.field.atoms[id].is_crooked()
+  expect_odds_of_50_at_400(chamber, id)
+}
+
+test "a crooked atom with four bonds that melts at heat 400 doesn't boil, and rejoins the solid" {
+  var chamber = seed_under(rosette(mid_air, 30)[..5]), ticks_molten = 0
+  for tick in 0..900 {
+    if tick < 600 { chamber.heats[90] = 412 }
+    tick_without_rain(edit chamber)
+    if chamber.field.atoms[90].state == :molten and chamber.heats[90] == 400 { ticks_molten += 1 }
+  }
+
+  expect ticks_molten > 100 and chamber.field.atoms[90].is_settled()
+  expect Slice(chamber).survey.boiled == 0
 }
 
 test "a crooked patch or a lone impurity falls whole, in small steps, until it touches the seed" {
