@@ -74,15 +74,15 @@ spec fn heat_withstood(atom: Atom, bonds: Int) -> Int {
   }
 }
 
-// Whether `strong` has more bonds than `weak`, whatever their tilts, or has just as many and isn't
-// the only crooked one of the two.
-pub spec fn is_held_as_firmly(field: Field, strong: Size, weak: Size) -> Bool {
-  lead = field.bonded_to(strong).size - field.bonded_to(weak).size
-  lead > 0
-    or (lead == 0 and (field.atoms[weak].is_crooked() or not field.atoms[strong].is_crooked()))
+// Of two atoms with as many bonds, a crooked one may come loose before one that isn't.
+pub spec fn is_crooked_in_a_tie(field: Field, id: Size, other: Size) -> Bool {
+  field.bonded_to(id).size == field.bonded_to(other).size
+    and field.atoms[id].is_crooked()
+    and not field.atoms[other].is_crooked()
 }
 
-// Given the same heat and luck, whatever frees an atom frees any that's held no more firmly.
+// Given the same heat and the same luck, whatever frees an atom frees any that has fewer bonds. It
+// frees any with just as many too, unless only the first is crooked.
 pub proof fn more_bonds_are_never_easier(
   field: Field,
   strong: Size,
@@ -91,7 +91,8 @@ pub proof fn more_bonds_are_never_easier(
   luck: Luck,
 ) {
   require strong < field.atoms.size and weak < field.atoms.size
-  require is_held_as_firmly(field, strong, weak)
+  require field.bonded_to(strong).size >= field.bonded_to(weak).size
+  require not is_crooked_in_a_tie(field, strong, weak)
   claim if shakes_loose(field, strong, heat, luck) { shakes_loose(field, weak, heat, luck) }
 }
 

@@ -4,7 +4,7 @@ import ./atom { Atom, State }
 import ./field { Field }
 import ./flaws { neighbors_of }
 import ./geometry { Point, spacing }
-import ./heat { Heat, Luck, boils, grip, is_held_as_firmly, luck_range, shakes_loose }
+import ./heat { Heat, Luck, boils, grip, is_crooked_in_a_tie, luck_range, shakes_loose }
 import ./pieces { touches_the_solid }
 import ./rain { Drop }
 import ./sites {
@@ -106,7 +106,8 @@ pub proof fn more_bonds_never_move_sooner(
 ) {
   require strong < field.atoms.size and field.atoms[strong].is_settled()
   require weak < field.atoms.size and field.atoms[weak].is_settled()
-  require is_held_as_firmly(field, strong, weak) and strong_heat <= weak_heat
+  require field.bonded_to(strong).size >= field.bonded_to(weak).size and strong_heat <= weak_heat
+  require not is_crooked_in_a_tie(field, strong, weak)
   claim move_with(field, strong, strong_heat, rng) is none
     or move_with(field, weak, weak_heat, rng) is not none
 }
