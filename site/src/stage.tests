@@ -73,13 +73,13 @@ test "a patch whose root is melted is seen to come down" {
   while model.ticks < 360 { model.tick(none) }
   before = copy model.field.atoms
 
-  // This is where the keyboard's fingertip starts.
-  while model.ticks < 420 { model.tick(Point { x: side / 2, y: side / 8 }) }
+  // This is where the keyboard's fingertip starts. A whole second would melt the patch as it fell.
+  while model.ticks < 405 { model.tick(Point { x: side / 2, y: side / 8 }) }
   while model.ticks < 480 { model.tick(none) }
   after = model.field.atoms
   top = List
       .filled_by(before.size, id => id)
-      .filter(id => before[id].is_settled() and after[id].state == before[id].state)
+      .filter(id => model.settlings[id] is some(settling) and settling.tick <= 360)
       .filter(id => after[id].at.y < before[id].at.y - 1000)
       .max_by(id => before[id].at.y)
     else panic("nothing fell")
@@ -90,9 +90,9 @@ test "a patch whose root is melted is seen to come down" {
   tab.key_down("space")
   wait(250ms)
   expect is_pink(tab, before[top].at)
-  wait(750ms)
+  wait(500ms)
   tab.key_up("space")
-  wait(1250ms)
+  wait(1500ms)
   expect is_pink(tab, after[top].at) and not is_pink(tab, before[top].at)
 }
 
