@@ -144,7 +144,7 @@ so it can land askew, and an impurity stays in unless you warm it.
 | A cold drop doesn't jump through the solid. | It settles within 1.8 spacings, with that same exception. As it travels, it never moves down to a place within 0.8 of a spacing of a settled atom. Only heat melts a drop, and only a melted atom leaves for the lid, even if it's an impurity. | That it travels in small steps and does arrive, that a tap too brief to melt it changes nothing, and that it's drawn on the way. |
 | A settled atom moves only by melting, or by falling with its whole piece. | On each tick, every atom of every piece with no anchor goes one step of the rain straight down, and every other settled atom stays where it is. None turns, and a cold one never melts. | That a pure atom that isn't turned is on one of the seed's sites, since the code knows an anchor by its tilt. That a piece keeps its bonds and stops on top of what it meets, and that the page shows it come down. |
 | When a round ends, every piece has a pure atom on the seed's lattice. | A round isn't over until every piece has an anchor. | That it still ends within five seconds of the clock. |
-| An atom with more bonds is never easier to shake loose. | Given the same dice, if a settled atom melts then so does any that's as hot and has fewer bonds, crooked or not. So does one with just as many, unless only the first is crooked. The bonds counted are exactly the ones that it has when its turn comes, and each of the six raises the heat that it can stand. A tick gives every atom one turn at its own heat, and apart from falling pieces makes just those moves. That heat depends only on its last heat, its place, its depth and the fingertip. | That the dice are fair to every atom, and the odds themselves, which are measured for each number of bonds. How much heat reaches each place. |
+| An atom with more bonds is never easier to shake loose. | Given the same dice, if a settled atom melts then so does any that's as hot and has fewer bonds, crooked or not. So does one with just as many, unless that's four or more and only the first is crooked. The bonds counted are exactly the ones that it has when its turn comes, and each of the six raises the heat that it can stand. A tick gives every atom one turn at its own heat, and apart from falling pieces makes just those moves. That heat depends only on its last heat, its place, its depth and the fingertip. | That the dice are fair to every atom, and the odds themselves, which are measured for each number of bonds. How much heat reaches each place. |
 | A crooked atom gives way sooner, and other atoms don't. | On its turn, a settled atom melts on exactly one of the 1,000 rolls for each degree that it's above its figure in the table of bonds. Nothing else about it, its grain or its mineral counts. | That a pure atom that isn't turned is on the seed's lattice. That the autopilot gets at least 74% of an emerald, on average, after looking away from 10 to 20 seconds, and that blind scrubbing gets at most 80% of ice. |
 | Flaws are identified from each atom's actual neighbors. | The search for neighbors finds every atom in reach, once, and no others. The mismatched atoms are exactly the pure ones that touch a pure one without bonding, and the impurities exactly the settled ones. The holes listed are just those defined above, and none is listed twice. | That the definition gives a ring to every cavity that's sealed in one grain, or between the seed's lattice and a wall. Drawing each flaw in its place, and the tallies on the page. |
 | A replay shows exactly what happened. | By playing or by the slider, a replay has the very chamber that the round had at that tick, with its heat, fingertip and dice. On each tenth of a second and at the end, its figures are counted from that chamber. A recording takes no tick after its round has finished. | That the page draws that chamber and the fingertip, and gives its time and figures. The speeds, stopping, and that pressing changes nothing. |

@@ -74,15 +74,16 @@ spec fn heat_withstood(atom: Atom, bonds: Int) -> Int {
   }
 }
 
-// Of two atoms with as many bonds, a crooked one may come loose before one that isn't.
+// Of two atoms with as many bonds, four or more, a crooked one comes loose before one that isn't.
 pub spec fn is_crooked_in_a_tie(field: Field, id: Size, other: Size) -> Bool {
   field.bonded_to(id).size == field.bonded_to(other).size
+    and field.bonded_to(id).size >= 4
     and field.atoms[id].is_crooked()
     and not field.atoms[other].is_crooked()
 }
 
 // Given the same heat and the same luck, whatever frees an atom frees any that has fewer bonds. It
-// frees any with just as many too, unless only the first is crooked.
+// frees any with just as many too, unless that's four or more and only the first is crooked.
 pub proof fn more_bonds_are_never_easier(
   field: Field,
   strong: Size,

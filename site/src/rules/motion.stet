@@ -94,8 +94,8 @@ fn move_with(field: Field, id: Size, heat: Heat, rng: Rng) -> Move? {
 }
 
 // Given the same dice, if a settled atom moves then so does any that's as hot and has fewer bonds,
-// whatever its kind, tilt or place. So does one with just as many, unless only the first is
-// crooked.
+// whatever its kind, tilt or place. So does one with just as many, unless that's four or more and
+// only the first is crooked.
 pub proof fn more_bonds_never_move_sooner(
   field: Field,
   strong: Size,
