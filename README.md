@@ -82,10 +82,7 @@ screen's frame had more ticks to run. So the same presses grow the same crystal 
 ## The rules that it keeps
 
 Two atoms are *bonded* if both are pure and settled, they're turned the same way, and they meet
-exactly face to face. A *grain* is all the atoms that bonds join together. It's proved that the
-code's bonds are just those, that they're mutual, and that each is one spacing long. That the six
-faces point the way an atom is turned is only tested, at every tilt. The proofs cover calls that
-return, and don't rule out a panic.
+exactly face to face. A *grain* is all the atoms that bonds join together.
 
 Heat runs from 0 to 1,000. Each degree above what a settled atom can stand gives it one chance in
 1,000 of coming loose on each tick. A *crooked* atom is a pure, settled one that's turned from the
@@ -133,41 +130,103 @@ A cold drop settles within 1.8 spacings of where it is, in a covered site only i
 With no site that close, you see it travel as a cold melted atom does. It's still a drop on the way,
 so it can land askew, and an impurity stays in unless you warm it.
 
-| Rule | Proved | Only tested |
-|-|-|-|
-| The score is the exact count of atoms in the largest connected grain. | The atoms that a slice counts are all different and joined by bonds, and no larger such set exists. During a round, the count is made afresh every sixth tick. | That the page shows that number, and keeps it as your record. |
-| The slice is colored by grain. | Each grain of a slice is connected and whole, and each settled pure atom is in exactly one. The first fifteen lesser grains get different shades. A later one differs from the earlier ones that it touches, unless they've taken all fifteen. | That the shades look different from each other and from the largest grain, and that each atom is painted in its grain's, which is read back for every atom in a grain of three slices. |
-| Heating moves atoms without creating or deleting any. | The number of atoms depends only on the mineral and the clock. A tick keeps every atom and its kind, and can't change the list of drops to come. Every atom stays inside the walls. | That a rain number always brings the same rain, and that heat doesn't change how drops land until it has melted something. |
-| A pure atom is lost to the lid only by boiling. | On the tick that a pure atom leaves, it's above boiling heat. No atom that has left comes back. | That a long press does boil atoms, that impurities float out, and the tally and its sound. |
-| When a round ends, every pure atom is in a grain or has boiled away. | A round isn't over until every atom is settled or on the lid. The score, the atoms in other grains and those boiled away then add up to the number of pure atoms. | That it does end, within five seconds of the clock, that a walled-in atom travels to its site in small steps, and that the page shows those figures. |
-| Melted atoms don't sink into sound crystal. | A melted atom never moves down to a place within 0.8 of a spacing of a settled one. While it has any heat, it never moves from outside that distance to inside it. It settles within 1.8 spacings, unless the search for a site to travel to finds none. | That its steps are too short to cross a layer, that search, and that one that's walled in comes out. |
-| A cold drop doesn't jump through the solid. | It settles within 1.8 spacings, with that same exception. As it travels, it never moves down to a place within 0.8 of a spacing of a settled atom. Only heat melts a drop, and only a melted atom leaves for the lid, even if it's an impurity. | That it travels in small steps and does arrive, that a tap too brief to melt it changes nothing, and that it's drawn on the way. |
-| A settled atom moves only by melting, or by falling with its whole piece. | On each tick, every atom of every piece with no anchor goes one step of the rain straight down, and every other settled atom stays where it is. None turns, and a cold one never melts. | That a pure atom that isn't turned is on one of the seed's sites, since the code knows an anchor by its tilt. That a piece keeps its bonds and stops on top of what it meets, and that the page shows it come down. |
-| When a round ends, every piece has a pure atom on the seed's lattice. | A round isn't over until every piece has an anchor. | That it still ends within five seconds of the clock. |
-| An atom with more bonds is never easier to shake loose. | Given the same dice, if a settled atom melts then so does any that's as hot and has fewer bonds, crooked or not. So does one with just as many, unless that's four or more and only the first is crooked. The bonds counted are exactly the ones that it has when its turn comes, and each of the six raises the heat that it can stand. A tick gives every atom one turn at its own heat, and apart from falling pieces makes just those moves. That heat depends only on its last heat, its place, its depth and the fingertip. | That the dice are fair to every atom, and the odds themselves, which are measured for each number of bonds. How much heat reaches each place. |
-| A crooked atom gives way sooner, and other atoms don't. | On its turn, a settled atom melts on exactly one of the 1,000 rolls for each degree that it's above its figure in the table of bonds. Nothing else about it, its grain or its mineral counts. | That a pure atom that isn't turned is on the seed's lattice. That the autopilot gets at least 74% of an emerald, on average, after looking away from 10 to 20 seconds, and that blind scrubbing gets at most 80% of ice. |
-| Flaws are identified from each atom's actual neighbors. | The search for neighbors finds every atom in reach, once, and no others. The mismatched atoms are exactly the pure ones that touch a pure one without bonding, and the impurities exactly the settled ones. The holes listed are just those defined above, and none is listed twice. | That the definition gives a ring to every cavity that's sealed in one grain, or between the seed's lattice and a wall. Drawing each flaw in its place, and the tallies on the page. |
-| A replay shows exactly what happened. | By playing or by the slider, a replay has the very chamber that the round had at that tick, with its heat, fingertip and dice. On each tenth of a second and at the end, its figures are counted from that chamber. A recording takes no tick after its round has finished. | That the page draws that chamber and the fingertip, and gives its time and figures. The speeds, stopping, and that pressing changes nothing. |
-| Taking over, and then pressing as before, grows the same crystal. | A practice begins with the very chamber of that moment and the same past, and has none of the later presses. Nothing in it changes for 180 ticks. It then goes on by the same tick as a real round, so the rules above hold in it. Two finished rounds that share a moment, and are pressed alike from then on, end with the same chamber. | That the page takes over at the moment on show, only while the clock had time left, and passes on the presses. |
-| Practice never sets a best score or earns "New best". | A round that was taken over is marked as a practice, and stays so. No such round is ever offered to the records. | That the badge is hidden on its tab, and that the other two tabs stay as they were. |
-| The verdict lists what cost the most. | The rows are up to three different crooked grains of five atoms or more, from among those that don't score. They go by size, then by their roots' ticks, and then from the left. One is left out only for three that come before it. A root is the atom of its grain that last settled earliest, and each atom's settling is noted on the tick that it happens. | That the rows are worked out from the round's own settlings, that the last tie goes to the lowest, and the rows, numbers and mark on the page. |
+## What's proved
 
-These are proved too:
+Each rule below is followed by the part of it that's proved, and then by what's only tested. These
+gaps apply to them all:
 
-- Settled atoms are always more than 0.8 of a spacing apart. For the seed's own atoms, that's checked
-  at run time, as each round begins.
-- The bottom row never warms or changes.
-- An atom only warms under the press, and above the buried depth. Depth is measured from the highest
-  settled atom in its column, though where the columns lie is only tested.
-- The fingertip gives no heat once the clock has run out.
-- A slice is graded perfect just if it has no flaws and every pure atom is in the largest grain.
+- The proofs are about the simulation, and don't rule out a panic or a hang. That the page passes on
+  your presses, and draws, shows and saves the right things, is only tested.
+- The proofs take any pure atom that isn't turned to be on the seed's lattice. That it really is on
+  one of the seed's sites is only tested.
+- The proofs hold whatever the code's figures are for boiling heat, the fingertip's width and how
+  deep its heat goes. How much heat reaches each place is only tested.
 
-The rest is only tested: where atoms settle, that flaws spread upward, that a dab mends each kind,
-and that an autopilot beats both idling and blind scrubbing. Page tests cover the pointer, touch,
-keys, pausing, records, links, saved pictures and small screens. Sounds are only played during a
-round and as it ends, and no test listens to a replay. The choice of sound and its switch are
-tested, but nobody has listened to it, and the difficulty was tuned with scripted players and not
-with people.
+### The score and the slice
+
+- **The score is the exact count of atoms in the largest grain.** The atoms counted are joined by
+  bonds, none is counted twice, and no grain is larger. During a round, they're counted afresh every
+  tenth of a second.
+- **Bonds are just as defined above.** They're mutual, and each is one spacing long. *Only tested:*
+  that an atom's six faces point the way it's turned.
+- **The slice is colored by grain.** Each settled pure atom is in exactly one grain, and no grain is
+  split. The first fifteen lesser grains get different shades. A later one differs from the earlier
+  ones that it touches, unless they've taken all fifteen. *Only tested:* that the shades look
+  different from each other and from the largest grain.
+- **Flaws are identified from each atom's actual neighbors.** The flaws found are exactly the holes
+  defined above, the settled impurities, and the pure atoms that touch a pure one without bonding.
+  No hole is listed twice. *Only tested:* that every cavity sealed in one grain, or between the
+  seed's lattice and a wall, gets a ring.
+- **A slice is graded perfect** just if it has no flaws and every pure atom is in the largest grain.
+
+### Heat
+
+- **Heating never creates or deletes an atom.** The number of atoms depends only on the mineral and
+  the clock. Each keeps its kind and stays inside the walls, and the drops to come never change.
+  *Only tested:* that a rain number always brings the same rain, and that heat doesn't change how
+  drops land until it has melted something.
+- **An atom with more bonds is never easier to shake loose.** Every atom gets one turn a tick, and
+  its bonds have no effect on how hot it gets. At the same heat, any roll of the dice that melts an
+  atom also melts one with fewer bonds, whether or not either is crooked.
+- **A crooked atom gives way sooner, and other atoms don't.** Every settled atom stands just the
+  heat in the table above, whatever its grain or mineral. Each degree over that adds one roll of
+  the dice that melts it. *Only tested:* that the dice are fair and have 1,000 rolls, and so the
+  odds themselves.
+- **An atom only warms under your press,** and only if it isn't buried. Depth is measured from the
+  highest settled atom in its column. The bottom row never warms or changes, and the fingertip gives
+  no heat once the clock has run out. *Only tested:* where the columns lie.
+- **A pure atom is lost to the lid only by boiling.** It's above boiling heat as it leaves, and
+  nothing that has left comes back. *Only tested:* that a long press does boil atoms, and that
+  impurities float out.
+
+### How atoms move
+
+- **Settled atoms never overlap.** They're always more than 0.8 of a spacing apart. For the seed's
+  own atoms, that's checked as each round begins.
+- **A settled atom moves only by melting, or by falling with its whole piece.** Every piece with no
+  anchor falls straight down, and all others stay put. No settled atom turns, and a cold one never
+  melts. *Only tested:* that a falling piece keeps its bonds, and stops on top of what it meets.
+- **Melted atoms don't sink into sound crystal.** A melted atom never moves down to a place that
+  overlaps a settled one. While it has any heat, one that's clear of the solid stays clear. *Only
+  tested:* that its steps are too short to skip a layer, and that one that's walled in comes out.
+- **A cold drop doesn't jump through the solid.** While it travels to a site, it never moves down to
+  a place that overlaps a settled atom. Only heat melts it, and it can't leave for the lid unmelted,
+  even if it's an impurity. *Only tested:* that a falling drop stops at the surface, and that a
+  traveling one takes small steps and arrives.
+- **A drop or a melted atom settles within 1.8 spacings of where it is,** unless the search for a
+  site to travel to finds none. That's far enough to reach a hole under a layer of crystal. *Only
+  tested:* that search, and which site it picks. REVIEWS.md has two cases where it picks wrongly.
+- **A round ends with everything at rest.** Every pure atom is then in a grain or has boiled away,
+  and the verdict's figures count each of them once. Every piece has an anchor. *Only tested:* that
+  a round does end, within five seconds of the clock.
+
+### Replays and practice
+
+- **A replay shows exactly what happened.** By playing or by the slider, it has the very atoms, heat
+  and fingertip that the round had at that moment. Its figures are counted afresh every tenth of a
+  second, and at the end. *Only tested:* its speeds, and stopping.
+- **Taking over, and then pressing as before, grows the same crystal.** A practice begins with
+  everything as it was, and none of the later presses. Nothing changes during the count of three,
+  and then all the rules above hold in it. *Only tested:* that it starts from the moment on show,
+  and only while the clock had time left.
+- **Practice never sets a best score or earns "New best".** A round that was taken over stays marked
+  as a practice, and is never offered to the records. *Only tested:* that the badge is hidden on its
+  tab, and that the other two tabs stay as they were.
+- **The verdict lists what cost the most.** Its rows are the three largest crooked grains of five
+  atoms or more that don't score, or as many as there are. They're in the order given above, and
+  each has the right root. *Only tested:* that the roots' times come from the round that's showing,
+  and that the last tie goes to the lowest root.
+
+### The rest
+
+The rest is only tested: that flaws spread upward, that a dab mends each kind, and that the demo's
+player beats both idling and blind scrubbing. On average, it gets at least 74% of an emerald after
+looking away from 10 to 20 seconds, and blind scrubbing gets at most 80% of ice.
+
+Page tests cover the pointer, touch, keys, pausing, records, links, saved pictures and small
+screens. Sounds are only played during a round and as it ends, and no test listens to a replay. The
+choice of sound and its switch are tested, but nobody has listened to it, and the difficulty was
+tuned with scripted players and not with people.
 
 ## The code
 
