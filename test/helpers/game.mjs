@@ -27,6 +27,8 @@ function addSteps() {
     return pen
   }
 
+  const digest = async bytes => new Uint32Array(await crypto.subtle.digest("SHA-256", bytes)).join()
+
   window.steps = {
     async load() {
       while (!chamber()) await settle()
@@ -52,7 +54,27 @@ function addSteps() {
       return { red, green, blue }
     },
 
+    score: () => Number(document.querySelector("#score").textContent),
+
+    // Draws a frame in which no time passes, and sums up all of its pixels.
+    async look() {
+      await frame(0)
+      return digest(copyOfChamber().getImageData(0, 0, chamber().width, chamber().height).data)
+    },
+
+    async savePicture() {
+      const createUrl = URL.createObjectURL
+      const saved = new Promise(resolve => {
+        URL.createObjectURL = file => (resolve(file), createUrl(file))
+      })
+
+      await this.click("Save picture")
+      return digest(await (await saved).arrayBuffer())
+    },
+
     expectReset() {
+      // A page goes on drawing while its graphics are lost.
+      chamber().addEventListener("contextlost", () => frame(0), { once: true })
       restoring = new Promise((resolve, reject) => {
         chamber().addEventListener("contextrestored", () => resolve(), { once: true })
         setTimeout(() => reject(new Error("the graphics weren't lost and restored")), 60_000)
@@ -75,6 +97,7 @@ export async function openGame({ address, browser, tab }, path) {
   // A phone's small canvas is quick to draw.
   const phone = { width: 360, height: 640, deviceScaleFactor: 1, mobile: true }
   await tab("Emulation.setDeviceMetricsOverride", phone)
+  await browser("Browser.setDownloadBehavior", { behavior: "deny" })
   await tab("Page.enable")
   await tab("Page.addScriptToEvaluateOnNewDocument", { source: `(${addSteps})()` })
   await tab("Page.navigate", { url: address + path })
@@ -83,10 +106,25 @@ export async function openGame({ address, browser, tab }, path) {
     click: label => step("click", label),
     play: seconds => step("play", seconds),
     colorAt: place => step("colorAt", place),
-    async resetGraphics() {
+    score: () => step("score"),
+    look: () => step("look"),
+    savePicture: () => step("savePicture"),
+    holdSpace: () => tab("Input.dispatchKeyEvent", { type: "keyDown", key: " ", code: "Space" }),
+
+    async resizeAndReturn() {
+      for (const width of [320, phone.width]) {
+        await tab("Emulation.setDeviceMetricsOverride", { ...phone, width })
+        await step("look")
+      }
+    },
+
+    // `meanwhile` runs as the graphics go, and this returns its answer once they're restored.
+    async resetGraphics(meanwhile = () => {}) {
       await step("expectReset")
       await browser("Browser.crashGpuProcess")
+      const answer = await meanwhile()
       await step("awaitReset")
+      return answer
     },
   }
 }
