@@ -8,7 +8,7 @@ same rain would have grown without you.
 It's written in Stet, whose pages are experimental. This one has only been tried in Chromium.
 
     stet run --watch    # serves it at http://127.0.0.1:8080, and needs Node 22.15 or later
-    stet test           # the page's tests need Chromium
+    stet test --scripts # the page's tests need Chromium
     stet prove
     stet release        # writes the site to site/dist
 
@@ -46,6 +46,9 @@ they grow just the crystal that they would have grown without you.
 The menu names a link's rain whenever that's the one it will start, whichever mineral you pick.
 Giving up a round of that rain keeps it for another try. Giving up any other round, "Grow another"
 and "Choose another mineral" bring a new rain.
+
+If the browser resets its graphics, everything is drawn again on the first frame after it restores
+them. The round goes on meanwhile, and a picture that's being saved isn't harmed.
 
 ## Looking back, and taking over
 

@@ -8,15 +8,16 @@ import ./rules/minerals { Mineral }
 
 const picture_pixels = 1464
 
-// The picture is drawn afresh, so it's whole and sharp whatever is on the screen.
+// The picture is drawn afresh, so it's whole and sharp whatever is on the screen. A canvas that's
+// said to be read often is kept off the GPU, where a reset of the graphics could wipe it.
 pub fn save_picture(crystal: Crystal) {
   suffix = if crystal.recording.is_practice { "-practice" } else { "" }
   name = "{crystal.slice.mineral.name}-{crystal.score()}{suffix}.png"
   canvas = document.create_element("canvas")
   canvas.width = picture_pixels
   canvas.height = picture_pixels
-  if canvas.get_context("2d") is some(pen) {
-    var stamps = Stamps()
+  if canvas.get_context("2d", will_read_frequently: true) is some(pen) {
+    var stamps = Stamps(avoids_gpu: true)
     stamps.fit(picture_pixels)
     specimen.draw(pen, edit stamps, crystal, still_seconds)
   }

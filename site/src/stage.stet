@@ -61,14 +61,19 @@ pub view Stage() {
   </div>
 }
 
+// When the browser resets its graphics, every canvas comes back blank, and each stamp is one.
+var are_stamps_wiped = false
+
 fn animate(canvas: HTMLCanvasElement) {
   pen = canvas.get_context("2d", alpha: false) else return
+  canvas.on_contextrestored(_ => @are_stamps_wiped = true)
   var stamps = Stamps(), scene = Scene(), last_frame = 0.0, seconds_on_show = 0.0, rounds_seen = 0
   loop {
     now = await Window.next_frame()
     seconds = (now - last_frame) / 1000.0
     last_frame = now
     fit_to_screen(canvas)
+    if @are_stamps_wiped { (stamps, @are_stamps_wiped) = (Stamps(), false) }
     stamps.fit(canvas.width)
 
     // A slice is counted up when it's new, and not on coming back to it.

@@ -11,14 +11,15 @@ pub type Look = gem(Color, Tilt) | bead(Color) | glow(Color) | streak(Color)
 const radius = 32.0
 
 // `pixels` is a stamp's width.
-pub type Stamps { pixels: Int = 0, painted: Map<Look, HTMLCanvasElement> = Map() }
+pub type Stamps { pixels: Int = 0, avoids_gpu: Bool, painted: Map<Look, HTMLCanvasElement> = Map() }
 
-pub fn Stamps.new() -> Stamps { Stamps {} }
+// Stamps that avoid the GPU outlast a reset of the graphics, but are slower to put on the screen.
+pub fn Stamps.new(avoids_gpu: Bool = false) -> Stamps { Stamps { avoids_gpu } }
 
 // Stamps look sharpest when they're a little larger than they're drawn.
 pub fn Stamps.fit(edit self, canvas_width: Int) {
   pixels = 8 + canvas_width / 24
-  if pixels != @pixels { self = Stamps { pixels } }
+  if pixels != @pixels { self = Stamps { pixels, avoids_gpu: @avoids_gpu } }
 }
 
 pub fn Stamps.stamp(
@@ -28,15 +29,15 @@ pub fn Stamps.stamp(
   center: Spot,
   width: F64,
 ) {
-  if not @painted.has(look) { @painted[look] = paint(look, @pixels) }
+  if not @painted.has(look) { @painted[look] = paint(look, @pixels, @avoids_gpu) }
   pen.draw_image(@painted[look], center.x - width / 2.0, center.y - width / 2.0, width, width)
 }
 
-fn paint(look: Look, pixels: Int) -> HTMLCanvasElement {
+fn paint(look: Look, pixels: Int, avoids_gpu: Bool) -> HTMLCanvasElement {
   canvas = document.create_element("canvas")
   canvas.width = pixels
   canvas.height = pixels
-  pen = canvas.get_context("2d") else return canvas
+  pen = canvas.get_context("2d", will_read_frequently: avoids_gpu) else return canvas
   middle = F64(pixels) / 2.0
   pen.set_transform(middle / radius, 0, 0, middle / radius, middle, middle)
   match look {
