@@ -1,6 +1,7 @@
 // Every screen fits the width of any window of at least 320 by 320.
-import test_tabs { BrowserTab, css, open_blank_tab, wait }
-import ./playing { take_over_at }
+import test_tabs { BrowserTab, css, open_blank_tab, role, wait }
+import ./playing { press_at, take_over_at }
+import ./rules/geometry { seed_site }
 
 with test_tabs
 
@@ -38,4 +39,76 @@ test "the verdict, its replay and a practice's verdict fit a phone that's held e
   }
 
   expect too_wide == []
+}
+
+// Each width is tried short, tall, and just too wide to count as squarish, where a panel beside the
+// chamber has the least room. The smallest comes last, since it's the quickest to play on in.
+const windows: List<(Int, Int)> = [
+  1280, 1024, 900, 800, 720, 640, 568, 520, 480, 479, 400, 360, 320,
+].flat_map(width => [(width, 2 * width), (width, max(320, width * 5 / 6 - 1)), (width, 320)])
+
+// These hold all of the page's words, and none is inside another.
+const worded = ":is(h1, h2, h3, p, label, button:not(.cover), .legend li > *, .pin .patch-number)"
+
+// What's cut off or overlapping in this part of the page, in any of the windows.
+fn misfits(tab: BrowserTab, part: Str = "main") -> List<Text> {
+  var found = List<Text>()
+  for (width, height) in windows {
+    tab.resize(width, height)
+    if misfit(tab, part) is some(fault) { found.push("{fault} at {width} by {height}") }
+  }
+
+  found
+}
+
+fn misfit(tab: BrowserTab, part: Str) -> Text? {
+  if tab.overflows_horizontally(css("html")) { return "the page is too wide" }
+  if tab.overflows_horizontally(css("{part}, {part} :is(.panel, [role=tablist], {worded})")) {
+    return "something spills out of its box"
+  }
+
+  page = tab.bounding_box(css("html"))
+  boxes = tab.bounding_boxes(css("{part} {worded}"))
+  for i, box in boxes {
+    if box.x < 0.0 or box.x + box.width > page.width { return "{box} is off the page" }
+    inside = test_tabs.BoundingBox { ..box, x: box.x + 0.5, width: box.width - 1.0 }
+    if boxes[..i].any(other => other.overlaps(inside)) { return "{box} overlaps" }
+  }
+
+  none
+}
+
+test "the menu, a round with its advice, and a pause fit any window" {
+  set_time_limit(180s)
+  tab = opened(each(false, true))
+  expect misfits(tab) == []
+  tab.click("Start the rain")
+  expect misfits(tab) == []
+  tab.click("Pause")
+  wait(1s)
+  expect misfits(tab, part: "dialog") == []
+}
+
+test "the verdict, a replay, a practice and its verdict fit any window" {
+  set_time_limit(300s)
+  tab = opened(each(false, true))
+  tab.click("Start the rain")
+  wait(70s)
+  expect misfits(tab) == []
+  tab.click("Watch it grow")
+  expect misfits(tab) == []
+  tab.click("Back")
+
+  take_over_at(tab, 600)
+  expect misfits(tab) == []
+  press_at(tab, seed_site(15, 10))
+  wait(3500ms)
+  expect tab.is_visible("That's buried. Only the bright layers melt.") and misfits(tab) == []
+  tab.pointer_up()
+  tab.click("Pause")
+  wait(1s)
+  expect misfits(tab, part: "dialog") == []
+  tab.click("Resume")
+  wait(7s)
+  expect tab.is_visible(role(:tab, "Practice")) and misfits(tab) == []
 }
