@@ -47,6 +47,8 @@ The menu names a link's rain whenever that's the one it will start, whichever mi
 Giving up a round of that rain keeps it for another try. Giving up any other round, "Grow another"
 and "Choose another mineral" bring a new rain.
 
+Every screen fits the width of any window of at least 320 by 320, though you may have to scroll down.
+
 If the browser resets its graphics, everything is drawn again on the first frame after it restores
 them. The round goes on meanwhile, and a picture that's being saved isn't harmed.
 

@@ -24,7 +24,8 @@ body { background: #05070f; }
 .game {
   --ring: var(--mineral);
   --edge: 1.5rem;
-  --chamber: min(100dvh - 2 * var(--edge), 62vw, 62rem);
+  --chamber: min(100dvh - 2 * var(--edge), 62vw, 100vw - 16rem, 62rem);
+  --figure: 3.6rem;
   display: grid;
   grid-template: "stage title" auto "stage panel" 1fr / var(--chamber) minmax(0, 21.5rem);
   gap: 1.25rem 3vw;
@@ -64,6 +65,7 @@ canvas.playing { cursor: crosshair; touch-action: none; }
 .stage .cover { position: absolute; inset: 0; width: 100%; height: 100%; border-radius: 8px; background: none; outline-offset: -2px; }
 
 .advice { position: absolute; inset: 7% 0.5rem auto; display: flex; justify-content: center; pointer-events: none; }
+.corner ~ .advice { top: max(7%, 2.25rem); }
 .advice p {
   padding: 0.45rem 1.1rem;
   border: 1px solid var(--line);
@@ -102,8 +104,11 @@ canvas.playing { cursor: crosshair; touch-action: none; }
 }
 .pin .patch-number { box-shadow: 0 0 0 1px #fff; font-size: clamp(0.7rem, 2.4cqw, 1.1rem); }
 
-.panel { grid-area: panel; display: flex; flex-direction: column; gap: 1rem; }
+.panel { grid-area: panel; container-type: inline-size; display: flex; flex-direction: column; gap: 1rem; }
 .game :is(h1, h2, .panel > p, .figure) { margin: 0; }
+
+/* A label wraps sooner than make the panel wider. */
+.panel button { height: auto; white-space: normal; }
 
 .panel h2 { font-family: var(--font-heading); font-size: 1.7rem; font-weight: 500; outline: none; }
 
@@ -113,27 +118,30 @@ canvas.playing { cursor: crosshair; touch-action: none; }
 .heading { display: flex; flex-wrap: wrap; align-items: center; gap: 0.25rem 0.75rem; }
 
 .actions { display: grid; grid-template-columns: 1fr 1fr; gap: 0.5rem; }
-.actions button { min-height: 2.6rem; }
+.actions button { min-height: 2.6rem; padding-inline: 0.25rem; }
 
 .actions .whole { grid-column: 1 / -1; }
 
 .costs { display: grid; gap: 0.15rem; margin-top: 0.35rem; }
 .costs :is(h3, p) { margin: 0; font-size: inherit; }
-.costs button { justify-content: start; gap: 0.6rem; min-height: 2.25rem; padding-inline: 0.25rem; font-weight: 400; }
+.costs button { justify-content: start; gap: 0.6rem; min-height: 2.25rem; padding-inline: 0.25rem; font-weight: 400; text-align: start; }
 .costs button svg { margin-inline-start: auto; }
 
 .viewer input { width: 100%; height: 1.75rem; margin: 0; accent-color: var(--mineral); }
 .viewer .segmented { display: flex; }
 .viewer .segmented button { flex: 1; min-height: 0; height: auto; padding-inline: 0; }
 
-[role="tablist"] > * { flex: 1; justify-content: center; }
+[role="tablist"] > * { flex: 1; justify-content: center; padding-inline: 0.25rem; }
 [role="tab"][aria-selected="true"] { border-color: var(--mineral); }
 [role="tabpanel"] { display: grid; gap: 1rem; padding: 0; }
+
+/* A toast may hold a whole link. */
+[data-kind] { overflow-wrap: anywhere; }
 
 .lead { font-size: 1.05rem; }
 .start { min-height: 3rem; font-size: 1.05rem; }
 
-.minerals { display: grid; grid-template-columns: repeat(3, 1fr); gap: 0.5rem; margin: 0; padding: 0; border: 0; }
+.minerals { display: grid; grid-template-columns: repeat(auto-fit, minmax(5.5em, 1fr)); gap: 0.5rem; margin: 0; padding: 0; border: 0; }
 .minerals .mineral {
   position: relative;
   display: grid;
@@ -163,7 +171,7 @@ canvas.playing { cursor: crosshair; touch-action: none; }
 .figure strong {
   display: block;
   color: var(--mineral);
-  font-size: 3.6rem;
+  font-size: min(var(--figure), 19cqw);
   font-weight: 300;
   font-variant-numeric: tabular-nums;
   line-height: 1;
@@ -194,6 +202,11 @@ canvas.playing { cursor: crosshair; touch-action: none; }
   .keys { display: none; }
 }
 
+@container (max-width: 18rem) {
+  .verdict .actions { grid-template-columns: 1fr; }
+  [role="tablist"] { gap: 0; }
+}
+
 /* The verdict is the longest panel, so it's the first to be packed more tightly. */
 @media (max-height: 58rem) {
   .panel.verdict, .verdict [role="tabpanel"] { gap: 0.5rem; }
@@ -203,18 +216,18 @@ canvas.playing { cursor: crosshair; touch-action: none; }
 
 /* A short window keeps the whole chamber in view, and packs the panel more tightly. */
 @media (max-height: 46rem) {
-  .game { --edge: 0.6rem; row-gap: 0.75rem; }
+  .game { --edge: 0.6rem; --figure: 2.6rem; row-gap: 0.75rem; }
   .game > header { align-items: center; }
   h1 { font-size: 1.35rem; }
   .panel { gap: 0.7rem; }
-  .figure strong { font-size: 2.6rem; }
   .legend li { padding: 0.35rem 0; }
 }
 
-/* On an upright or squarish screen, the panel goes below the chamber. */
-@media (max-aspect-ratio: 6/5) {
+/* On an upright, squarish or narrow screen, the panel goes below the chamber. */
+@media (max-aspect-ratio: 6/5), (width < 30rem) {
   .game {
-    grid-template: "title" auto "stage" auto "panel" 1fr / min(100%, max(100dvh - 16rem, 22rem));
+    --figure: 2.4rem;
+    grid-template: "title" auto "stage" auto "panel" 1fr / min(100%, 100dvh - 1.2rem, max(100dvh - 16rem, 22rem));
     gap: 0.75rem;
     padding: 0.6rem;
   }
@@ -223,6 +236,5 @@ canvas.playing { cursor: crosshair; touch-action: none; }
   .game > header { align-items: center; }
   h1 { font-size: 1.35rem; }
   .panel { gap: 0.75rem; }
-  .figure strong { font-size: 2.4rem; }
   .legend li { padding: 0.35rem 0; }
 }
