@@ -2,6 +2,7 @@
 import ./rules/chamber { Chamber, ticks_per_second }
 import ./rules/heat { exposure }
 import ./rules/skyline { Skyline }
+import ./rules/warning { is_warning_due }
 
 pub table Advice | text: Str                                     | is_warning: Bool {
   demo           | "This is a demo. Click or tap to play."       | false
@@ -17,6 +18,9 @@ pub table Advice | text: Str                                     | is_warning: B
 const useful_exposure = 25
 
 pub fn advice_for(chamber: Chamber) -> Advice? {
+  // No other advice ever takes the warning's place.
+  claim (result == :scorching) == is_warning_due(chamber)
+
   if chamber.ticks_left() == 0 { return :cooling }
   if chamber.tip.has_cut_out { return :cut_out }
   if chamber.tip.is_scorching() { return :scorching }

@@ -33,7 +33,7 @@ test "pressing on buried crystal says so, and the end of the round is announced"
   expect advice_for(chamber) == :cooling
 }
 
-const warning = "Too hot! Lift your finger."
+const warning_text = "Too hot! Lift your finger."
 const surface = Point { x: 15_250, y: 3964 }
 
 // The ticks of a press, counted from 1, on which Ice with rain 41 warns.
@@ -42,7 +42,7 @@ fn warned_ticks(start: Int, at: Point, length: Int) -> List<Int> {
   while chamber.ticks < start { chamber.tick(none) }
   for tick in 1..=length + 60 {
     chamber.tick(if tick <= length { at } else { none })
-    if advice_for(chamber)?.text == warning { warned.push(tick) }
+    if advice_for(chamber)?.text == warning_text { warned.push(tick) }
   }
 
   warned
@@ -72,15 +72,15 @@ test "the warning and the red gauge come in time to lift, and a replay has that 
   tab.set_frame_rate(20)
   press_at(tab, surface)
   wait(400ms)
-  expect not tab.is_visible(warning)
+  expect not tab.is_visible(warning_text)
   wait(50ms)
-  expect tab.is_visible(warning) and gauge_color(tab) == "amber"
+  expect tab.is_visible(warning_text) and gauge_color(tab) == "amber"
   wait(50ms)
   expect gauge_color(tab) == "red"
   wait(200ms)
   tab.pointer_up()
   wait(100ms)
-  expect not tab.is_visible(warning) and gauge_color(tab) == "amber"
+  expect not tab.is_visible(warning_text) and gauge_color(tab) == "amber"
 
   tab.set_frame_rate(4)
   wait(60s)

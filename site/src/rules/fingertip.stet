@@ -34,7 +34,7 @@ pub fn Fingertip.is_scorching(self) -> Bool { @at is not none and @fever > red_l
 
 // The heat that it gives this point on one tick.
 pub fn Fingertip.warmth_at(self, point: Point) -> Int {
-  claim result >= 0
+  claim 0 <= result <= 100
   claim result == 0 or (@at is some(center) and center.is_within(radius, point))
 
   center = @at else return 0

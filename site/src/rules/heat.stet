@@ -111,6 +111,9 @@ pub fn next_heat(heat: Heat, at: Point, depth: Int, tip: Fingertip) -> Heat {
   spec is_under = tip.at is some(center) and center.is_within(fingertip.radius, at)
   claim (is_under and depth < buried_depth) or result < heat or result == 0
 
+  // It never leaps past the 100 degrees between a warning and boiling.
+  claim result <= heat + 100
+
   gain = tip.warmth_at(at) * exposure(depth) / 100
   (heat + gain - heat / 36 - 1).clamp(0, max_heat)
 }
