@@ -34,6 +34,10 @@ or Escape pauses and M mutes. Holding one of those last three counts as one pres
 - **Only the bright layers melt.** Heat fades with depth, and the bottom row never warms.
 - **Dab, and then lift.** Very hot atoms boil off to the lid, and are lost to the crystal. Held for
   two seconds the fingertip scorches, and soon after that it cuts out until it has cooled.
+- **"Too hot!" means lift now.** It shows, and the gauge turns red, whenever the fingertip is giving
+  heat and either it's scorching, or some pure atom that hasn't left for the lid is hotter than 700.
+  Atoms boil above 800. The gauge does the same in the demo and in replays. After scorching, a lifted
+  fingertip's gauge stays red until it has drained to the red line.
 - **Melting alone loses nothing.** A pure atom leaves only if it's above boiling heat at that
   moment, so "Boiled away" and its sound always mean too much heat. Every other one rejoins the
   solid, and the round waits for it.
@@ -180,6 +184,10 @@ gaps apply to them all:
 - **An atom only warms under your press,** and only if it isn't buried. Depth is measured from the
   highest settled atom in its column. The bottom row never warms or changes, and the fingertip gives
   no heat once the clock has run out. *Only tested:* where the columns lie.
+- **No atom gets hot enough to boil before the warning.** "Too hot!" is the advice just when the rule
+  above says. Between any tick on which a pure atom is cold and one on which it could boil, there's
+  a tick with the warning. The page only draws each frame's last tick, so on a very slow screen both
+  may fall in one frame. *Only tested:* the gauge's color.
 - **A pure atom is lost to the lid only by boiling.** It's above boiling heat as it leaves, and
   nothing that has left comes back. *Only tested:* that a long press does boil atoms, and that
   impurities float out.

@@ -7,7 +7,7 @@ test "the advice follows the fingertip from warm to scorching to spent, and back
   press_at(tab, seed_site(15, 20))
   for (pause, advice) in [
     (1500ms, Advice.begin),
-    (1500ms, Advice.scorching),
+    (1500ms, Advice.too_hot),
     (1500ms, Advice.cut_out),
   ] {
     wait(pause)
@@ -68,16 +68,14 @@ test "the warning and the red gauge come in time to lift, and a replay has that 
   tab = started("/?mineral=ice&rain=41")
   wait(10s)
 
-  // At this rate a frame is three ticks, and the canvas is a frame behind the round.
+  // At this rate a frame is three ticks.
   tab.set_frame_rate(20)
   press_at(tab, surface)
   wait(400ms)
-  expect not tab.is_visible(warning_text)
+  expect not tab.is_visible(warning_text) and gauge_color(tab) == "amber"
   wait(50ms)
-  expect tab.is_visible(warning_text) and gauge_color(tab) == "amber"
-  wait(50ms)
-  expect gauge_color(tab) == "red"
-  wait(200ms)
+  expect tab.is_visible(warning_text) and gauge_color(tab) == "red"
+  wait(250ms)
   tab.pointer_up()
   wait(100ms)
   expect not tab.is_visible(warning_text) and gauge_color(tab) == "amber"

@@ -97,10 +97,10 @@ test "a press that's held during the count works as soon as it ends, and no soon
       else => tab.key_down("space")
     }
 
-    // A fingertip scorches after 130 ticks.
+    // The warning takes some 27 ticks on the seed, and 126 above it, where the keys start.
     wait(3s)
     expect figures(tab) == [90, 0, 0, 0, 0]
-    wait(2s)
+    wait(if way == "keys" { 2s } else { 250ms })
     expect advice(tab) == ["Press and hold on a flaw to warm it."]
     wait(250ms)
     expect advice(tab) == ["Too hot! Lift your finger."]

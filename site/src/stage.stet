@@ -93,7 +93,7 @@ fn animate(canvas: HTMLCanvasElement) {
 
         // The old round's press is forgotten, and a new one gives no heat yet.
         lifted = Fingertip { ..chamber.tip, at: none }
-        if hand.at is some(at) { ring.draw(pen, edit stamps, lifted, at) }
+        if hand.at is some(at) { ring.draw(pen, edit stamps, lifted, at, is_too_hot: false) }
       }
       :playing | :paused => {
         flaws = game.round.survey.flaws

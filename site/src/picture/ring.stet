@@ -12,7 +12,13 @@ const reach: F64 = F64(fingertip.radius) / F64(spacing)
 const gauge_radius: F64 = reach + 0.45
 
 // `hover` is where to draw it, whether or not it's pressed.
-pub fn draw(pen: CanvasRenderingContext2D, edit stamps: Stamps, tip: Fingertip, hover: Point) {
+pub fn draw(
+  pen: CanvasRenderingContext2D,
+  edit stamps: Stamps,
+  tip: Fingertip,
+  hover: Point,
+  is_too_hot: Bool,
+) {
   center = spot_of(hover)
   if tip.at is not none {
     pen.global_composite_operation = :lighter
@@ -25,10 +31,10 @@ pub fn draw(pen: CanvasRenderingContext2D, edit stamps: Stamps, tip: Fingertip, 
   pen.stroke_style = if tip.has_cut_out { colors.frost.css() } else { colors.warm.css(lighter: 22) }
   pen.line_width = 0.07
   stroke_arc(pen, center, reach)
-  if tip.fever > 0 { draw_gauge(pen, tip, center) }
+  if tip.fever > 0 { draw_gauge(pen, tip, center, is_too_hot) }
 }
 
-fn draw_gauge(pen: CanvasRenderingContext2D, tip: Fingertip, center: frame.Spot) {
+fn draw_gauge(pen: CanvasRenderingContext2D, tip: Fingertip, center: frame.Spot, is_too_hot: Bool) {
   pen.line_width = 0.28
   pen.global_alpha = 0.45
   pen.stroke_style = colors.danger.css()
@@ -36,7 +42,7 @@ fn draw_gauge(pen: CanvasRenderingContext2D, tip: Fingertip, center: frame.Spot)
 
   color = if tip.has_cut_out {
     colors.frost
-  } else if tip.fever > red_line {
+  } else if is_too_hot or tip.fever > red_line {
     colors.danger
   } else {
     colors.gauge

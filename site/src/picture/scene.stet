@@ -6,6 +6,7 @@ import ../rules/flaws { Flaws }
 import ../rules/geometry { Point }
 import ../rules/heat { Heat, boiling_heat, exposure }
 import ../rules/skyline { Skyline }
+import ../rules/warning { is_too_hot }
 import ./colors { Color }
 import ./frame { Spot, gem_width, spot_of, stroke_arc }
 import ./gems { Stamps }
@@ -33,7 +34,9 @@ pub fn Scene.show(
 ) {
   @follow(chamber, seconds)
   @draw(pen, edit stamps, chamber, flaws)
-  if hover is some(at) { ring.draw(pen, edit stamps, chamber.tip, at) }
+  if hover is some(at) {
+    ring.draw(pen, edit stamps, chamber.tip, at, is_too_hot(chamber))
+  }
 }
 
 fn Scene.follow(edit self, chamber: Chamber, seconds: F64) {

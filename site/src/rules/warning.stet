@@ -3,6 +3,21 @@ import ./chamber { Chamber }
 import ./heat { boiling_heat }
 import ./recording { Recording, ticked }
 
+const warning_heat = 700
+
+pub fn is_too_hot(chamber: Chamber) -> Bool {
+  claim result == is_warning_due(chamber)
+
+  if chamber.tip.at is none { return false }
+  for id, atom in chamber.field.atoms {
+    if chamber.heats[id] > warning_heat and atom.kind == :pure and not atom.has_departed() {
+      return true
+    }
+  }
+
+  chamber.tip.is_scorching()
+}
+
 // The rule in README.md.
 pub spec fn is_warning_due(chamber: Chamber) -> Bool {
   chamber.tip.at is not none
