@@ -1,5 +1,5 @@
-import test_tabs { BrowserTab, css, wait }
-import ./playing { color_of, started, tally }
+import test_tabs { BrowserTab, css, open_tab, wait }
+import ./playing { color_of, pixel_of, started, tally }
 import ./rules/geometry { seed_site }
 
 with test_tabs
@@ -93,4 +93,34 @@ test "Space that's still held as the round ends doesn't scroll the slice out of 
   for _ in 0..3 { tab.key_repeat("space") }
   wait(1s)
   expect tab.bounding_box(css("canvas")) == before
+}
+
+// Whether the fingertip's circle is drawn round this point.
+fn has_ring(tab: BrowserTab, center: Point) -> Bool {
+  [-2500, 2500].all(x => is_warm(tab, center.plus(Point { x })))
+}
+
+fn hover_at(tab: BrowserTab, point: Point) {
+  (x, y) = pixel_of(tab, point)
+  tab.point_at(css("canvas"), x, y)
+}
+
+test "the keys' aim outlasts a pause with the mouse resting on the chamber, until that moves" {
+  tab = open_tab("/?rain=7")
+  tab.set_frame_rate(4)
+  tab.click("Play")
+
+  // Half a second takes it 11,272 to the left of the middle.
+  hold(tab, "left", 500ms)
+  aim = Point { x: 3978, y: 3812 }
+  wait(250ms)
+  expect has_ring(tab, aim)
+  for key in each(["p", "enter"], ["escape", "escape"]) { tab.press(key) }
+  wait(250ms)
+  expect has_ring(tab, aim) and not is_warm(tab, aim)
+  hold(tab, "space", 500ms)
+  expect is_warm(tab, aim)
+  hover_at(tab, seed_site(22, 15))
+  wait(500ms)
+  expect has_ring(tab, seed_site(22, 15)) and not has_ring(tab, aim)
 }
