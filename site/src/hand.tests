@@ -1,3 +1,4 @@
+import random
 import test_tabs { BrowserTab, css, open_tab, wait }
 import ./playing { color_of, pixel_of, started, tally }
 import ./rules/geometry { seed_site }
@@ -123,4 +124,81 @@ test "the keys' aim outlasts a pause with the mouse resting on the chamber, unti
   hover_at(tab, seed_site(22, 15))
   wait(500ms)
   expect has_ring(tab, seed_site(22, 15)) and not has_ring(tab, aim)
+}
+
+// These are in the air, where the rain takes 90 ticks to arrive.
+table Spot | at: Point {
+  left     | Point { x: 7000, y: 9000 }
+  middle   | Point { x: 16_000, y: 9000 }
+  right    | Point { x: 25_000, y: 9000 }
+}
+
+type Step = steer | dab | pause | hover(Spot) | leave
+
+// Where the fingertip should be. `aim` is none while there should be no ring.
+type Model { aim: Point? = none, is_aimed_by_keys: Bool = false }
+
+fn Model.point_at(edit self, point: Point?) { (@aim, @is_aimed_by_keys) = (point, false) }
+
+fn Model.use_keys(edit self) -> Point {
+  if @aim is some(aim) { return aim }
+  @is_aimed_by_keys = true
+  Point { x: 15_250, y: 3812 }
+}
+
+// At 20 frames a second, this is three ticks.
+const frame = 50ms
+
+fn take_step(tab: BrowserTab, edit model: Model, step: Step) {
+  match step {
+    :steer => {
+      hold(tab, "up", frame)
+      model.aim = model.use_keys().plus(Point { y: 426 })
+      model.is_aimed_by_keys = true
+    }
+    :dab => {
+      hold(tab, "space", 2 * frame)
+      aim = model.use_keys()
+      model.aim = aim
+      expect is_warm(tab, aim)
+    }
+    :pause => {
+      for key in ["p", "enter"] { tab.press(key) }
+      if not model.is_aimed_by_keys { model.aim = none }
+    }
+    :hover(spot) => {
+      hover_at(tab, spot.at)
+      model.point_at(spot.at)
+    }
+    :leave => {
+      tab.hover("Pause")
+      if not model.is_aimed_by_keys { model.aim = none }
+    }
+  }
+}
+
+fn check_steps(steps: [Step]) {
+  tab = open_tab("/?rain=7")
+  tab.set_frame_rate(20)
+  tab.click("Start the rain")
+  var model = Model {}
+  for step in steps {
+    take_step(tab, edit model, step)
+    wait(2 * frame)
+    for point in Spot.all.map(spot => spot.at) + [model.aim else Spot.left.at] {
+      expect has_ring(tab, point) == (model.aim == point)
+      expect not is_warm(tab, point)
+    }
+  }
+}
+
+// Generated parameters would take minutes in Chromium, so this draws a few sessions by hand.
+fn drawn(seed: Int, choices: [Step]) -> List<Step> {
+  var rng = random.new(seed)
+  List.filled_by(10, _ => choices[rng.below(choices.size)])
+}
+
+test "the fingertip is where it was last aimed, however the keys, the mouse and pauses are mixed" {
+  set_time_limit(120s)
+  check_steps(drawn(each(0..8), [:steer, :dab, :pause, :hover(:left), :hover(:right), :leave]))
 }
