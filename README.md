@@ -25,6 +25,9 @@ that rule to compare crooked atoms only with each other.
 Press and hold on a flaw, with a mouse or a finger. On a keyboard, the arrows move, Space warms, P
 or Escape pauses and M mutes. Holding one of those last three counts as one press.
 
+A fingertip that the keys last aimed stays where it is until you steer it again, or move or press a
+pointer on the chamber. So does the one that a practice starts with. Pausing lets go of any press.
+
 - **Crooked patches** (pink) tend to fan out as they climb. Melted atoms return to the seed's
   lattice if they can reach it. Melt a patch's root, and the rest of it comes down. One that has
   filled out still gives way sooner than sound crystal.

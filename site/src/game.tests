@@ -146,6 +146,24 @@ test "the keys take over from where the fingertip had last pressed, and can aim 
   }
 }
 
+test "a practice's fingertip outlasts a pause with the mouse resting on the chamber" {
+  set_time_limit(120s)
+  tab = started("/?mineral=ice&rain=41")
+  tab.resize(360, 640)
+  press_at(tab, seed_site(20, 25))
+  wait(500ms)
+  tab.pointer_up()
+  wait(70s)
+  tab.click("Watch it grow")
+  slide_to(tab, 8)
+  tab.hover(css("canvas"))
+  tab.press_in("Take over from here", "enter")
+  for key in ["p", "enter"] { tab.press(key) }
+  tab.key_down("space")
+  wait(3500ms)
+  expect is_glowing(tab, seed_site(20, 25))
+}
+
 test "a press that began before the count is still held when it ends" {
   set_time_limit(120s)
   tab = ice_41_verdict()

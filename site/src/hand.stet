@@ -6,8 +6,11 @@ const first_key_speed = 120
 const key_acceleration = 22
 const top_key_speed = 480
 
-// This is none while the pointer is away from the chamber.
+// This is none once the pointer that aimed it has left the chamber.
 pub var at: Point? = none
+
+// The pointer that last aimed it, which is none if the keys did.
+var aiming_pointer: Int? = none
 
 // Of several fingers, the latest to come down is the fingertip.
 var pressing_pointer: Int? = none
@@ -21,19 +24,22 @@ pub live press: Point? = if @is_pressed { @at } else { none }
 pub fn pointer_down(event: PointerEvent) {
   if event.button != 0 { return }
   @pressing_pointer = event.id
-  @at = point_of(event)
+  aim_by(event)
 }
 
 pub fn pointer_move(event: PointerEvent) {
-  if @pressing_pointer is none or @pressing_pointer == event.id { @at = point_of(event) }
+  if @pressing_pointer is none or @pressing_pointer == event.id { aim_by(event) }
 }
+
+fn aim_by(event: PointerEvent) { (@at, @aiming_pointer) = (point_of(event), event.id) }
 
 pub fn pointer_up(event: PointerEvent) {
   if @pressing_pointer == event.id { @pressing_pointer = none }
 }
 
-pub fn pointer_leave() {
-  if @press is none { @at = none }
+// A resting mouse leaves too, when a dialog covers the chamber.
+pub fn pointer_leave(event: PointerEvent) {
+  if @press is none and @aiming_pointer == event.id { @at = none }
 }
 
 pub fn key_down(event: KeyEvent) {
@@ -41,7 +47,7 @@ pub fn key_down(event: KeyEvent) {
   if event.key is not ("ArrowLeft" | "ArrowRight" | "ArrowUp" | "ArrowDown" | " ") { return }
   event.prevent_default()
   @held_keys.add(event.key)
-  @at = @at else Point { x: side / 2, y: side / 8 }
+  if @at is none { place(Point { x: side / 2, y: side / 8 }) }
 }
 
 pub fn key_up(event: KeyEvent) { @held_keys.swap_remove(event.key) }
@@ -62,7 +68,7 @@ pub fn let_go() {
 
 // Puts the fingertip somewhere for the keys to steer from, unless a pointer is holding it down.
 pub fn place(point: Point?) {
-  if @pressing_pointer is none { @at = point }
+  if @pressing_pointer is none { (@at, @aiming_pointer) = (point, none) }
 }
 
 // Moves the fingertip by one tick's worth of the arrow keys.
@@ -72,6 +78,7 @@ pub fn follow_keys() {
     @key_speed = first_key_speed
   } else if @at is some(from) {
     @at = from.plus(Point { x: across * @key_speed, y: up * @key_speed }).kept_inside()
+    @aiming_pointer = none
     @key_speed = min(@key_speed + key_acceleration, top_key_speed)
   }
 }

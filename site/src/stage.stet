@@ -33,7 +33,7 @@ pub view Stage() {
       on.pointermove={hand.pointer_move(event)}
       on.pointerup={hand.pointer_up(event)}
       on.pointercancel={hand.pointer_up(event)}
-      on.pointerleave={hand.pointer_leave()}
+      on.pointerleave={hand.pointer_leave(event)}
       on.keydown={if game.phase == :playing { hand.key_down(event) }}
       on.keyup={hand.key_up(event)}
       on.blur={hand.release_keys()}
