@@ -133,6 +133,55 @@ table Spot | at: Point {
   right    | Point { x: 25_000, y: 9000 }
 }
 
+// This is three ticks.
+const frame = 50ms
+
+fn started_finely() -> BrowserTab {
+  tab = open_tab("/?rain=7")
+  tab.set_frame_rate(20)
+  tab.click("Start the rain")
+  tab
+}
+
+fn touch(tab: BrowserTab, finger: Int, spot: Spot) {
+  (x, y) = pixel_of(tab, spot.at)
+  tab.finger_down(css("canvas"), x, y, finger: finger)
+}
+
+fn slide(tab: BrowserTab, finger: Int, spot: Spot) {
+  (x, y) = pixel_of(tab, spot.at)
+  tab.finger_move(css("canvas"), x, y, finger: finger)
+}
+
+fn heated_spots(tab: BrowserTab) -> List<Spot> {
+  wait(2 * frame)
+  Spot.all.filter(spot => is_warm(tab, spot.at))
+}
+
+test "when a second finger lifts, the heat goes back to where the first is now" {
+  tab = started_finely()
+  touch(tab, 1, :left)
+  touch(tab, 2, :right)
+  slide(tab, 1, :middle)
+  expect heated_spots(tab) == [:right]
+  tab.finger_up(finger: 2)
+  expect heated_spots(tab) == [:middle]
+  slide(tab, 1, :left)
+  expect heated_spots(tab) == [:left]
+  tab.finger_up(finger: 1)
+  expect heated_spots(tab) == []
+}
+
+test "when the first finger lifts, the heat stays under the second" {
+  tab = started_finely()
+  touch(tab, 1, :left)
+  touch(tab, 2, :right)
+  tab.finger_up(finger: 1)
+  expect heated_spots(tab) == [:right]
+  tab.finger_up(finger: 2)
+  expect heated_spots(tab) == []
+}
+
 type Step = steer | dab | pause | hover(Spot) | leave
 
 // Where the fingertip should be. `aim` is none while there should be no ring.
@@ -145,9 +194,6 @@ fn Model.use_keys(edit self) -> Point {
   @is_aimed_by_keys = true
   Point { x: 15_250, y: 3812 }
 }
-
-// At 20 frames a second, this is three ticks.
-const frame = 50ms
 
 fn take_step(tab: BrowserTab, edit model: Model, step: Step) {
   match step {
@@ -178,9 +224,7 @@ fn take_step(tab: BrowserTab, edit model: Model, step: Step) {
 }
 
 fn check_steps(steps: [Step]) {
-  tab = open_tab("/?rain=7")
-  tab.set_frame_rate(20)
-  tab.click("Start the rain")
+  tab = started_finely()
   var model = Model {}
   for step in steps {
     take_step(tab, edit model, step)
