@@ -246,3 +246,40 @@ test "the fingertip is where it was last aimed, however the keys, the mouse and 
   set_time_limit(120s)
   check_steps(drawn(each(0..8), [:steer, :dab, :pause, :hover(:left), :hover(:right), :leave]))
 }
+
+test "the heat is under the latest finger that's down, of those that came since the last pause" {
+  set_time_limit(120s)
+  tab = started_finely()
+  var rng = random.new(each(0..8)), places = Map<Int, Spot>(), counted = List<Int>()
+  for _ in 0..14 {
+    (finger, spot) = (rng.between(1, 3), Spot.all[rng.below(3)])
+    if rng.below(8) == 0 {
+      for key in ["p", "enter"] { tab.press(key) }
+      counted.clear()
+    } else if not places.has(finger) {
+      touch(tab, finger, spot)
+      places[finger] = spot
+      counted.push(finger)
+    } else if rng.below(2) == 0 {
+      slide(tab, finger, spot)
+      places[finger] = spot
+    } else {
+      tab.finger_up(finger: finger)
+      places.swap_remove(finger)
+      counted.retain(other => other != finger)
+    }
+
+    expect heated_spots(tab) == if counted.last() is some(latest) { [places[latest]] } else { [] }
+  }
+}
+
+test "a finger that was down before a pause doesn't take the keys' aim" {
+  tab = started_finely()
+  touch(tab, 1, :left)
+  for key in ["p", "enter"] { tab.press(key) }
+  hold(tab, "up", frame)
+  slide(tab, 1, :right)
+  tab.finger_up(finger: 1)
+  tab.key_down("space")
+  expect heated_spots(tab) == [:left]
+}
