@@ -28,6 +28,9 @@ or Escape pauses and M mutes. Holding one of those last three counts as one pres
 A fingertip that the keys last aimed stays where it is until you steer it again, or move or press a
 pointer on the chamber. So does the one that a practice starts with. Pausing lets go of any press.
 
+Of the fingers that are down, the latest to come down is the fingertip, pressed where that finger is
+now. A pressed mouse counts as one. Fingers that were down before a pause don't count after it.
+
 - **Crooked patches** (pink) tend to fan out as they climb. Melted atoms return to the seed's
   lattice if they can reach it. Melt a patch's root, and the rest of it comes down. One that has
   filled out still gives way sooner than sound crystal.

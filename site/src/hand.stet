@@ -12,29 +12,42 @@ pub var at: Point? = none
 // The pointer that last aimed it, which is none if the keys did.
 var aiming_pointer: Int? = none
 
-// Of several fingers, the latest to come down is the fingertip.
-var pressing_pointer: Int? = none
+// The fingers that are down, in the order that they came. A pressed mouse or pen counts as one.
+data Finger { id: Int, at: Point }
+var fingers: List<Finger> = []
 
 var held_keys = Set<Text>()
 var key_speed = first_key_speed
 
-live is_pressed = @pressing_pointer is not none or @held_keys.has(" ")
+live is_pressed = not @fingers.is_empty() or @held_keys.has(" ")
 pub live press: Point? = if @is_pressed { @at } else { none }
 
 pub fn pointer_down(event: PointerEvent) {
   if event.button != 0 { return }
-  @pressing_pointer = event.id
-  aim_by(event)
+  @fingers.push(Finger { id: event.id, at: point_of(event) })
+  follow_fingers()
 }
 
 pub fn pointer_move(event: PointerEvent) {
-  if @pressing_pointer is none or @pressing_pointer == event.id { aim_by(event) }
+  // A finger can't hover, so one that isn't counted was down before a pause.
+  if @fingers.is_empty() and not event.touch {
+    (@at, @aiming_pointer) = (point_of(event), event.id)
+  }
+
+  for edit finger in @fingers {
+    if finger.id == event.id { finger.at = point_of(event) }
+  }
+
+  follow_fingers()
 }
 
-fn aim_by(event: PointerEvent) { (@at, @aiming_pointer) = (point_of(event), event.id) }
-
 pub fn pointer_up(event: PointerEvent) {
-  if @pressing_pointer == event.id { @pressing_pointer = none }
+  @fingers.retain(finger => finger.id != event.id)
+  follow_fingers()
+}
+
+fn follow_fingers() {
+  if @fingers.last() is some(latest) { (@at, @aiming_pointer) = (latest.at, latest.id) }
 }
 
 // A resting mouse leaves too, when a dialog covers the chamber.
@@ -62,13 +75,13 @@ pub fn stifle_repeat(event: KeyEvent) {
 pub fn release_keys() { @held_keys = Set<Text>() }
 
 pub fn let_go() {
-  @pressing_pointer = none
+  @fingers = []
   release_keys()
 }
 
 // Puts the fingertip somewhere for the keys to steer from, unless a pointer is holding it down.
 pub fn place(point: Point?) {
-  if @pressing_pointer is none { (@at, @aiming_pointer) = (point, none) }
+  if @fingers.is_empty() { (@at, @aiming_pointer) = (point, none) }
 }
 
 // Moves the fingertip by one tick's worth of the arrow keys.

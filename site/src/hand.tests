@@ -283,3 +283,12 @@ test "a finger that was down before a pause doesn't take the keys' aim" {
   tab.key_down("space")
   expect heated_spots(tab) == [:left]
 }
+
+test "an earlier finger that lifts outside the chamber leaves no heat behind" {
+  tab = started_finely()
+  touch(tab, 1, :left)
+  touch(tab, 2, :middle)
+  tab.finger_move(css("canvas"), 900.0, pixel_of(tab, Spot.left.at).1, finger: 1)
+  for finger in [1, 2] { tab.finger_up(finger: finger) }
+  expect heated_spots(tab) == [] and not is_warm(tab, Point { ..Spot.left.at, x: 30_400 })
+}
