@@ -12,14 +12,6 @@ It's written in Stet, whose pages are experimental. This one has only been tried
     stet prove
     stet release        # writes the site to site/dist
 
-## An open question for the owner
-
-**Should a crooked atom with five or six bonds give way at 350 too?** The ticket that capped crooked
-atoms says so, but SPEC.md says that an atom with more bonds is never easier to shake loose. At 350,
-they'd go sooner than an atom on the seed's lattice with four bonds, which has to stay at 430. So
-the spec's rule is kept, and they stand 430 and 560, the least that it allows. A flat cap would need
-that rule to compare crooked atoms only with each other.
-
 ## How to play
 
 Press and hold on a flaw, with a mouse or a finger. On a keyboard, the arrows move, Space warms, P
@@ -31,9 +23,9 @@ pointer on the chamber. So does the one that a practice starts with. Pausing let
 Of the fingers that are down, the latest to come down is the fingertip, pressed where that finger is
 now. A pressed mouse counts as one. Fingers that were down before a pause don't count after it.
 
-- **Crooked patches** (pink) tend to fan out as they climb. Melted atoms return to the seed's
-  lattice if they can reach it. Melt a patch's root, and the rest of it comes down. One that has
-  filled out still gives way sooner than sound crystal.
+- **Crooked patches** (pink) tend to fan out as they climb. Melted atoms nearly always return to
+  the seed's lattice if they can reach it. Melt a patch's root, and the rest of it comes down. One
+  that has filled out still gives way sooner than sound crystal.
 - **Impurities** (green beads) have no bonds, so a touch floats them up to the lid.
 - **Holes** (rings) fill when you warm the atoms round them. Rain that lands on a tight hole's rim
   or on an impurity often starts a crooked patch.
@@ -42,8 +34,8 @@ now. A pressed mouse counts as one. Fingers that were down before a pause don't 
   two seconds the fingertip scorches, and soon after that it cuts out until it has cooled.
 - **"Too hot!" means lift now.** It shows, and the gauge turns red, whenever the fingertip is giving
   heat and either it's scorching, or some pure atom that hasn't left for the lid is hotter than 700.
-  Atoms boil above 800. The gauge does the same in the demo and in replays. After scorching, a lifted
-  fingertip's gauge stays red until it has drained to the red line.
+  Atoms boil above 800. The gauge does the same in the demo and in replays. After scorching, a
+  lifted fingertip's gauge stays red until it has drained to the red line.
 - **Melting alone loses nothing.** A pure atom leaves only if it's above boiling heat at that
   moment, so "Boiled away" and its sound always mean too much heat. Every other one rejoins the
   solid, and the round waits for it.
@@ -57,7 +49,7 @@ The menu names a link's rain whenever that's the one it will start, whichever mi
 Giving up a round of that rain keeps it for another try. Giving up any other round, "Grow another"
 and "Choose another mineral" bring a new rain.
 
-Every screen fits the width of any window of at least 320 by 320, though you may have to scroll down.
+Every screen fits the width of any window of at least 320 by 320, though it may scroll down.
 
 If the browser resets its graphics, everything is drawn again on the first frame after it restores
 them. The round goes on meanwhile, and a picture that's being saved isn't harmed.
@@ -102,8 +94,8 @@ exactly face to face. A *grain* is all the atoms that bonds join together.
 Heat runs from 0 to 1,000. Each degree above what a settled atom can stand gives it one chance in
 1,000 of coming loose on each tick. A *crooked* atom is a pure, settled one that's turned from the
 seed's lattice by any angle, even if its grain scores or its piece is falling. What it can stand is
-capped at 350, but is never less than an atom on the seed's lattice stands with one bond fewer. An
-impurity has no bonds, and stands 140.
+capped at 350, but is never less than an atom on the seed's lattice stands with one bond fewer, since
+SPEC.md's rule of bonds wins over the cap. An impurity has no bonds, and stands 140.
 
 | Bonds | 0 | 1 | 2 | 3 | 4 | 5 | 6 |
 |-|-|-|-|-|-|-|-|
@@ -141,8 +133,15 @@ with no site in reach, you see it travel to the nearest site, on the surface if 
 up or across through the solid, but never down. Only if every site were roofed over and below it, as
 when a crystal meets the lid from wall to wall, would it jump straight to the nearest.
 
-A cold drop settles within 1.8 spacings of where it is, in a covered site only if it has no other.
-With no site that close, you see it travel as a cold melted atom does. It's still a drop on the way,
+Of the sites in reach, a melted atom likes one that has many bonds, is low and is close, and it
+favors the seed's lattice by a little more than three bonds' worth. So it rejoins a crooked patch
+with the seed's lattice in reach when the patch's site is better by more than that, and the atom has
+cooled below 100.
+
+A cold drop settles within 1.8 spacings of where it is. Most take a covered site only if they have
+no other. But two or three in a hundred are *hasty*, and go first for a site with at most two bonds
+that sticks out over a gap. Now and then that site is covered, though open ones are in reach. With
+no site that close, you see a drop travel as a cold melted atom does. It's still a drop on the way,
 so it can land askew, and an impurity stays in unless you warm it.
 
 ## What's proved
@@ -190,10 +189,10 @@ gaps apply to them all:
 - **An atom only warms under your press,** and only if it isn't buried. Depth is measured from the
   highest settled atom in its column. The bottom row never warms or changes, and the fingertip gives
   no heat once the clock has run out. *Only tested:* where the columns lie.
-- **No atom gets hot enough to boil before the warning.** "Too hot!" is the advice just when the rule
-  above says. Between any tick on which a pure atom is cold and one on which it could boil, there's
-  a tick with the warning. The page only draws each frame's last tick, so on a very slow screen both
-  may fall in one frame. *Only tested:* the gauge's color.
+- **No atom gets hot enough to boil before the warning.** "Too hot!" is the advice just when the
+  rule above says. Between any tick on which a pure atom is cold and one on which it could boil,
+  there's a tick with the warning. The page only draws each frame's last tick, so below about 12
+  frames a second both may fall in one frame. *Only tested:* the gauge's color.
 - **A pure atom is lost to the lid only by boiling.** It's above boiling heat as it leaves, and
   nothing that has left comes back. *Only tested:* that a long press does boil atoms, and that
   impurities float out.
@@ -214,7 +213,7 @@ gaps apply to them all:
   traveling one takes small steps and arrives.
 - **A drop or a melted atom settles within 1.8 spacings of where it is,** unless the search for a
   site to travel to finds none. That's far enough to reach a hole under a layer of crystal. *Only
-  tested:* that search, and which site it picks. REVIEWS.md has two cases where it picks wrongly.
+  tested:* that search, and which site it picks.
 - **A round ends with everything at rest.** Every pure atom is then in a grain or has boiled away,
   and the verdict's figures count each of them once. Every piece has an anchor. *Only tested:* that
   a round does end, within five seconds of the clock.
@@ -239,13 +238,21 @@ gaps apply to them all:
 ### The rest
 
 The rest is only tested: that flaws spread upward, that a dab mends each kind, and that the demo's
-player beats both idling and blind scrubbing. On average, it gets at least 74% of an emerald after
-looking away from 10 to 20 seconds, and blind scrubbing gets at most 80% of ice.
+player beats both idling and a quick blind sweep along the surface, at 55 ticks each way. On
+average, it gets at least 74% of an emerald after looking away from 10 to 20 seconds, and that sweep
+gets at most 80% of ice.
 
-Page tests cover the pointer, touch, keys, pausing, records, links, saved pictures and small
-screens. Sounds are only played during a round and as it ends, and no test listens to a replay. The
-choice of sound and its switch are tested, but nobody has listened to it, and the difficulty was
-tuned with scripted players and not with people.
+**Slower blind play does far better,** and the balance is being left as it is. Over rains 0 to 99, a
+held sweep of two seconds each way gets 95% of ice. One of four seconds each way, pressed for 120
+ticks and lifted for 75, gets 99% of ice and 93% of sapphire, where the demo's player gets 81%.
+
+Page tests cover the pointer, several fingers, keys, pausing, records, links and saved pictures, and
+every screen in 39 sizes of window. test/graphics_reset.mjs restarts Chromium's GPU process on each
+screen, and compares every pixel. Touch is emulated, and hasn't been tried on a real phone.
+
+Sounds are only played during a round and as it ends, and no test listens to a replay. The choice of
+sound and its switch are tested, but nobody has listened to it, and the difficulty was tuned with
+scripted players and not with people.
 
 ## The code
 
