@@ -94,8 +94,8 @@ exactly face to face. A *grain* is all the atoms that bonds join together.
 Heat runs from 0 to 1,000. Each degree above what a settled atom can stand gives it one chance in
 1,000 of coming loose on each tick. A *crooked* atom is a pure, settled one that's turned from the
 seed's lattice by any angle, even if its grain scores or its piece is falling. What it can stand is
-capped at 350, but is never less than an atom on the seed's lattice stands with one bond fewer, since
-SPEC.md's rule of bonds wins over the cap. An impurity has no bonds, and stands 140.
+capped at 350, but is never less than an atom on the seed's lattice stands with one bond fewer,
+since SPEC.md's rule of bonds wins over the cap. An impurity has no bonds, and stands 140.
 
 | Bonds | 0 | 1 | 2 | 3 | 4 | 5 | 6 |
 |-|-|-|-|-|-|-|-|
