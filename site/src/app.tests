@@ -1,5 +1,5 @@
 import test_tabs { css, open_tab, role, wait }
-import ./playing { number_in, pixel_of, press_at, started, tally }
+import ./helpers/page { number_in, pixel_of, press_at, started, tally }
 import ./rules/chamber { Chamber }
 import ./rules/geometry { seed_site }
 import ./rules/survey { Survey }

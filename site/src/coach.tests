@@ -1,5 +1,5 @@
 import test_tabs { BrowserTab, css, wait }
-import ./playing { color_of, press_at, slide_to, started, tally }
+import ./helpers/page { color_of, press_at, slide_to, started, tally }
 import ./rules/geometry { Point, seed_site }
 
 test "the advice follows the fingertip from warm to scorching to spent, and back" with test_tabs {

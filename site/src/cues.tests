@@ -1,5 +1,5 @@
+import ./helpers/sketches { sketch }
 import ./rules/geometry { seed_site }
-import ./rules/sketches { sketch }
 
 test "each kind of change has its own sound, and no change has none" {
   (id, cue) = each((0, Cue.boiled), (2, Cue.mended), (4, Cue.skimmed))

@@ -1,5 +1,5 @@
 import test_tabs { css, open_blank_tab, open_tab, role, wait }
-import ./playing { color_of, number_in }
+import ./helpers/page { color_of, number_in }
 import ./rules/geometry { seed_site }
 
 with test_tabs

@@ -1,6 +1,6 @@
 import random
 import test_tabs { BrowserTab, css, open_tab, wait }
-import ./playing { color_of, pixel_of, started, tally }
+import ./helpers/page { color_of, pixel_of, started, tally }
 import ./rules/geometry { seed_site }
 
 with test_tabs

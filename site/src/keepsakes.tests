@@ -1,8 +1,8 @@
 import test_tabs { BrowserTab, becomes_true, css, role, wait }
-import ./playing {
+import ./rules/geometry { seed_site }
+import ./helpers/page as playing {
   finished, ice_41_verdict, number_in, press_at, started, take_over_at, untouched_slice,
 }
-import ./rules/geometry { seed_site }
 
 test "a finished crystal can be saved as a picture, and its rain shared as a link" with test_tabs {
   set_time_limit(120s)

@@ -1,7 +1,5 @@
 import test_tabs { BoundingBox, BrowserTab, css, role, wait }
-import ./playing {
-  ice_41_verdict, is_in_view, rows, slide_to, started, time_shown, untouched_slice,
-}
+import ./helpers/page { ice_41_verdict, is_in_view, rows, slide_to, started, time_shown, untouched_slice }
 import ./rules/minerals { Mineral }
 
 with test_tabs

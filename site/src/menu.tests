@@ -1,5 +1,5 @@
 import test_tabs { BrowserTab, css, open_tab, role, wait }
-import ./playing { number_in, started, untouched_slice }
+import ./helpers/page { number_in, started, untouched_slice }
 
 with test_tabs
 

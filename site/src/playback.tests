@@ -1,8 +1,6 @@
 // Whole rounds, played by hand on the page, and then replayed and taken over.
 import test_tabs { BrowserTab, TestColor, css, wait }
-import ./playing {
-  color_of, figures, glimpse, number_in, press_at, rows, slide_to, started, take_over_at,
-}
+import ./helpers/page { color_of, figures, glimpse, number_in, press_at, rows, slide_to, started, take_over_at }
 import ./rules/autopilot { Autopilot }
 import ./rules/chamber { Chamber }
 import ./rules/geometry { side }

@@ -1,5 +1,5 @@
 import test_tabs { BrowserTab, wait }
-import ./playing { color_of, press_at, started, untouched_slice }
+import ./helpers/page { color_of, press_at, started, untouched_slice }
 import ./rules/chamber { Chamber }
 import ./rules/flaws { find_flaws }
 import ./rules/geometry { Point, seed_site, side }

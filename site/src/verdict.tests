@@ -1,5 +1,5 @@
 import test_tabs { TestColor, css, role, wait }
-import ./playing { color_of, finished, number_in, press_at, started, tally, untouched_slice }
+import ./helpers/page { color_of, finished, number_in, press_at, started, tally, untouched_slice }
 import ./rules/geometry { Point, seed_site }
 import ./rules/minerals { Mineral }
 

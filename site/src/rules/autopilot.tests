@@ -1,7 +1,7 @@
 // These check the game's balance: that care pays, and that idling and scrubbing don't.
+import ../helpers/sketches { afloat }
 import ./grains { largest_grain }
 import ./minerals { Mineral }
-import ./sketches { afloat }
 import ./slice { Slice }
 
 type Style = idle | careful | lapsing | scrubbing

@@ -1,8 +1,7 @@
+import ../helpers/sketches { afloat, cluster, mid_air, rosette }
 import ./flaws { find_flaws }
 import ./geometry { Tilt, steps }
 import ./grains { all_grains, largest_grain }
-import ./heat { cluster }
-import ./sketches { afloat }
 import ./slice { Slice }
 
 fn left_alone(mineral: Mineral, rain_number: Int) -> Chamber {
@@ -127,37 +126,6 @@ test "left alone, mismatch spreads upward until it has most of the surface" {
   expect high > 250 and low < high / 4
 }
 
-table Planted   | column: Int {
-  hole          | 15
-  wall_hole     | 29
-  impurity      | 15
-  crooked_patch | 15
-}
-
-// A seed with one flaw, near that column.
-fn flawed_seed(planted: Planted, rain_number: Int) -> Chamber {
-  var chamber = Chamber(:ice, rain_number)
-  (middle, top) = (row_length + planted.column, 2 * row_length + planted.column)
-  match planted {
-    :hole | :wall_hole => chamber.field.put(middle, seed_site(25, 3), :settled(0))
-    :crooked_patch => for id in top - 1..=top + 1 {
-      at = chamber.field.atoms[id].at
-      chamber.field.put(id, at, :molten)
-      chamber.field.put(id, at, :settled(20))
-    }
-    :impurity => {
-      var field = Field()
-      for id, atom in chamber.field.atoms {
-        field.add(if id == middle { Atom { ..atom, kind: :impurity } } else { atom })
-      }
-
-      chamber.field = field
-    }
-  }
-
-  chamber
-}
-
 test "a crystal with any kind of flaw isn't called perfect" {
   expect Slice(flawed_seed(each(Planted.all), 1)).grade() != :perfect
 }
@@ -188,21 +156,8 @@ test "two gentle dabs lose nothing" {
   expect atoms_in_grains(chamber) == 676
 }
 
-// Ice with no time left. It's a flawless crystal of 23 rows, but for its last atom, which is cold
-// and molten.
-fn ice_with_one_loose(at: Point) -> Chamber {
-  var field = Field()
-  for id in 0..689 {
-    field.add(Atom { at: seed_site(id % row_length, id / row_length), state: :settled(0) })
-  }
-
-  field.add(Atom { at, state: :molten })
-  (heats, settlings) = (List<Heat>.filled(690, 0), List<Settling?>.filled(690, none))
-  Chamber { ..Chamber(:ice, 1), field, heats, settlings, ticks: 66 * ticks_per_second }
-}
-
 test "a cold atom that's walled in six spacings down travels up and joins the crystal" {
-  var chamber = ice_with_one_loose(seed_site(10, 22).minus(Point { y: 6 * spacing }))
+  var chamber = ice_with_last_atom(seed_site(10, 22).minus(Point { y: 6 * spacing }), :molten)
   var ticks_in_sight = 0
   while not chamber.is_finished() {
     from = chamber.field.atoms[689].at
@@ -304,28 +259,10 @@ test "until heat melts an atom, every atom is just where it would have been if l
 }
 
 test "a round waits for an atom that's still loose, however late it is" {
-  var chamber = ice_with_one_loose(seed_site(10, 5))
-  chamber.field.put(689, seed_site(10, 5), each(atom.State.molten, atom.State.traveling))
+  var chamber = ice_with_last_atom(seed_site(10, 5), each(atom.State.molten, atom.State.traveling))
   chamber.may_have_adrift = false
   chamber.ticks += 60 * ticks_per_second
   expect not chamber.is_finished()
-}
-
-// How many times in 2,000 turns the first atom comes loose. Only it is warm, and it has this many
-// others on its faces. Each call starts from the same dice.
-fn times_freed(bonds: Int, tilt: Tilt, heat: Heat) -> Int {
-  var field = cluster(bonds, tilt), freed = 0
-  var dice = Dice { landing: random.new(2), heat: random.new(1) }
-  middle = field.atoms[0].at
-  heats: List<Heat> = List.filled_by(field.atoms.size, id => if id == 0 { heat } else { 0 })
-  for _ in 0..2000 {
-    _ = move_atoms(edit field, heats, [], edit dice)
-    if field.atoms[0].is_settled() { continue }
-    freed += 1
-    field.put(0, middle, :settled(tilt))
-  }
-
-  freed
 }
 
 test "each bond from none to six makes an atom come loose less often" {
@@ -334,9 +271,9 @@ test "each bond from none to six makes an atom come loose less often" {
   // These are the odds in 1,000 at full heat, and each degree less takes one off.
   (in_line, crooked) = ([860, 800, 740, 670, 570, 440, 280], [860, 800, 740, 670, 650, 570, 440])
   for bonds, best_odds in if tilt == 0 { in_line } else { crooked } {
-    (freed, odds) = (times_freed(bonds, tilt, heat), max(0, best_odds - (1000 - heat)))
+    (freed, odds) = (times_freed(cluster(bonds, tilt), heat), max(0, best_odds - (1000 - heat)))
     expect (freed - 2 * odds).abs() < 60 and (freed == 0) == (odds == 0)
-    expect bonds == 0 or freed == 0 or freed < times_freed(bonds - 1, tilt, heat)
+    expect bonds == 0 or freed == 0 or freed < times_freed(cluster(bonds - 1, tilt), heat)
   }
 }
 
@@ -392,30 +329,6 @@ test "a tap that melts nothing changes nothing, even on a drop that's traveling"
   expect taps > 0 and chamber.field.atoms == left_alone(mineral, rain_number).field.atoms
 }
 
-// One atom with six round it.
-fn rosette(middle: Point, tilt: Tilt) -> List<Atom> {
-  ([Point {}] + steps(tilt)).map(step => Atom { at: middle.plus(step), state: :settled(tilt) })
-}
-
-pub fn seed_under(atoms: [Atom], mineral: Mineral = :ice) -> Chamber {
-  var chamber = Chamber(mineral, 1)
-  for atom in atoms {
-    chamber.field.add(atom)
-    chamber.heats.push(0)
-    chamber.settlings.push(none)
-  }
-
-  chamber
-}
-
-// The clock is held at the start, so no drop is ever due.
-fn tick_without_rain(edit chamber: Chamber, press: Point? = none) {
-  chamber.tick(press)
-  chamber.ticks = 0
-}
-
-const mid_air = Point { x: 15_000, y: 10_000 }
-
 fn is_within_reach_of_the_seed(chamber: Chamber, reach: Int) -> Bool {
   atoms = chamber.field.atoms
   atoms[90..].any(atom => atoms[..90].any(seed => seed.at.is_within(reach, atom.at)))
@@ -428,9 +341,8 @@ fn expect_odds_of_50_at_400(start: Chamber, id: Size) {
   var melts = 0
   for dice in 0..200 {
     var chamber = copy start
-    chamber.heats[id] = 412
-    chamber.dice.heat = random.new(dice)
-    is_lucky = motion.next_luck(chamber.dice.heat) < 50
+    set_heat(edit chamber, id, 412)
+    is_lucky = swap_dice(edit chamber, dice) < 50
     chamber.tick(none)
     expect chamber.heats[id] == 400 and (chamber.field.atoms[id].state == :molten) == is_lucky
     if is_lucky { melts += 1 }
@@ -456,7 +368,7 @@ test "a crooked atom gives way as soon when its grain is the one that scores" {
 test "a crooked atom with four bonds that melts at heat 400 doesn't boil, and rejoins the solid" {
   var chamber = seed_under(rosette(mid_air, 30)[..5]), ticks_molten = 0
   for tick in 0..900 {
-    if tick < 600 { chamber.heats[90] = 412 }
+    if tick < 600 { set_heat(edit chamber, 90, 412) }
     tick_without_rain(edit chamber)
     if chamber.field.atoms[90].state == :molten and chamber.heats[90] == 400 { ticks_molten += 1 }
   }
@@ -495,7 +407,7 @@ test "a patch on the seed's lattice stays in the air, and holds up a crooked one
 
   // Only the seven that are in line get any heat.
   for _ in 0..120 {
-    for id in 90..97 { chamber.heats[id] = boiling_heat }
+    for id in 90..97 { set_heat(edit chamber, id, boiling_heat) }
     tick_without_rain(edit chamber)
   }
 
@@ -511,7 +423,7 @@ test "two pieces come down on a melted atom, which ends in a grain, and nothing 
   melted = Atom { at: seed_site(14, 3), state: :molten }
   var chamber = seed_under(rosette(lower, 30) + rosette(upper, 15) + [melted])
   for tick in 0..300 {
-    if tick < warm_ticks { chamber.heats[104] = 500 }
+    if tick < warm_ticks { set_heat(edit chamber, 104, 500) }
     tick_without_rain(edit chamber)
     solid = chamber.field.atoms.filter(atom => atom.is_settled())
     expect solid.all(atom => solid.count(other => other.at.is_within(800, atom.at)) == 1)
@@ -523,8 +435,7 @@ test "two pieces come down on a melted atom, which ends in a grain, and nothing 
 }
 
 test "a round waits for a piece that's still falling" {
-  var chamber = ice_with_one_loose(seed_site(10, 33)), ticks = 0
-  chamber.field.put(689, seed_site(10, 33), :settled(30))
+  var chamber = ice_with_last_atom(seed_site(10, 33), :settled(30)), ticks = 0
   while not chamber.is_finished() {
     chamber.tick(none)
     ticks += 1

@@ -1,6 +1,6 @@
+import ../helpers/sketches { sketch }
 import ./atom { Atom }
 import ./geometry { seed_site, side }
-import ./sketches { sketch }
 
 test "a perfect crystal has no flaws, however rough its surface" {
   rough = """

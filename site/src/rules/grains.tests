@@ -1,5 +1,5 @@
+import ../helpers/sketches { sketch }
 import ./geometry { Point, seed_site, steps }
-import ./sketches { sketch }
 
 fn sizes(picture: Str) -> List<Int> { all_grains(sketch(picture)).map(grain => Int(grain.size)) }
 

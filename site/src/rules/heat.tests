@@ -1,5 +1,5 @@
+import ../helpers/sketches { cluster, sketch }
 import ./geometry { Tilt, seed_site, steps }
-import ./sketches { sketch }
 
 // How many of the possible rolls free this atom.
 fn odds(field: Field, id: Size, heat: Heat) -> Int {
@@ -21,18 +21,6 @@ test "an impurity goes first, then a corner, then the surface, and the bulk goes
   (impurity, corner, surface, bulk) = (14, 10, 12, 6)
   expect [impurity, corner, surface, bulk].map(id => odds(field, id, 800)) == [660, 540, 370, 80]
   expect [impurity, corner, surface, bulk].map(id => odds(field, id, 300)) == [160, 40, 0, 0]
-}
-
-// Its first atom has this many others on its faces.
-pub fn cluster(bonds: Int, tilt: Tilt, kind: atom.Kind = :pure) -> Field {
-  middle = seed_site(5, 5)
-  var field = Field()
-  field.add(Atom { kind, at: middle, state: :settled(tilt) })
-  for step in steps(tilt)[..bonds] {
-    field.add(Atom { at: middle.plus(step), state: :settled(tilt) })
-  }
-
-  field
 }
 
 test "at any angle, a crooked atom with four bonds stands 350, and one that's in line stands 430" {

@@ -1,6 +1,6 @@
+import ../helpers/sketches { sketch }
 import ./geometry { row_length, seed_site }
 import ./heat { boiling_heat }
-import ./sketches { sketch }
 
 // Lets one atom move at a steady heat, and returns it once it has come to rest.
 fn at_rest(take start: Field, id: Size, heat: Heat, drop: Drop? = none) -> Atom {

@@ -1,6 +1,6 @@
 import random
+import ../helpers/sketches { afloat, sketch }
 import ./geometry { Point, seed_site }
-import ./sketches { afloat, sketch }
 
 test "an impurity joins a patch to its anchor, but is no anchor itself, and nor is the melt" {
   picture = """

@@ -1,5 +1,5 @@
+import ../helpers/sketches { sketch }
 import ./geometry { seed_site }
-import ./sketches { sketch }
 
 fn sites_by(field: Field, from: Point) -> List<Site> { open_sites(field, from, rolling_reach) }
 

@@ -1,5 +1,5 @@
+import ../helpers/sketches { sketch }
 import ./geometry { row_height, seed_site }
-import ./sketches { sketch }
 
 test "depth is measured from the solid straight above, and the melt doesn't count" {
   hill = """

@@ -1,5 +1,5 @@
+import ../helpers/sketches { sketch }
 import ./geometry { seed_site }
-import ./sketches { sketch }
 
 test "a survey tells boiled atoms from skimmed impurities" {
   var field = sketch("o o o x x x ~ ~ o")

@@ -1,9 +1,9 @@
 // Steps that the page tests share.
 import test_tabs { BrowserTab, TestColor, css, open_tab, role, wait }
-import ./rules/chamber { Chamber }
-import ./rules/minerals { Mineral }
-import ./rules/slice { Slice }
-import ./rules/geometry { Point, side }
+import ../rules/chamber { Chamber }
+import ../rules/minerals { Mineral }
+import ../rules/slice { Slice }
+import ../rules/geometry { Point, side }
 
 // Four frames a second is the fewest at which the round keeps up with the clock.
 pub fn started(address: Str = "/?rain=7") -> BrowserTab {

@@ -1,7 +1,7 @@
 // Builds small crystals from pictures, and looks them over, for tests.
-import ./atom { Atom }
-import ./field { Field }
-import ./geometry { seed_site }
+import ../rules/atom { Atom, Kind }
+import ../rules/field { Field }
+import ../rules/geometry { Point, Tilt, seed_site, steps }
 
 // Each letter is a site of the seed's lattice, with the floor's row last. Odd rows are indented by
 // a space, as they're staggered in the chamber. `o` is a pure atom, `x` an impurity, `/` a pure
@@ -23,6 +23,26 @@ pub fn sketch(picture: Str) -> Field {
 
   field
 }
+
+// Its first atom has this many others on its faces.
+pub fn cluster(bonds: Int, tilt: Tilt, kind: Kind = :pure) -> Field {
+  middle = seed_site(5, 5)
+  var field = Field()
+  field.add(Atom { kind, at: middle, state: :settled(tilt) })
+  for step in steps(tilt)[..bonds] {
+    field.add(Atom { at: middle.plus(step), state: :settled(tilt) })
+  }
+
+  field
+}
+
+// One atom with six round it.
+pub fn rosette(middle: Point, tilt: Tilt) -> List<Atom> {
+  ([Point {}] + steps(tilt)).map(step => Atom { at: middle.plus(step), state: :settled(tilt) })
+}
+
+// This is well clear of the seed and the walls.
+pub const mid_air = Point { x: 15_000, y: 10_000 }
 
 // The atoms of the pieces that have no pure atom on the seed's lattice, in order. This gathers each
 // piece by measuring every pair, and knows the lattice by its sites as well as its tilt.
