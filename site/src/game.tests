@@ -1,6 +1,9 @@
 // Taking over, and the practice that follows.
 import test_tabs { BrowserTab, css, open_blank_tab, role, wait }
-import ./helpers/page { color_of, figures, glimpse, ice_41_verdict, is_in_view, number_in, press_at, rows, slide_to, started, take_over_at, time_shown }
+import ./helpers/page {
+  color_of, figures, glimpse, ice_41_verdict, is_in_view, number_in, press_at, rows, slide_to,
+  started, take_over_at, time_shown,
+}
 import ./rules/geometry { Point, seed_site }
 
 with test_tabs

@@ -1,8 +1,8 @@
 import test_tabs { BrowserTab, becomes_true, css, role, wait }
+import ./helpers/page { finished, ice_41_verdict, number_in, press_at, started, take_over_at }
+import ./helpers/rounds { grown }
 import ./rules/geometry { seed_site }
-import ./helpers/page as playing {
-  finished, ice_41_verdict, number_in, press_at, started, take_over_at, untouched_slice,
-}
+import ./rules/slice { Slice }
 
 test "a finished crystal can be saved as a picture, and its rain shared as a link" with test_tabs {
   set_time_limit(120s)
@@ -10,7 +10,7 @@ test "a finished crystal can be saved as a picture, and its rain shared as a lin
   tab.click("Save picture")
   expect becomes_true(5s, () => tab.downloads().size == 1)
   picture = tab.downloads()[0]
-  expect picture.name == "ice-{untouched_slice().survey.score()}.png"
+  expect picture.name == "ice-{Slice(grown(:ice, 7)).survey.score()}.png"
   expect picture.body[1..4] == "PNG".bytes and picture.body.size > 100_000
 
   tab.click("Challenge a friend")

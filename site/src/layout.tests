@@ -1,7 +1,7 @@
 // Every screen fits the width of any window of at least 320 by 320.
 import test_tabs { BrowserTab, css, open_blank_tab, role, wait }
+import ./helpers/page { press_at, take_over_at }
 import ./rules/geometry { seed_site }
-import ./helpers/page as playing { press_at, take_over_at }
 
 with test_tabs
 

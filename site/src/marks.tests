@@ -1,6 +1,8 @@
 import test_tabs { BoundingBox, BrowserTab, css, role, wait }
-import ./helpers/page { ice_41_verdict, is_in_view, rows, slide_to, started, time_shown, untouched_slice }
+import ./helpers/page { ice_41_verdict, is_in_view, rows, slide_to, started, time_shown }
+import ./helpers/rounds { grown }
 import ./rules/minerals { Mineral }
+import ./rules/slice { Slice }
 
 with test_tabs
 
@@ -24,7 +26,7 @@ test "each row's number lies on its own patch, and has the same color there" {
   tab = started("/?mineral={mineral.name}&rain={rain_number}")
   tab.resize(360, 640)
   wait(70s)
-  slice = untouched_slice(mineral: mineral, rain_number: rain_number)
+  slice = Slice(grown(mineral, rain_number))
   expect rows(tab).size == 3 and tab.texts(css(".pin")) == ["1", "2", "3"]
 
   // The sapphire's third patch is against the wall, and its number reaches past the chamber's edge.

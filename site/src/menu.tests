@@ -1,5 +1,7 @@
 import test_tabs { BrowserTab, css, open_tab, role, wait }
-import ./helpers/page { number_in, started, untouched_slice }
+import ./helpers/page { number_in, started }
+import ./helpers/rounds { grown }
+import ./rules/slice { Slice }
 
 with test_tabs
 
@@ -20,7 +22,7 @@ test "a link can choose the mineral, and a garbled one is harmless" {
 
 test "a score is kept only if it's that mineral's best, and outlasts a reload" {
   set_time_limit(180s)
-  score = untouched_slice().survey.score()
+  score = Slice(grown(:ice, 7)).survey.score()
   earlier = each(score - 1, score + 1)
   tab = started()
   tab.store(:local, "records", "\{\"best\":\{\"ice\":{earlier},\"sapphire\":12}}")

@@ -1,6 +1,9 @@
 // Whole rounds, played by hand on the page, and then replayed and taken over.
 import test_tabs { BrowserTab, TestColor, css, wait }
-import ./helpers/page { color_of, figures, glimpse, number_in, press_at, rows, slide_to, started, take_over_at }
+import ./helpers/page {
+  color_of, figures, glimpse, number_in, press_at, rows, slide_to, started, take_over_at,
+}
+import ./helpers/rounds { undercutting_press }
 import ./rules/autopilot { Autopilot }
 import ./rules/chamber { Chamber }
 import ./rules/geometry { side }
@@ -116,10 +119,7 @@ fn ending(tab: BrowserTab) -> (List<Text>, List<Int>, List<TestColor>) {
 test "a rough round replays to its slice at every speed, and its presses grow it again" {
   set_time_limit(300s)
   var model = Chamber(:sapphire, 63)
-  while model.ticks < 420 {
-    model.tick(if model.ticks >= 360 { Point { x: side / 2, y: side / 8 } } else { none })
-  }
-
+  while model.ticks < 420 { model.tick(undercutting_press(model.ticks)) }
   expect not adrift_atoms(model.field).is_empty()
 
   tab = started("/?mineral=sapphire&rain=63")

@@ -1,8 +1,10 @@
 import test_tabs { BrowserTab, wait }
-import ./helpers/page { color_of, press_at, started, untouched_slice }
+import ./helpers/page { color_of, press_at, started }
+import ./helpers/rounds { grown, undercutting_press }
 import ./rules/chamber { Chamber }
 import ./rules/flaws { find_flaws }
-import ./rules/geometry { Point, seed_site, side }
+import ./rules/geometry { Point, seed_site }
+import ./rules/slice { Slice }
 
 with test_tabs
 
@@ -48,7 +50,7 @@ test "each kind of flaw is drawn where it is, and buried crystal is dimmer" {
 
 test "every hole has a ring, and an atom has a dot just if it's mismatched" {
   set_time_limit(120s)
-  (tab, slice) = (started(), untouched_slice())
+  (tab, slice) = (started(), Slice(grown(:ice, 7)))
   flaws = slice.survey.flaws
   expect flaws.holes.size >= 10 and flaws.mismatches.size >= 50
 
@@ -73,9 +75,8 @@ test "a patch whose root is melted is seen to come down" {
   while model.ticks < 360 { model.tick(none) }
   before = copy model.field.atoms
 
-  // This is where the keyboard's fingertip starts. A whole second would melt the patch as it fell.
-  while model.ticks < 405 { model.tick(Point { x: side / 2, y: side / 8 }) }
-  while model.ticks < 480 { model.tick(none) }
+  // A whole second would melt the patch as it fell.
+  while model.ticks < 480 { model.tick(undercutting_press(model.ticks, length: 45)) }
   after = model.field.atoms
   top = List
       .filled_by(before.size, id => id)

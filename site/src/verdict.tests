@@ -1,13 +1,15 @@
 import test_tabs { TestColor, css, role, wait }
-import ./helpers/page { color_of, finished, number_in, press_at, started, tally, untouched_slice }
+import ./helpers/page { color_of, finished, number_in, press_at, started, tally }
+import ./helpers/rounds { grown }
 import ./rules/geometry { Point, seed_site }
 import ./rules/minerals { Mineral }
+import ./rules/slice { Slice }
 
 with test_tabs
 
 test "the verdict gives the slice's figures, and they add up" {
   set_time_limit(120s)
-  (tab, slice) = (finished(), untouched_slice())
+  (tab, slice) = (finished(), Slice(grown(:ice, 7)))
   (score, pure) = (slice.survey.score(), slice.atoms.count(atom => atom.kind == :pure))
   expect number_in(tab, css("#score")) == score
   expect tab.texts(css("#percent")) == ["{100 * score / pure}%"]
@@ -21,7 +23,7 @@ test "the verdict gives the slice's figures, and they add up" {
 
 test "the slice is colored by grain, with the largest in the mineral's color" {
   set_time_limit(120s)
-  (tab, slice) = (finished(), untouched_slice())
+  (tab, slice) = (finished(), Slice(grown(:ice, 7)))
   for id in slice.survey.grain.chunks(20).map(chunk => chunk[0]) {
     color = color_of(tab, slice.atoms[id].at)
     expect color.b > 210 and color.b > color.g > color.r
@@ -38,7 +40,7 @@ test "the slice is colored by grain, with the largest in the mineral's color" {
 
 test "the slice has a ring on every hole" {
   set_time_limit(120s)
-  (tab, holes) = (finished(), untouched_slice().survey.flaws.holes)
+  (tab, holes) = (finished(), Slice(grown(:ice, 7)).survey.flaws.holes)
   expect holes.size >= 10
   for hole in holes {
     expect color_of(tab, hole).r < 20 and color_of(tab, hole.plus(Point { x: 240 })).r > 40
@@ -65,7 +67,7 @@ test "every atom has its grain's color, and grains that touch never look alike" 
   (mineral, rain_number) = each((Mineral.emerald, 5), (Mineral.emerald, 6), (Mineral.sapphire, 3))
   tab = started("/?mineral={mineral.name}&rain={rain_number}")
   wait(70s)
-  slice = untouched_slice(mineral: mineral, rain_number: rain_number)
+  slice = Slice(grown(mineral, rain_number))
   expect slice.other_grains.size >= 14
 
   var seen = List<(Int, Point, TestColor)>()
@@ -114,7 +116,7 @@ test "the comparison says which grain is larger, and by how much" {
 
 test "after a round of scorching, the other tab has what the rain would have grown" {
   set_time_limit(120s)
-  (tab, alone) = (started(), untouched_slice())
+  (tab, alone) = (started(), Slice(grown(:ice, 7)))
   press_at(tab, seed_site(15, 2))
   wait(72s)
   tab.pointer_up()
@@ -151,7 +153,7 @@ test "after two gentle dabs, nothing has boiled away and every pure atom is in a
   wait(5s)
   expect tally(tab, "Boiled away") == 0
   wait(55s)
-  expect number_in(tab, css("#score")) != untouched_slice().survey.score()
+  expect number_in(tab, css("#score")) != Slice(grown(:ice, 7)).survey.score()
   expect tally(tab, "Boiled away") == 0
   expect number_in(tab, css("#score")) + tally(tab, "Atoms in other grains") == 676
 }

@@ -1,5 +1,8 @@
 import test_tabs { BrowserTab, css, role, wait }
-import ./helpers/page { color_of, figures, glimpse, ice_41_verdict, is_in_view, number_in, press_at, slide_to, started, time_shown }
+import ./helpers/page {
+  color_of, figures, glimpse, ice_41_verdict, is_in_view, number_in, press_at, slide_to, started,
+  time_shown,
+}
 import ./rules/geometry { Point, seed_site }
 
 with test_tabs

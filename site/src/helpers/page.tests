@@ -1,8 +1,5 @@
 // Steps that the page tests share.
 import test_tabs { BrowserTab, TestColor, css, open_tab, role, wait }
-import ../rules/chamber { Chamber }
-import ../rules/minerals { Mineral }
-import ../rules/slice { Slice }
 import ../rules/geometry { Point, side }
 
 // Four frames a second is the fewest at which the round keeps up with the clock.
@@ -41,13 +38,6 @@ pub fn finished() -> BrowserTab {
   tab = started()
   wait(70s)
   tab
-}
-
-// What that round should come to.
-pub fn untouched_slice(mineral: Mineral = :ice, rain_number: Int = 7) -> Slice {
-  var model = Chamber(mineral, rain_number)
-  while not model.is_finished() { model.tick(none) }
-  Slice(model)
 }
 
 // The verdict on Ice with rain 41, left alone, on a phone, whose small canvas is quick to draw.

@@ -1,33 +1,16 @@
 // These check the game's balance: that care pays, and that idling and scrubbing don't.
+import ../helpers/rounds { Player, grown }
 import ../helpers/sketches { afloat }
 import ./grains { largest_grain }
 import ./minerals { Mineral }
 import ./slice { Slice }
 
-type Style = idle | careful | lapsing | scrubbing
-
-fn scrub(chamber: Chamber) -> Point {
-  swing = chamber.ticks % 110
-  x = side * min(swing, 110 - swing) / 55
-  Point { x, y: Skyline(chamber.field.atoms).height_at(x) }
-}
-
 // The percentage of the pure atoms that end in the largest grain, over several rains.
-fn typical_share(mineral: Mineral, style: Style, rains: Int = 3) -> Int {
+fn typical_share(mineral: Mineral, player: Player, rains: Int = 3) -> Int {
   var total = 0
   for rain_number in 0..rains {
-    var chamber = Chamber(mineral, rain_number), pilot = Autopilot()
-    while not chamber.is_finished() {
-      chamber.tick(match style {
-        :idle => none
-        :careful => pilot.steer(chamber)
-        :lapsing => if chamber.ticks is 600..=1199 { none } else { pilot.steer(chamber) }
-        :scrubbing => scrub(chamber)
-      })
-    }
-
-    total += 100 * largest_grain(chamber.field).size
-      / chamber.field.atoms.count(atom => atom.kind == :pure)
+    field = grown(mineral, rain_number, player: player).field
+    total += 100 * largest_grain(field).size / field.atoms.count(atom => atom.kind == :pure)
   }
 
   total / rains
@@ -43,7 +26,7 @@ test "ice that's left alone, or scrubbed at blindly, is far from perfect" {
   expect typical_share(:ice, :idle) <= 50
 
   // Scrubbing gets anything from half of the atoms to nearly all, so it takes many rains to judge.
-  expect typical_share(:ice, :scrubbing, rains: 100) <= 80
+  expect typical_share(:ice, :sweeping(55), rains: 100) <= 80
 }
 
 // This was 70% while a crooked patch was as tough as sound crystal.
@@ -77,24 +60,16 @@ test "careful play loses only atoms that are boiling, and ends with nothing loos
   expect not chamber.field.atoms.any(atom => atom.is_moving())
 }
 
-// Plays until the round ends, or the clock has been out for five seconds.
-fn played(mineral: Mineral, rain_number: Int) -> Chamber {
-  var chamber = Chamber(mineral, rain_number), pilot = Autopilot()
-  for _ in 0..chamber.ticks_left() + 5 * 60 {
-    if not chamber.is_finished() { chamber.tick(pilot.steer(chamber)) }
-  }
-
-  chamber
-}
-
 test "careful play ends on time, and leaves no crooked piece in the air" {
   set_time_limit(120s)
-  chamber = played(each(Mineral.all), each(100..=111))
+  chamber = grown(each(Mineral.all), each(100..=111), player: :careful)
   expect chamber.is_finished()
   expect afloat(chamber.field.atoms) == []
 }
 
 test "careful play can grow perfect ice" {
   set_time_limit(120s)
-  expect List.filled_by(12, i => 100 + i).any(rain => Slice(played(:ice, rain)).grade() == :perfect)
+  expect List.filled_by(12, i => 100 + i).any(rain_number => {
+    Slice(grown(:ice, rain_number, player: :careful)).grade() == :perfect
+  })
 }

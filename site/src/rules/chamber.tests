@@ -1,14 +1,9 @@
+import ../helpers/rounds { grown, undercutting_press }
 import ../helpers/sketches { afloat, cluster, mid_air, rosette }
 import ./flaws { find_flaws }
 import ./geometry { Tilt, steps }
 import ./grains { all_grains, largest_grain }
 import ./slice { Slice }
-
-fn left_alone(mineral: Mineral, rain_number: Int) -> Chamber {
-  var chamber = Chamber(mineral, rain_number)
-  while not chamber.is_finished() { chamber.tick(none) }
-  chamber
-}
 
 test "the seed is one flawless grain" {
   chamber = Chamber(:ice, 1)
@@ -18,7 +13,7 @@ test "the seed is one flawless grain" {
 
 test "left alone, all the rain settles, with every kind of flaw and several grains" {
   mineral = each(Mineral.all)
-  field = left_alone(mineral, 7).field
+  field = grown(mineral, 7).field
   expect field.atoms.count(atom => atom.is_settled()) == 90 + mineral.drops
   found = find_flaws(field)
   expect found.holes.size > 0 and found.impurities.size > 0 and found.mismatches.size > 0
@@ -26,8 +21,8 @@ test "left alone, all the rain settles, with every kind of flaw and several grai
 }
 
 test "a number always brings the same crystal" {
-  expect left_alone(:sapphire, 3).field.atoms == left_alone(:sapphire, 3).field.atoms
-  expect left_alone(:sapphire, 3).field.atoms != left_alone(:sapphire, 4).field.atoms
+  expect grown(:sapphire, 3).field.atoms == grown(:sapphire, 3).field.atoms
+  expect grown(:sapphire, 3).field.atoms != grown(:sapphire, 4).field.atoms
 }
 
 test "a tap that's too brief to melt anything doesn't change the score" {
@@ -36,7 +31,7 @@ test "a tap that's too brief to melt anything doesn't change the score" {
     chamber.tick(if chamber.ticks is 10..=11 { seed_site(15, 2) } else { none })
   }
 
-  expect largest_grain(chamber.field).size == largest_grain(left_alone(:ice, 4).field).size
+  expect largest_grain(chamber.field).size == largest_grain(grown(:ice, 4).field).size
 }
 
 // Each press is a place and a number of ticks. It may be outside the chamber, as a drag can be.
@@ -115,7 +110,7 @@ test "a round ends with everything at rest, even if the fingertip is never lifte
 test "left alone, mismatch spreads upward until it has most of the surface" {
   var low = 0, high = 0
   for rain_number in 0..3 {
-    for atom in left_alone(:ice, rain_number).field.atoms {
+    for atom in grown(:ice, rain_number).field.atoms {
       if atom.lattice_tilt() is none | some(0) { continue }
       if 3000 <= atom.at.y < 7000 { low += 1 }
       if 17_000 <= atom.at.y < 21_000 { high += 1 }
@@ -174,20 +169,20 @@ test "a cold atom that's walled in six spacings down travels up and joins the cr
 }
 
 test "ice with rain 41, left alone, has 380 of its 676 pure atoms in one grain" {
-  survey = Slice(left_alone(:ice, 41)).survey
+  survey = Slice(grown(:ice, 41)).survey
   expect (survey.score(), survey.pure_atoms, survey.boiled) == (380, 676, 0)
   expect (survey.flaws.impurities.size, survey.flaws.holes.size) == (14, 42)
 }
 
 test "emerald with rain 5, left alone, has 341 of its 705 pure atoms in one grain" {
-  survey = Slice(left_alone(:emerald, 5)).survey
+  survey = Slice(grown(:emerald, 5)).survey
   expect (survey.score(), survey.pure_atoms, survey.boiled) == (341, 705, 0)
   expect (survey.flaws.impurities.size, survey.flaws.holes.size) == (15, 56)
 }
 
 // README.md gives this as the limit of what a hole is.
 test "a cavity between crooked grains can have room for three atoms, and no ring" {
-  (field, middle) = (left_alone(:ice, 35).field, Point { x: 12_400, y: 11_800 })
+  (field, middle) = (grown(:ice, 35).field, Point { x: 12_400, y: 11_800 })
   for (x, y) in [(11_900, 11_200), (13_000, 11_200), (12_600, 12_150)] {
     expect field.has_room(Point { x, y })
   }
@@ -326,7 +321,7 @@ test "a tap that melts nothing changes nothing, even on a drop that's traveling"
     chamber.tick(press)
   }
 
-  expect taps > 0 and chamber.field.atoms == left_alone(mineral, rain_number).field.atoms
+  expect taps > 0 and chamber.field.atoms == grown(mineral, rain_number).field.atoms
 }
 
 fn is_within_reach_of_the_seed(chamber: Chamber, reach: Int) -> Bool {
@@ -358,7 +353,7 @@ test "in every mineral, a crooked atom gives way as soon while its piece is fall
 }
 
 test "a crooked atom gives way as soon when its grain is the one that scores" {
-  chamber = left_alone(:sapphire, 5)
+  chamber = grown(:sapphire, 5)
   grain = largest_grain(chamber.field)
   id = grain.first_where(id => chamber.field.bonded_to(id).size == 4) else panic("none has four")
   expect grain.size == 324 and chamber.field.atoms[id].is_crooked()
@@ -449,7 +444,7 @@ test "a round waits for a piece that's still falling" {
 test "an atom's settling is the latest time that it joined the solid, wherever it has fallen since" {
   var chamber = Chamber(:sapphire, 63), history: List<List<Atom>> = [chamber.field.atoms]
   while chamber.ticks < 600 {
-    chamber.tick(if chamber.ticks is 360..=419 { Point { x: side / 2, y: side / 8 } } else { none })
+    chamber.tick(undercutting_press(chamber.ticks))
     history.push(chamber.field.atoms)
   }
 

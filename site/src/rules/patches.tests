@@ -1,17 +1,7 @@
-import ./autopilot { Autopilot }
+import ../helpers/rounds { grown }
 import ./chamber { Chamber, seed_under }
 import ./geometry { Tilt, seed_site, steps }
-import ./minerals { Mineral }
 import ./tenths { in_seconds }
-
-fn grown(mineral: Mineral, rain_number: Int, is_played: Bool = false) -> Chamber {
-  var chamber = Chamber(mineral, rain_number), pilot = Autopilot()
-  while not chamber.is_finished() {
-    chamber.tick(if is_played { pilot.steer(chamber) } else { none })
-  }
-
-  chamber
-}
 
 fn patches_of(chamber: Chamber) -> List<Patch> {
   costliest_patches(Slice(chamber), chamber.settlings)
@@ -38,7 +28,7 @@ test "neither a crooked grain that scores nor the seed's grain is listed" {
 
 test "careful play leaves one small patch, or none" {
   (rain_number, score, listed) = each((41, 666, "9 at 53.1"), (100, 682, ""))
-  chamber = grown(:ice, rain_number, is_played: true)
+  chamber = grown(:ice, rain_number, player: :careful)
   expect Slice(chamber).survey.score() == score and rows(patches_of(chamber)) == listed
 }
 

@@ -1,32 +1,4 @@
-import ./geometry { side }
-
-// In sapphire with rain 63, this cuts off a patch that falls, boils some atoms, overheats, and is
-// still down as the clock runs out.
-pub fn eventful_press(ticks: Int) -> Point? {
-  match ticks {
-    360..=419 => Point { x: side / 2, y: side / 8 }
-    600..=899 => Point { x: 4000 + 10 * (ticks - 600), y: 7000 }
-    2940..=3100 => Point { x: side / 2, y: 24_000 }
-    else => none
-  }
-}
-
-pub fn eventful() -> Recording {
-  var recording = Recording(:sapphire, 63)
-  while not recording.chamber.is_finished() {
-    recording.tick(eventful_press(recording.chamber.ticks))
-  }
-
-  recording
-}
-
-// Dice can't be compared, but different ones would soon show in the atoms.
-pub fn are_alike(a: Chamber, b: Chamber) -> Bool {
-  (a.ticks, a.tip) == (b.ticks, b.tip)
-    and a.field.atoms == b.field.atoms
-    and a.heats == b.heats
-    and a.settlings == b.settlings
-}
+import ../helpers/rounds { are_alike, eventful, eventful_press }
 
 test "every moment of a recording is the chamber just as it was" {
   set_time_limit(120s)

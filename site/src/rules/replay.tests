@@ -1,14 +1,4 @@
-import ./autopilot { Autopilot }
-import ./recording { are_alike, eventful, eventful_press }
-
-pub fn ice_41(is_played: Bool = false) -> Recording {
-  var recording = Recording(:ice, 41), pilot = Autopilot()
-  while not recording.chamber.is_finished() {
-    recording.tick(if is_played { pilot.steer(recording.chamber) } else { none })
-  }
-
-  recording
-}
+import ../helpers/rounds { are_alike, eventful, eventful_press, recorded }
 
 // The score, and the mismatched atoms, impurities, holes and atoms that have boiled away.
 fn figures(replay: Replay) -> (Int, Int, Int, Int, Int) {
@@ -17,7 +7,7 @@ fn figures(replay: Replay) -> (Int, Int, Int, Int, Int) {
 }
 
 test "a moment has the same figures, whether it's reached from the start or from the end" {
-  var replay = Replay(ice_41(), 0)
+  var replay = Replay(recorded(:ice, 41), 0)
   expect figures(replay) == (90, 0, 0, 0, 0)
   replay.go_to(200)
   expect figures(replay) == (252, 22, 4, 11, 0)
@@ -28,7 +18,7 @@ test "a moment has the same figures, whether it's reached from the start or from
 }
 
 test "a played round's replay has its own figures" {
-  (score, mismatched, impurities, _, _) = figures(Replay(ice_41(is_played: true), 200))
+  (score, mismatched, impurities, _, _) = figures(Replay(recorded(:ice, 41, player: :careful), 200))
   expect (score, mismatched, impurities) == (264, 9, 1)
 }
 

@@ -1,9 +1,9 @@
+import ../helpers/rounds { are_alike, eventful, eventful_press, grown, recorded }
 import ./autopilot { Autopilot }
 import ./crystal { Crystal }
 import ./geometry { seed_site }
 import ./pieces { adrift_atoms }
-import ./recording { are_alike, eventful, eventful_press }
-import ./replay { Replay, ice_41 }
+import ./replay { Replay }
 import ./tenths { in_seconds }
 
 test "ten seconds are 600 ticks at any frame rate" {
@@ -39,10 +39,10 @@ test "for a count of three seconds nothing moves, warms or cools, and then a hel
 }
 
 test "taking over at 20 seconds grows the same 380 hands off, and 585 with the demo's player" {
-  var idle = counted_in(ice_41(), 1200)
+  var idle = counted_in(recorded(:ice, 41), 1200)
   expect idle.chamber().ticks_left() == 46 * 60
   while not idle.chamber().is_finished() { idle.tick(none) }
-  expect are_alike(idle.chamber(), ice_41().chamber) and idle.survey.score() == 380
+  expect are_alike(idle.chamber(), grown(:ice, 41)) and idle.survey.score() == 380
 
   var played = counted_in(idle.recording, 1200), pilot = Autopilot()
   while not played.chamber().is_finished() { played.tick(pilot.steer(played.chamber())) }

@@ -1,3 +1,5 @@
+import ../helpers/rounds { grown }
+
 test "only a flawless crystal with every pure atom in it is perfect" {
   expect Slice(Chamber(:ice, 1)).grade() == :perfect
   expect grade_for(100, false) == :gem and grade_for(percent_of(689, 690), true) == :gem
@@ -9,9 +11,7 @@ test "each grade begins where it should" {
 }
 
 test "every pure atom of an untouched slice is in exactly one grain, and none beats the score" {
-  var chamber = Chamber(each(Mineral.all), 7)
-  while not chamber.is_finished() { chamber.tick(none) }
-  slice = Slice(chamber)
+  slice = Slice(grown(each(Mineral.all), 7))
   listed = slice.survey.grain + slice.other_grains.flat_map(grain => grain)
   expect Set.of(listed).size == listed.size and listed.size == slice.survey.pure_atoms
   expect slice.survey.score() >= slice.other_grains[0].size >= slice.other_grains[1].size
