@@ -1,5 +1,5 @@
 import test_tabs { css, open_tab, role, wait }
-import ./helpers/page { number_in, pixel_of, press_at, started, tally }
+import ./helpers/page { hover_at, number_in, pixel_of, press_at, started, tally }
 import ./rules/chamber { Chamber }
 import ./rules/geometry { seed_site }
 import ./rules/survey { Survey }
@@ -56,8 +56,7 @@ test "the readout shows the chamber's own figures" {
 
 test "hovering is harmless, but a long press boils atoms out of the grain" {
   tab = started()
-  (x, y) = pixel_of(tab, middle)
-  tab.point_at(css("canvas"), x, y)
+  hover_at(tab, middle)
   wait(2500ms)
   expect tally(tab, "Boiled away") == 0 and number_in(tab, css("#score")) >= 90
   tab.pointer_down()
@@ -70,8 +69,7 @@ test "a press that's let go outside the chamber is over" {
   press_at(tab, middle)
   tab.point_at(css("canvas"), 900.0, 700.0)
   tab.pointer_up()
-  (x, y) = pixel_of(tab, middle)
-  tab.point_at(css("canvas"), x, y)
+  hover_at(tab, middle)
   wait(3s)
   expect tally(tab, "Boiled away") == 0
 }

@@ -1,5 +1,5 @@
 import test_tabs { BrowserTab, css, wait }
-import ./helpers/page { color_of, press_at, slide_to, started, tally }
+import ./helpers/page { advice_shown, color_of, press_at, slide_to, started, tally }
 import ./rules/geometry { Point, seed_site }
 
 test "the advice follows the fingertip from warm to scorching to spent, and back" with test_tabs {
@@ -11,12 +11,12 @@ test "the advice follows the fingertip from warm to scorching to spent, and back
     (1500ms, Advice.cut_out),
   ] {
     wait(pause)
-    expect tab.texts(css(".advice p")) == [advice.text]
+    expect advice_shown(tab) == [advice.text]
   }
 
   tab.pointer_up()
   wait(4s)
-  expect tab.count(css(".advice p")) == 0
+  expect advice_shown(tab) == []
 }
 
 test "pressing on buried crystal says so, and the end of the round is announced" {

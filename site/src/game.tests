@@ -1,14 +1,12 @@
 // Taking over, and the practice that follows.
 import test_tabs { BrowserTab, css, open_blank_tab, role, wait }
 import ./helpers/page {
-  color_of, figures, glimpse, ice_41_verdict, is_in_view, number_in, press_at, rows, slide_to,
-  started, take_over_at, time_shown,
+  advice_shown, figures, glimpse, ice_41_verdict, is_in_view, is_warm, number_in, press_at, rows,
+  slide_to, started_on_a_phone, take_over_at, time_shown,
 }
 import ./rules/geometry { Point, seed_site }
 
 with test_tabs
-
-fn advice(tab: BrowserTab) -> List<Text> { tab.texts(css(".advice p")) }
 
 fn tabs(tab: BrowserTab) -> List<Text> { tab.texts(role(:tab)) }
 
@@ -50,7 +48,7 @@ test "a practice waits for a count of three, which can be paused, and hands off 
   picture = glimpse(tab)
   tab.click("Take over from here")
   for count in ["3", "2", "1"] {
-    expect advice(tab) == [count] and tab.texts(css(".corner")) == ["Practice"]
+    expect advice_shown(tab) == [count] and tab.texts(css(".corner")) == ["Practice"]
     wait(500ms)
     tab.press("p")
     wait(5s)
@@ -61,7 +59,7 @@ test "a practice waits for a count of three, which can be paused, and hands off 
     expect glimpse(tab) == picture
   }
 
-  expect advice(tab) == []
+  expect advice_shown(tab) == []
   wait(1s)
   expect time_shown(tab) == "45" and tab.texts(css(".corner")) == ["Practice"]
   wait(46s)
@@ -101,9 +99,9 @@ test "a press that's held during the count works as soon as it ends, and no soon
     wait(3s)
     expect figures(tab) == [90, 0, 0, 0, 0]
     wait(if way == "keys" { 2s } else { 250ms })
-    expect advice(tab) == ["Press and hold on a flaw to warm it."]
+    expect advice_shown(tab) == ["Press and hold on a flaw to warm it."]
     wait(250ms)
-    expect advice(tab) == ["Too hot! Lift your finger."]
+    expect advice_shown(tab) == ["Too hot! Lift your finger."]
     match way {
       "mouse" => tab.pointer_up()
       "finger" => tab.finger_up()
@@ -114,14 +112,9 @@ test "a press that's held during the count works as soon as it ends, and no soon
   }
 }
 
-fn is_glowing(tab: BrowserTab, point: Point) -> Bool {
-  color_of(tab, point).r > color_of(tab, point).b
-}
-
 test "the keys take over from where the fingertip had last pressed, and can aim during the count" {
   set_time_limit(120s)
-  tab = started("/?mineral=ice&rain=41")
-  tab.resize(360, 640)
+  tab = started_on_a_phone()
   (first, second) = (seed_site(20, 25), seed_site(10, 25))
   for point in [first, second] {
     press_at(tab, point)
@@ -136,11 +129,11 @@ test "the keys take over from where the fingertip had last pressed, and can aim 
     tab.key_down("space")
     if is_aimed { tab.key_down("right") }
     wait(2s)
-    expect not is_glowing(tab, first)
+    expect not is_warm(tab, first)
     if is_aimed { tab.key_up("right") }
     wait(1500ms)
-    expect is_glowing(tab, first) != is_aimed and not is_glowing(tab, second)
-    expect is_glowing(tab, Point { ..first, x: 30_000 }) == is_aimed
+    expect is_warm(tab, first) != is_aimed and not is_warm(tab, second)
+    expect is_warm(tab, Point { ..first, x: 30_000 }) == is_aimed
     tab.key_up("space")
     for button in ["Pause", "Give up"] { tab.click(button) }
   }
@@ -148,8 +141,7 @@ test "the keys take over from where the fingertip had last pressed, and can aim 
 
 test "a practice's fingertip outlasts a pause with the mouse resting on the chamber" {
   set_time_limit(120s)
-  tab = started("/?mineral=ice&rain=41")
-  tab.resize(360, 640)
+  tab = started_on_a_phone()
   press_at(tab, seed_site(20, 25))
   wait(500ms)
   tab.pointer_up()
@@ -161,7 +153,7 @@ test "a practice's fingertip outlasts a pause with the mouse resting on the cham
   for key in ["p", "enter"] { tab.press(key) }
   tab.key_down("space")
   wait(3500ms)
-  expect is_glowing(tab, seed_site(20, 25))
+  expect is_warm(tab, seed_site(20, 25))
 }
 
 test "a press that began before the count is still held when it ends" {
@@ -171,13 +163,12 @@ test "a press that began before the count is still held when it ends" {
   press_at(tab, seed_site(20, 25))
   tab.press_in("Take over from here", "enter")
   wait(3500ms)
-  expect is_glowing(tab, seed_site(20, 25))
+  expect is_warm(tab, seed_site(20, 25))
 }
 
 test "a fingertip that had cut out gives no heat until the round is 7.5 seconds old" {
   set_time_limit(120s)
-  tab = started("/?mineral=ice&rain=41")
-  tab.resize(360, 640)
+  tab = started_on_a_phone()
   press_at(tab, seed_site(15, 1))
   wait(4s)
   tab.pointer_up()
@@ -185,9 +176,9 @@ test "a fingertip that had cut out gives no heat until the round is 7.5 seconds 
   take_over_at(tab, 40)
   press_at(tab, seed_site(15, 1))
   wait(3s + 3500ms)
-  expect advice(tab) == ["Overheated. Wait for the ring to drain."]
+  expect advice_shown(tab) == ["Overheated. Wait for the ring to drain."]
   wait(250ms)
-  expect advice(tab) != ["Overheated. Wait for the ring to drain."]
+  expect advice_shown(tab) != ["Overheated. Wait for the ring to drain."]
 }
 
 test "a practice sets no best score, and giving up the next one returns to the verdict as it was" {
@@ -226,8 +217,7 @@ test "a practice sets no best score, and giving up the next one returns to the v
 test "a real round's New best stays on its own tabs, and the next real round drops the practice" {
   set_time_limit(180s)
   route = each("Same rain again", "Grow another", "Choose another mineral,Start the rain")
-  tab = started("/?mineral=ice&rain=41")
-  tab.resize(360, 640)
+  tab = started_on_a_phone()
   tab.store(:local, "records", `{"best":{"ice":1}}`)
   wait(70s)
   take_over_at(tab, 659)

@@ -1,6 +1,6 @@
 import random
 import test_tabs { BrowserTab, css, open_tab, wait }
-import ./helpers/page { color_of, pixel_of, started, tally }
+import ./helpers/page { hover_at, is_warm, pixel_of, started, tally }
 import ./rules/geometry { seed_site }
 
 with test_tabs
@@ -9,10 +9,6 @@ fn hold(tab: BrowserTab, key: Str, time: Duration) {
   tab.key_down(key)
   wait(time)
   tab.key_up(key)
-}
-
-fn is_warm(tab: BrowserTab, point: Point) -> Bool {
-  color_of(tab, point).r > color_of(tab, point).b
 }
 
 test "the arrows steer the fingertip as far as the walls, and Space warms what's there" {
@@ -101,11 +97,6 @@ fn has_ring(tab: BrowserTab, center: Point) -> Bool {
   [-2500, 2500].all(x => is_warm(tab, center.plus(Point { x })))
 }
 
-fn hover_at(tab: BrowserTab, point: Point) {
-  (x, y) = pixel_of(tab, point)
-  tab.point_at(css("canvas"), x, y)
-}
-
 test "the keys' aim outlasts a pause with the mouse resting on the chamber, until that moves" {
   tab = open_tab("/?rain=7")
   tab.set_frame_rate(4)
@@ -133,15 +124,8 @@ table Spot | at: Point {
   right    | Point { x: 25_000, y: 9000 }
 }
 
-// This is three ticks.
+// At 20 frames a second, this is three ticks.
 const frame = 50ms
-
-fn started_finely() -> BrowserTab {
-  tab = open_tab("/?rain=7")
-  tab.set_frame_rate(20)
-  tab.click("Start the rain")
-  tab
-}
 
 fn touch(tab: BrowserTab, finger: Int, spot: Spot) {
   (x, y) = pixel_of(tab, spot.at)
@@ -159,7 +143,7 @@ fn heated_spots(tab: BrowserTab) -> List<Spot> {
 }
 
 test "when a second finger lifts, the heat goes back to where the first is now" {
-  tab = started_finely()
+  tab = started(frame_rate: 20)
   touch(tab, 1, :left)
   touch(tab, 2, :right)
   slide(tab, 1, :middle)
@@ -173,7 +157,7 @@ test "when a second finger lifts, the heat goes back to where the first is now" 
 }
 
 test "when the first finger lifts, the heat stays under the second" {
-  tab = started_finely()
+  tab = started(frame_rate: 20)
   touch(tab, 1, :left)
   touch(tab, 2, :right)
   tab.finger_up(finger: 1)
@@ -224,7 +208,7 @@ fn take_step(tab: BrowserTab, edit model: Model, step: Step) {
 }
 
 fn check_steps(steps: [Step]) {
-  tab = started_finely()
+  tab = started(frame_rate: 20)
   var model = Model {}
   for step in steps {
     take_step(tab, edit model, step)
@@ -249,7 +233,7 @@ test "the fingertip is where it was last aimed, however the keys, the mouse and 
 
 test "the heat is under the latest finger that's down, of those that came since the last pause" {
   set_time_limit(120s)
-  tab = started_finely()
+  tab = started(frame_rate: 20)
   var rng = random.new(each(0..8)), places = Map<Int, Spot>(), counted = List<Int>()
   for _ in 0..14 {
     (finger, spot) = (rng.between(1, 3), Spot.all[rng.below(3)])
@@ -274,7 +258,7 @@ test "the heat is under the latest finger that's down, of those that came since 
 }
 
 test "a finger that was down before a pause doesn't take the keys' aim" {
-  tab = started_finely()
+  tab = started(frame_rate: 20)
   touch(tab, 1, :left)
   for key in ["p", "enter"] { tab.press(key) }
   hold(tab, "up", frame)
@@ -285,7 +269,7 @@ test "a finger that was down before a pause doesn't take the keys' aim" {
 }
 
 test "an earlier finger that lifts outside the chamber leaves no heat behind" {
-  tab = started_finely()
+  tab = started(frame_rate: 20)
   touch(tab, 1, :left)
   touch(tab, 2, :middle)
   tab.finger_move(css("canvas"), 900.0, pixel_of(tab, Spot.left.at).1, finger: 1)

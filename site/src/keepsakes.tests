@@ -1,12 +1,12 @@
 import test_tabs { BrowserTab, becomes_true, css, role, wait }
-import ./helpers/page { finished, ice_41_verdict, number_in, press_at, started, take_over_at }
+import ./helpers/page { ice_41_verdict, ice_7_verdict, number_in, press_at, started, take_over_at }
 import ./helpers/rounds { grown }
 import ./rules/geometry { seed_site }
 import ./rules/slice { Slice }
 
 test "a finished crystal can be saved as a picture, and its rain shared as a link" with test_tabs {
   set_time_limit(120s)
-  tab = finished()
+  tab = ice_7_verdict()
   tab.click("Save picture")
   expect becomes_true(5s, () => tab.downloads().size == 1)
   picture = tab.downloads()[0]

@@ -1,5 +1,5 @@
 import test_tabs { BoundingBox, BrowserTab, css, role, wait }
-import ./helpers/page { ice_41_verdict, is_in_view, rows, slide_to, started, time_shown }
+import ./helpers/page { ice_41_verdict, is_in_view, rows, slide_to, started_on_a_phone, time_shown }
 import ./helpers/rounds { grown }
 import ./rules/minerals { Mineral }
 import ./rules/slice { Slice }
@@ -23,8 +23,7 @@ test "each row's number lies on its own patch, and has the same color there" {
     (Mineral.emerald, 5, [(172, "6.9"), (66, "27.7"), (46, "19.3")]),
     (Mineral.sapphire, 5, [(101, "10.9"), (62, "11.3"), (5, "15.7")]),
   )
-  tab = started("/?mineral={mineral.name}&rain={rain_number}")
-  tab.resize(360, 640)
+  tab = started_on_a_phone("/?mineral={mineral.name}&rain={rain_number}")
   wait(70s)
   slice = Slice(grown(mineral, rain_number))
   expect rows(tab).size == 3 and tab.texts(css(".pin")) == ["1", "2", "3"]

@@ -1,5 +1,5 @@
 import test_tabs { BrowserTab, css, open_tab, role, wait }
-import ./helpers/page { number_in, started }
+import ./helpers/page { number_in, started, started_on_a_phone }
 import ./helpers/rounds { grown }
 import ./rules/slice { Slice }
 
@@ -74,10 +74,7 @@ test "by every way back to the menu, it names the link's rain just if that's the
     ("Choose another mineral", false),
     ("Choose another mineral,Start the rain,Give up", false),
   )
-  tab = started("/?mineral=ice&rain=41")
-
-  // A small canvas is quicker to draw.
-  tab.resize(360, 640)
+  tab = started_on_a_phone()
   for button in route.split(',') {
     if button is "Same rain again" | "Grow another" | "Choose another mineral" { wait(70s) }
     if button == "Give up" { tab.click("Pause") }

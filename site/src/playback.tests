@@ -1,7 +1,7 @@
 // Whole rounds, played by hand on the page, and then replayed and taken over.
 import test_tabs { BrowserTab, TestColor, css, wait }
 import ./helpers/page {
-  color_of, figures, glimpse, number_in, press_at, rows, slide_to, started, take_over_at,
+  color_of, figures, glimpse, number_in, press_at, rows, slide_to, started_on_a_phone, take_over_at,
 }
 import ./helpers/rounds { undercutting_press }
 import ./rules/autopilot { Autopilot }
@@ -40,8 +40,7 @@ fn play_carefully(tab: BrowserTab) -> Chamber {
 
 test "a careful round lists no patch, and each tab has its own rows and its own replay" {
   set_time_limit(300s)
-  tab = started("/?mineral=ice&rain=41")
-  tab.resize(360, 640)
+  tab = started_on_a_phone()
   model = play_carefully(tab)
   expect number_in(tab, css("#score")) == 663 and rows(tab) == [] and tab.count(css(".pin")) == 0
   expect tab.is_visible("No crooked patch of five atoms or more cost you anything.")
@@ -122,8 +121,7 @@ test "a rough round replays to its slice at every speed, and its presses grow it
   while model.ticks < 420 { model.tick(undercutting_press(model.ticks)) }
   expect not adrift_atoms(model.field).is_empty()
 
-  tab = started("/?mineral=sapphire&rain=63")
-  tab.resize(360, 640)
+  tab = started_on_a_phone("/?mineral=sapphire&rain=63")
   play_roughly(tab, 0)
   score = number_in(tab, css("#score"))
   real = ending(tab)

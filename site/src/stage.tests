@@ -1,5 +1,5 @@
 import test_tabs { BrowserTab, wait }
-import ./helpers/page { color_of, press_at, started }
+import ./helpers/page { color_of, is_cold, is_warm, press_at, started }
 import ./helpers/rounds { grown, undercutting_press }
 import ./rules/chamber { Chamber }
 import ./rules/flaws { find_flaws }
@@ -11,13 +11,13 @@ with test_tabs
 test "atoms glow under a pressed fingertip, and cool when it's lifted" {
   tab = started()
   site = seed_site(15, 1)
-  expect color_of(tab, site).b > color_of(tab, site).r
+  expect is_cold(tab, site)
   press_at(tab, site)
   wait(500ms)
-  expect color_of(tab, site).r > color_of(tab, site).b
+  expect is_warm(tab, site)
   tab.pointer_up()
   wait(3s)
-  expect color_of(tab, site).b > color_of(tab, site).r
+  expect is_cold(tab, site)
 }
 
 test "each kind of flaw is drawn where it is, and buried crystal is dimmer" {

@@ -1,5 +1,5 @@
 import test_tabs { TestColor, css, role, wait }
-import ./helpers/page { color_of, finished, number_in, press_at, started, tally }
+import ./helpers/page { color_of, ice_7_verdict, number_in, press_at, started, tally }
 import ./helpers/rounds { grown }
 import ./rules/geometry { Point, seed_site }
 import ./rules/minerals { Mineral }
@@ -9,7 +9,7 @@ with test_tabs
 
 test "the verdict gives the slice's figures, and they add up" {
   set_time_limit(120s)
-  (tab, slice) = (finished(), Slice(grown(:ice, 7)))
+  (tab, slice) = (ice_7_verdict(), Slice(grown(:ice, 7)))
   (score, pure) = (slice.survey.score(), slice.atoms.count(atom => atom.kind == :pure))
   expect number_in(tab, css("#score")) == score
   expect tab.texts(css("#percent")) == ["{100 * score / pure}%"]
@@ -23,7 +23,7 @@ test "the verdict gives the slice's figures, and they add up" {
 
 test "the slice is colored by grain, with the largest in the mineral's color" {
   set_time_limit(120s)
-  (tab, slice) = (finished(), Slice(grown(:ice, 7)))
+  (tab, slice) = (ice_7_verdict(), Slice(grown(:ice, 7)))
   for id in slice.survey.grain.chunks(20).map(chunk => chunk[0]) {
     color = color_of(tab, slice.atoms[id].at)
     expect color.b > 210 and color.b > color.g > color.r
@@ -40,7 +40,7 @@ test "the slice is colored by grain, with the largest in the mineral's color" {
 
 test "the slice has a ring on every hole" {
   set_time_limit(120s)
-  (tab, holes) = (finished(), Slice(grown(:ice, 7)).survey.flaws.holes)
+  (tab, holes) = (ice_7_verdict(), Slice(grown(:ice, 7)).survey.flaws.holes)
   expect holes.size >= 10
   for hole in holes {
     expect color_of(tab, hole).r < 20 and color_of(tab, hole.plus(Point { x: 240 })).r > 40
@@ -96,7 +96,7 @@ test "every atom has its grain's color, and grains that touch never look alike" 
 
 test "the same rain grows the same crystal again, and new rain doesn't" {
   set_time_limit(180s)
-  tab = finished()
+  tab = ice_7_verdict()
   first = tab.texts(css(".panel li"))
   tab.click("Same rain again")
   expect number_in(tab, css("#score")) == 90

@@ -1,6 +1,6 @@
 import test_tabs { BrowserTab, css, role, wait }
 import ./helpers/page {
-  color_of, figures, glimpse, ice_41_verdict, is_in_view, number_in, press_at, slide_to, started,
+  figures, glimpse, ice_41_verdict, is_cold, is_in_view, number_in, press_at, slide_to, started,
   time_shown,
 }
 import ./rules/geometry { Point, seed_site }
@@ -92,11 +92,6 @@ test "a replay stops on whatever pauses a round, and for the slider's keys" {
   }
 }
 
-// Whatever is cold is blue, and a fingertip is anywhere from red to white.
-fn is_warm(tab: BrowserTab, point: Point) -> Bool {
-  color_of(tab, point).r >= color_of(tab, point).b
-}
-
 test "the replay is of the tab that's showing, with the fingertip where it was pressed" {
   set_time_limit(120s)
   tab = started("/?mineral=ice&rain=41")
@@ -117,10 +112,10 @@ test "the replay is of the tab that's showing, with the fingertip where it was p
     for (tenths, point) in [(7, in_the_air), (22, seed_site(15, 1))] {
       slide_to(tab, tenths)
       wait(250ms)
-      expect is_warm(tab, point) == is_touched
+      expect is_cold(tab, point) != is_touched
     }
 
-    expect not is_warm(tab, in_the_air)
+    expect is_cold(tab, in_the_air)
     tab.press_in("Time", "end")
     expect number_in(tab, css("#score")) == score
     tab.click("Back")
