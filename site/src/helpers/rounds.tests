@@ -2,6 +2,7 @@
 import ../rules/autopilot { Autopilot }
 import ../rules/chamber { Chamber, ticks_per_second }
 import ../rules/geometry { Point, side }
+import ../rules/grains { all_grains }
 import ../rules/minerals { Mineral }
 import ../rules/recording { Recording }
 import ../rules/skyline { Skyline }
@@ -66,6 +67,15 @@ pub fn eventful_press(ticks: Int) -> Point? {
 }
 
 pub fn eventful() -> Recording { recorded(:sapphire, 63, player: :eventful) }
+
+// How many pure atoms have left for the lid.
+pub fn boiled(chamber: Chamber) -> Int {
+  chamber.field.atoms.count(atom => atom.kind == :pure and atom.state is :rising | :caught)
+}
+
+pub fn atoms_in_grains(chamber: Chamber) -> Int {
+  all_grains(chamber.field).sum(grain => grain.size)
+}
 
 // Dice can't be compared, but different ones would soon show in the atoms.
 pub fn are_alike(a: Chamber, b: Chamber) -> Bool {

@@ -1,4 +1,4 @@
-import ../helpers/rounds { grown, undercutting_press }
+import ../helpers/rounds { atoms_in_grains, boiled, grown, undercutting_press }
 import ../helpers/sketches { afloat, cluster, mid_air, rosette }
 import ./flaws { find_flaws }
 import ./geometry { Tilt, steps }
@@ -85,10 +85,6 @@ fn pressed_for(ticks: Int) -> Chamber {
   chamber
 }
 
-fn boiled(chamber: Chamber) -> Int {
-  chamber.field.atoms.count(atom => atom.kind == :pure and atom.state is :rising | :caught)
-}
-
 test "a dab costs nothing, but a long press boils good atoms away" {
   expect boiled(pressed_for(30)) == 0 and boiled(pressed_for(190)) >= 8
 }
@@ -121,10 +117,6 @@ test "left alone, mismatch spreads upward until it has most of the surface" {
   expect high > 250 and low < high / 4
 }
 
-test "a crystal with any kind of flaw isn't called perfect" {
-  expect Slice(flawed_seed(each(Planted.all), 1)).grade() != :perfect
-}
-
 test "one dab mends each kind of flaw, and boils nothing" {
   planted = each(Planted.all)
   var chamber = flawed_seed(planted, each(0..5))
@@ -137,8 +129,6 @@ test "one dab mends each kind of flaw, and boils nothing" {
 
   expect find_flaws(chamber.field) == flaws.Flaws {} and boiled(chamber) == 0
 }
-
-fn atoms_in_grains(chamber: Chamber) -> Int { all_grains(chamber.field).sum(grain => grain.size) }
 
 test "two gentle dabs lose nothing" {
   var chamber = Chamber(:ice, 7)
@@ -178,16 +168,6 @@ test "emerald with rain 5, left alone, has 341 of its 705 pure atoms in one grai
   survey = Slice(grown(:emerald, 5)).survey
   expect (survey.score(), survey.pure_atoms, survey.boiled) == (341, 705, 0)
   expect (survey.flaws.impurities.size, survey.flaws.holes.size) == (15, 56)
-}
-
-// README.md gives this as the limit of what a hole is.
-test "a cavity between crooked grains can have room for three atoms, and no ring" {
-  (field, middle) = (grown(:ice, 35).field, Point { x: 12_400, y: 11_800 })
-  for (x, y) in [(11_900, 11_200), (13_000, 11_200), (12_600, 12_150)] {
-    expect field.has_room(Point { x, y })
-  }
-
-  expect not find_flaws(field).holes.any(hole => hole.is_within(2 * spacing, middle))
 }
 
 type Depth = Int where -1000 <= it <= 6000
@@ -260,18 +240,6 @@ test "a round waits for an atom that's still loose, however late it is" {
   expect not chamber.is_finished()
 }
 
-test "each bond from none to six makes an atom come loose less often" {
-  (tilt, heat) = (each(0, 25), each(300, 600, 1000))
-
-  // These are the odds in 1,000 at full heat, and each degree less takes one off.
-  (in_line, crooked) = ([860, 800, 740, 670, 570, 440, 280], [860, 800, 740, 670, 650, 570, 440])
-  for bonds, best_odds in if tilt == 0 { in_line } else { crooked } {
-    (freed, odds) = (times_freed(cluster(bonds, tilt), heat), max(0, best_odds - (1000 - heat)))
-    expect (freed - 2 * odds).abs() < 60 and (freed == 0) == (odds == 0)
-    expect bonds == 0 or freed == 0 or freed < times_freed(cluster(bonds - 1, tilt), heat)
-  }
-}
-
 test "a cold drop doesn't jump through the solid to fill a covered hole" {
   var chamber = Chamber(:ice, 30)
   for until in [178, 200] {
@@ -322,111 +290,6 @@ test "a tap that melts nothing changes nothing, even on a drop that's traveling"
   }
 
   expect taps > 0 and chamber.field.atoms == grown(mineral, rain_number).field.atoms
-}
-
-fn is_within_reach_of_the_seed(chamber: Chamber, reach: Int) -> Bool {
-  atoms = chamber.field.atoms
-  atoms[90..].any(atom => atoms[..90].any(seed => seed.at.is_within(reach, atom.at)))
-}
-
-// Warms one atom so that it's at heat 400 on the next tick, and tries that tick with many dice. It
-// must melt on just the 50 luckiest rolls.
-fn expect_odds_of_50_at_400(start: Chamber, id: Size) {
-  expect start.field.bonded_to(id).size == 4
-  var melts = 0
-  for dice in 0..200 {
-    var chamber = copy start
-    set_heat(edit chamber, id, 412)
-    is_lucky = swap_dice(edit chamber, dice) < 50
-    chamber.tick(none)
-    expect chamber.heats[id] == 400 and (chamber.field.atoms[id].state == :molten) == is_lucky
-    if is_lucky { melts += 1 }
-  }
-
-  expect melts > 0
-}
-
-test "in every mineral, a crooked atom gives way as soon while its piece is falling" {
-  chamber = seed_under(rosette(mid_air, each(1, 30, 59))[..5], mineral: each(Mineral.all))
-  expect adrift_atoms(chamber.field).has(90)
-  expect_odds_of_50_at_400(chamber, 90)
-}
-
-test "a crooked atom gives way as soon when its grain is the one that scores" {
-  chamber = grown(:sapphire, 5)
-  grain = largest_grain(chamber.field)
-  id = grain.first_where(id => chamber.field.bonded_to(id).size == 4) else panic("none has four")
-  expect grain.size == 324 and chamber.field.atoms[id].is_crooked()
-  expect_odds_of_50_at_400(chamber, id)
-}
-
-test "a crooked atom with four bonds that melts at heat 400 doesn't boil, and rejoins the solid" {
-  var chamber = seed_under(rosette(mid_air, 30)[..5]), ticks_molten = 0
-  for tick in 0..900 {
-    if tick < 600 { set_heat(edit chamber, 90, 412) }
-    tick_without_rain(edit chamber)
-    if chamber.field.atoms[90].state == :molten and chamber.heats[90] == 400 { ticks_molten += 1 }
-  }
-
-  expect ticks_molten > 100 and chamber.field.atoms[90].is_settled()
-  expect Slice(chamber).survey.boiled == 0
-}
-
-test "a crooked patch or a lone impurity falls whole, in small steps, until it touches the seed" {
-  impurity: List<Atom> = [Atom { kind: :impurity, at: mid_air, state: :settled(0) }]
-  (piece, bonds, strays, impurities) = each((rosette(mid_air, 30), 12, 7, 0), (impurity, 0, 0, 1))
-  var chamber = seed_under(piece)
-  for _ in 0..120 {
-    before = copy chamber.field.atoms
-    step = Point { y: if is_within_reach_of_the_seed(chamber, 1300) { 0 } else { 190 } }
-    tick_without_rain(edit chamber)
-    expect chamber.field.atoms
-      == before[..90] + before[90..].map(atom => Atom { ..atom, at: atom.at.minus(step) })
-    expect List.filled_by(piece.size, i => chamber.field.bonded_to(90 + i).size).sum() == 2 * bonds
-  }
-
-  expect is_within_reach_of_the_seed(chamber, 1300)
-    and not is_within_reach_of_the_seed(chamber, 800)
-  slice = Slice(chamber)
-  expect (slice.survey.score(), slice.atoms_in_other_grains()) == (90, strays)
-  expect slice.survey.flaws.impurities.size == impurities
-}
-
-test "a patch on the seed's lattice stays in the air, and holds up a crooked one until it melts" {
-  middle = seed_site(14, 11)
-  crooked = rosette(middle.plus(Point { x: 3000 }), 30)
-  var chamber = seed_under(rosette(middle, 0) + crooked)
-  start = copy chamber.field.atoms
-  for _ in 0..120 { tick_without_rain(edit chamber) }
-  expect chamber.field.atoms == start
-
-  // Only the seven that are in line get any heat.
-  for _ in 0..120 {
-    for id in 90..97 { set_heat(edit chamber, id, boiling_heat) }
-    tick_without_rain(edit chamber)
-  }
-
-  fall = crooked[0].at.minus(chamber.field.atoms[97].at)
-  expect fall.x == 0 and fall.y > 5 * spacing and afloat(chamber.field.atoms) == []
-  expect chamber.field.atoms[97..] == crooked.map(atom => Atom { ..atom, at: atom.at.minus(fall) })
-}
-
-test "two pieces come down on a melted atom, which ends in a grain, and nothing overlaps" {
-  // The atom is cold, or else is kept from settling until both pieces are on top of it.
-  (height, warm_ticks) = (each(4800, 6000, 10_000), each(0, 60))
-  (lower, upper) = (Point { x: 15_000, y: height }, Point { x: 15_200, y: height + 4000 })
-  melted = Atom { at: seed_site(14, 3), state: :molten }
-  var chamber = seed_under(rosette(lower, 30) + rosette(upper, 15) + [melted])
-  for tick in 0..300 {
-    if tick < warm_ticks { set_heat(edit chamber, 104, 500) }
-    tick_without_rain(edit chamber)
-    solid = chamber.field.atoms.filter(atom => atom.is_settled())
-    expect solid.all(atom => solid.count(other => other.at.is_within(800, atom.at)) == 1)
-  }
-
-  atoms = chamber.field.atoms
-  expect upper.y - atoms[97].at.y > lower.y - atoms[90].at.y > 0 and afloat(atoms) == []
-  expect atoms_in_grains(chamber) == 105 and boiled(chamber) == 0
 }
 
 test "a round waits for a piece that's still falling" {

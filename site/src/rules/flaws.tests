@@ -1,3 +1,4 @@
+import ../helpers/rounds { grown }
 import ../helpers/sketches { sketch }
 import ./atom { Atom }
 import ./geometry { seed_site, side }
@@ -229,4 +230,14 @@ test "every cavity inside a grain has a ring, at any tilt" (
   bites: [(Inland, Height, Reach); 4],
 ) {
   expect_a_ring_in_each_cavity(tilt, bites.map(((x, y, reach)) => (x, y, reach)))
+}
+
+// README.md gives this as the limit of what a hole is.
+test "a cavity between crooked grains can have room for three atoms, and no ring" {
+  (field, middle) = (grown(:ice, 35).field, Point { x: 12_400, y: 11_800 })
+  for (x, y) in [(11_900, 11_200), (13_000, 11_200), (12_600, 12_150)] {
+    expect field.has_room(Point { x, y })
+  }
+
+  expect not find_flaws(field).holes.any(hole => hole.is_within(2 * spacing, middle))
 }

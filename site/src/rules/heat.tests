@@ -1,5 +1,11 @@
-import ../helpers/sketches { cluster, sketch }
+import ../helpers/rounds { grown }
+import ../helpers/sketches { cluster, mid_air, rosette, sketch }
+import ./chamber { Chamber, seed_under, set_heat, swap_dice, tick_without_rain, times_freed }
 import ./geometry { Tilt, seed_site, steps }
+import ./grains { largest_grain }
+import ./minerals { Mineral }
+import ./pieces { adrift_atoms }
+import ./slice { Slice }
 
 // How many of the possible rolls free this atom.
 fn odds(field: Field, id: Size, heat: Heat) -> Int {
@@ -38,6 +44,61 @@ test "a crooked atom with five or six bonds goes just as often as one in line wi
   (bonds, heat, expected) = each((5, 430, 0), (5, 431, 1), (5, 600, 170), (6, 560, 0), (6, 600, 40))
   expect odds(cluster(bonds, 25), 0, heat) == expected
   expect odds(cluster(bonds - 1, 0), 0, heat) == expected
+}
+
+test "each bond from none to six makes an atom come loose less often" {
+  (tilt, heat) = (each(0, 25), each(300, 600, 1000))
+
+  // These are the odds in 1,000 at full heat, and each degree less takes one off.
+  (in_line, crooked) = ([860, 800, 740, 670, 570, 440, 280], [860, 800, 740, 670, 650, 570, 440])
+  for bonds, best_odds in if tilt == 0 { in_line } else { crooked } {
+    (freed, odds) = (times_freed(cluster(bonds, tilt), heat), max(0, best_odds - (1000 - heat)))
+    expect (freed - 2 * odds).abs() < 60 and (freed == 0) == (odds == 0)
+    expect bonds == 0 or freed == 0 or freed < times_freed(cluster(bonds - 1, tilt), heat)
+  }
+}
+
+// Warms one atom so that it's at heat 400 on the next tick, and tries that tick with many dice. It
+// must melt on just the 50 luckiest rolls.
+fn expect_odds_of_50_at_400(start: Chamber, id: Size) {
+  expect start.field.bonded_to(id).size == 4
+  var melts = 0
+  for dice in 0..200 {
+    var chamber = copy start
+    set_heat(edit chamber, id, 412)
+    is_lucky = swap_dice(edit chamber, dice) < 50
+    chamber.tick(none)
+    expect chamber.heats[id] == 400 and (chamber.field.atoms[id].state == :molten) == is_lucky
+    if is_lucky { melts += 1 }
+  }
+
+  expect melts > 0
+}
+
+test "in every mineral, a crooked atom gives way as soon while its piece is falling" {
+  chamber = seed_under(rosette(mid_air, each(1, 30, 59))[..5], mineral: each(Mineral.all))
+  expect adrift_atoms(chamber.field).has(90)
+  expect_odds_of_50_at_400(chamber, 90)
+}
+
+test "a crooked atom gives way as soon when its grain is the one that scores" {
+  chamber = grown(:sapphire, 5)
+  grain = largest_grain(chamber.field)
+  id = grain.first_where(id => chamber.field.bonded_to(id).size == 4) else panic("none has four")
+  expect grain.size == 324 and chamber.field.atoms[id].is_crooked()
+  expect_odds_of_50_at_400(chamber, id)
+}
+
+test "a crooked atom with four bonds that melts at heat 400 doesn't boil, and rejoins the solid" {
+  var chamber = seed_under(rosette(mid_air, 30)[..5]), ticks_molten = 0
+  for tick in 0..900 {
+    if tick < 600 { set_heat(edit chamber, 90, 412) }
+    tick_without_rain(edit chamber)
+    if chamber.field.atoms[90].state == :molten and chamber.heats[90] == 400 { ticks_molten += 1 }
+  }
+
+  expect ticks_molten > 100 and chamber.field.atoms[90].is_settled()
+  expect Slice(chamber).survey.boiled == 0
 }
 
 fn heat_after(ticks: Int, distance: Int, depth: Int) -> Heat {

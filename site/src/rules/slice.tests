@@ -1,8 +1,13 @@
 import ../helpers/rounds { grown }
+import ./chamber { Planted, flawed_seed }
 
 test "only a flawless crystal with every pure atom in it is perfect" {
   expect Slice(Chamber(:ice, 1)).grade() == :perfect
   expect grade_for(100, false) == :gem and grade_for(percent_of(689, 690), true) == :gem
+}
+
+test "a crystal with any kind of flaw isn't called perfect" {
+  expect Slice(flawed_seed(each(Planted.all), 1)).grade() != :perfect
 }
 
 test "each grade begins where it should" {
