@@ -43,11 +43,19 @@ fn next_press(player: Player, edit pilot: Autopilot, chamber: Chamber) -> Point?
     :lapsing => if chamber.ticks is 600..=1199 { none } else { pilot.steer(chamber) }
     :sweeping(ticks_each_way) => {
       swing = chamber.ticks % (2 * ticks_each_way)
-      x = side * min(swing, 2 * ticks_each_way - swing) / ticks_each_way
-      Point { x, y: Skyline(chamber.field.atoms).height_at(x) }
+      surface_at(chamber, side * min(swing, 2 * ticks_each_way - swing) / ticks_each_way)
     }
     :eventful => eventful_press(chamber.ticks)
   }
+}
+
+// A generated press is at some depth under the surface, or just above it, and lasts up to two seconds.
+pub type Across = Int where 0 <= it <= side
+pub type Depth = Int where -1000 <= it <= 6000
+pub type Ticks = Int where 0 <= it <= 120
+
+pub fn surface_at(chamber: Chamber, x: Int, depth: Int = 0) -> Point {
+  Point { x, y: Skyline(chamber.field.atoms).height_at(x) - depth }
 }
 
 // In Sapphire with rain 63, this cuts off a crooked patch, which falls. It begins six seconds in,

@@ -34,6 +34,12 @@ pub fn tick_without_rain(edit chamber: Chamber) {
   chamber.ticks = 0
 }
 
+// Moves the clock on as if no piece had been left falling, and leaves every atom as it is.
+pub fn skip_a_quiet_minute(edit chamber: Chamber) {
+  chamber.may_have_adrift = false
+  chamber.ticks += 60 * ticks_per_second
+}
+
 pub fn set_heat(edit chamber: Chamber, id: Size, heat: Heat) { chamber.heats[id] = heat }
 
 // Gives a chamber other dice for its warm atoms, and returns their first roll.
