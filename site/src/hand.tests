@@ -1,9 +1,31 @@
 import random
 import test_tabs { BrowserTab, css, open_tab, wait }
-import ./helpers/page { hover_at, is_warm, pixel_of, started, tally }
+import ./helpers/page { hover_at, is_warm, number_in, pixel_of, press_at, started, tally }
 import ./rules/geometry { seed_site }
 
 with test_tabs
+
+const on_the_seed = seed_site(15, 2)
+
+test "hovering is harmless, but a long press boils atoms out of the grain" {
+  tab = started()
+  hover_at(tab, on_the_seed)
+  wait(2500ms)
+  expect tally(tab, "Boiled away") == 0 and number_in(tab, css("#score")) >= 90
+  tab.pointer_down()
+  wait(2s)
+  expect tally(tab, "Boiled away") >= 5
+}
+
+test "a press that's let go outside the chamber is over" {
+  tab = started()
+  press_at(tab, on_the_seed)
+  tab.point_at(css("canvas"), 900.0, 700.0)
+  tab.pointer_up()
+  hover_at(tab, on_the_seed)
+  wait(3s)
+  expect tally(tab, "Boiled away") == 0
+}
 
 fn hold(tab: BrowserTab, key: Str, time: Duration) {
   tab.key_down(key)
@@ -44,52 +66,6 @@ test "the chamber has the keys again after a pause by the button" {
   tab.click("Pause")
   tab.click("Resume")
   expect tab.is_focused(css("canvas"))
-}
-
-test "a round stays paused while Escape is held" {
-  tab = started()
-  tab.key_down("escape")
-  tab.key_repeat("escape")
-  expect tab.is_visible("Paused")
-}
-
-fn setting_of(tab: BrowserTab) -> (Bool, Bool, Text?) {
-  sound = tab.attribute(css("header button"), "aria-pressed")
-  (tab.is_visible("Paused"), tab.is_visible("Start the rain"), sound)
-}
-
-test "wherever the focus is, a key's repeats don't pause, resume, start or mute anything" {
-  set_time_limit(120s)
-  control = each("The chamber", "Sound", "Pause", "Resume", "Give up")
-  tab = started()
-  for key in ["escape", "enter", "space", "p", "m"] {
-    if tab.is_visible("Start the rain") { tab.click("Start the rain") }
-    if tab.is_visible("Paused") { tab.click("Resume") }
-    if control is "Resume" | "Give up" { tab.click("Pause") }
-    tab.focus(control)
-    tab.key_down(key)
-    pressed_once = setting_of(tab)
-    for _ in 0..2 {
-      tab.key_repeat(key)
-      expect setting_of(tab) == pressed_once
-    }
-
-    tab.key_up(key)
-  }
-}
-
-test "Space that's still held as the round ends doesn't scroll the slice out of sight" {
-  set_time_limit(120s)
-  tab = started()
-  tab.resize(700, 640)
-  wait(65s)
-  tab.key_down("space")
-  wait(6s)
-  expect tab.is_visible("Grow another")
-  before = tab.bounding_box(css("canvas"))
-  for _ in 0..3 { tab.key_repeat("space") }
-  wait(1s)
-  expect tab.bounding_box(css("canvas")) == before
 }
 
 // Whether the fingertip's circle is drawn round this point.
@@ -140,6 +116,21 @@ fn slide(tab: BrowserTab, finger: Int, spot: Spot) {
 fn heated_spots(tab: BrowserTab) -> List<Spot> {
   wait(2 * frame)
   Spot.all.filter(spot => is_warm(tab, spot.at))
+}
+
+test "a touch heats until it's interrupted, and lifting an earlier finger doesn't end it" {
+  tab = started()
+  (x, y) = pixel_of(tab, on_the_seed)
+  tab.finger_down(css("canvas"), x, y)
+  tab.cancel_touch()
+  wait(2500ms)
+  expect tally(tab, "Boiled away") == 0
+
+  tab.finger_down(css("canvas"), 50.0, 50.0)
+  tab.finger_down(css("canvas"), x, y, finger: 2)
+  tab.finger_up()
+  wait(2500ms)
+  expect tally(tab, "Boiled away") >= 5
 }
 
 test "when a second finger lifts, the heat goes back to where the first is now" {

@@ -1,5 +1,5 @@
 // Every screen fits the width of any window of at least 320 by 320.
-import test_tabs { BrowserTab, css, open_blank_tab, role, wait }
+import test_tabs { BrowserTab, css, open_blank_tab, open_tab, role, wait }
 import ./helpers/page { press_at, take_over_at }
 import ./rules/geometry { seed_site }
 
@@ -13,6 +13,20 @@ fn opened(is_touch: Bool) -> BrowserTab {
   tab.set_frame_rate(4)
   tab.resize(320, 320)
   tab
+}
+
+test "the whole chamber is in view during a round, on a phone either way up or a laptop" {
+  set_time_limit(120s)
+  (width, height) = each((360, 640), (667, 375), (844, 390), (820, 1180), (1366, 650))
+  tab = open_tab("/")
+  tab.set_frame_rate(4)
+  tab.resize(width, height)
+  expect not tab.overflows_horizontally(css("html"))
+  tab.click("Start the rain")
+  wait(250ms)
+  box = tab.bounding_box(css("canvas"))
+  expect box.y >= 0.0 and box.y + box.height <= F64(height) and box.width >= 320.0
+  expect box.width.is_near(box.height, 1.0) and not tab.overflows_horizontally(css("html"))
 }
 
 test "the verdict, its replay and a practice's verdict fit a phone that's held either way up" {

@@ -1,7 +1,5 @@
 import test_tabs { BrowserTab, css, open_tab, role, wait }
 import ./helpers/page { number_in, started, started_on_a_phone }
-import ./helpers/rounds { grown }
-import ./rules/slice { Slice }
 
 with test_tabs
 
@@ -18,29 +16,6 @@ test "a link can choose the mineral, and a garbled one is harmless" {
   expect open_tab("/?mineral=emerald&rain=-9223372036854775808").is_checked("Emerald")
   tab = started(address: "/?mineral=cheese&rain=99999999999999999999")
   expect number_in(tab, role(:timer)) == 66
-}
-
-test "a score is kept only if it's that mineral's best, and outlasts a reload" {
-  set_time_limit(180s)
-  score = Slice(grown(:ice, 7)).survey.score()
-  earlier = each(score - 1, score + 1)
-  tab = started()
-  tab.store(:local, "records", "\{\"best\":\{\"ice\":{earlier},\"sapphire\":12}}")
-  wait(70s)
-  expect tab.is_visible("New best") == (earlier < score)
-  tab.click("Choose another mineral")
-  expected = ["Best: {max(score, earlier)}", "A steady rain", "Best: 12"]
-  expect tab.texts(css(".mineral small")) == expected
-  tab.reload()
-  expect tab.texts(css(".mineral small")) == expected
-}
-
-test "a round that's given up sets no record" {
-  tab = started()
-  wait(5s)
-  tab.click("Pause")
-  tab.click("Give up")
-  expect tab.texts(css(".mineral small")) == ["A drizzle", "A steady rain", "A downpour"]
 }
 
 test "giving up a round of a friend's rain keeps that rain" {

@@ -1,5 +1,5 @@
-import test_tabs { BrowserTab, wait }
-import ./helpers/page { color_of, is_cold, is_warm, press_at, started }
+import test_tabs { BrowserTab, css, wait }
+import ./helpers/page { color_of, is_cold, is_warm, pixel_of, press_at, started }
 import ./helpers/rounds { grown, undercutting_press }
 import ./rules/chamber { Chamber }
 import ./rules/flaws { find_flaws }
@@ -7,6 +7,14 @@ import ./rules/geometry { Point, seed_site }
 import ./rules/slice { Slice }
 
 with test_tabs
+
+test "the seed is drawn on the floor, under an empty chamber" {
+  tab = started()
+  wait(500ms)
+  (x, y) = pixel_of(tab, seed_site(15, 2))
+  expect tab.color_at(css("canvas"), x, y).b > 200
+  expect tab.color_at(css("canvas"), x, y - 100.0).b < 80
+}
 
 test "atoms glow under a pressed fingertip, and cool when it's lifted" {
   tab = started()

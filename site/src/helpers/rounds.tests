@@ -49,7 +49,8 @@ fn next_press(player: Player, edit pilot: Autopilot, chamber: Chamber) -> Point?
   }
 }
 
-// A generated press is at some depth under the surface, or just above it, and lasts up to two seconds.
+// A generated press is at some depth under the surface, or just above it, and lasts up to two
+// seconds.
 pub type Across = Int where 0 <= it <= side
 pub type Depth = Int where -1000 <= it <= 6000
 pub type Ticks = Int where 0 <= it <= 120
