@@ -61,7 +61,7 @@ fn lightness_of(color: TestColor) -> F64 {
   F64(max(color.r, max(color.g, color.b)) + min(color.r, min(color.g, color.b))) / 5.1
 }
 
-// In these rains of emerald, two grains that touch were once only three degrees of hue apart.
+// These rains grow so many grains that nearly every shade is in use.
 test "every atom has its grain's color, and grains that touch never look alike" {
   set_time_limit(180s)
   (mineral, rain_number) = each((Mineral.emerald, 5), (Mineral.emerald, 6), (Mineral.sapphire, 3))
