@@ -9,3 +9,17 @@ test "each kind of change has its own sound, and no change has none" {
   expect cue_between(before, Survey(field), true) == cue
   expect cue_between(before, before, true) is none
 }
+
+test "boiling is heard before an impurity, and that before a mend, which needs the fingertip" {
+  var field = sketch("o o / o x")
+  before = Survey(field)
+  field.put(2, seed_site(2, 3), :molten)
+  expect cue_between(before, Survey(field), true) == :mended
+  expect cue_between(before, Survey(field), false) is none
+
+  is_heating = each(true, false)
+  field.put(4, seed_site(4, 3), :rising)
+  expect cue_between(before, Survey(field), is_heating) == :skimmed
+  field.put(0, seed_site(0, 3), :rising)
+  expect cue_between(before, Survey(field), is_heating) == :boiled
+}

@@ -1,9 +1,6 @@
 // Taking over, and the practice that follows.
 import test_tabs { BrowserTab, css, open_blank_tab, role, wait }
-import ./helpers/page {
-  advice_shown, figures, glimpse, ice_41_verdict, is_in_view, is_warm, number_in, press_at, rows,
-  slide_to, started_on_a_phone, take_over_at, time_shown,
-}
+import ./helpers/page { advice_shown, figures, glimpse, ice_41_verdict, is_in_view, is_warm, mineral_notes, number_in, press_at, rows, slide_to, started_on_a_phone, take_over_at, time_shown }
 import ./rules/geometry { Point, seed_site }
 
 with test_tabs
@@ -209,9 +206,9 @@ test "a practice sets no best score, and giving up the next one returns to the v
   tab.click("Challenge a friend")
   expect tab.copied() is some(link) and link.ends_with("/?mineral=ice&rain=41")
   tab.click("Choose another mineral")
-  expect tab.texts(css(".mineral small"))[0] == "Best: 380"
+  expect mineral_notes(tab)[0] == "Best: 380"
   tab.reload()
-  expect tab.texts(css(".mineral small"))[0] == "Best: 380"
+  expect mineral_notes(tab)[0] == "Best: 380"
 }
 
 test "a real round's New best stays on its own tabs, and the next real round drops the practice" {

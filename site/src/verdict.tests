@@ -1,5 +1,5 @@
 import test_tabs { TestColor, css, role, wait }
-import ./helpers/page { color_of, ice_7_verdict, number_in, press_at, started, tally }
+import ./helpers/page { color_of, ice_7_verdict, mineral_notes, number_in, press_at, started, tally }
 import ./helpers/rounds { grown }
 import ./rules/geometry { Point, seed_site }
 import ./rules/minerals { Mineral }
@@ -133,7 +133,7 @@ test "after a round of scorching, the other tab has what the rain would have gro
 
   // The record is the player's own score, whichever tab was on show.
   tab.click("Choose another mineral")
-  expect tab.texts(css(".mineral small"))[0] == "Best: {yours}"
+  expect mineral_notes(tab)[0] == "Best: {yours}"
 }
 
 test "after two gentle dabs, nothing has boiled away and every pure atom is in a grain" {

@@ -100,6 +100,9 @@ pub fn rows(tab: BrowserTab) -> List<Text> { tab.texts(css(".costs button")) }
 
 pub fn advice_shown(tab: BrowserTab) -> List<Text> { tab.texts(css(".advice p")) }
 
+// What the menu says under each mineral.
+pub fn mineral_notes(tab: BrowserTab) -> List<Text> { tab.texts(css(".mineral small")) }
+
 pub fn is_in_view(tab: BrowserTab, target: Str, height: F64 = 640.0) -> Bool {
   box = tab.bounding_box(target)
   box.y >= 0.0 and box.y + box.height <= height

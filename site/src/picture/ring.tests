@@ -41,3 +41,21 @@ test "the warning and the red gauge come in time to lift, and a replay has that 
     expect gauge_color(tab, surface) == color
   }
 }
+
+test "after scorching, the warning goes on lifting, and the gauge is red until it has drained" {
+  tab = started("/?mineral=ice&rain=41", frame_rate: 20)
+  in_the_air = Point { x: 15_250, y: 20_000 }
+
+  // A round's first frame only starts its clock.
+  wait(50ms)
+  press_at(tab, in_the_air)
+  wait(3s)
+  expect is_warned(tab)
+  tab.pointer_up()
+  wait(50ms)
+  expect not is_warned(tab) and gauge_color(tab, in_the_air) == "red"
+  wait(450ms)
+  expect gauge_color(tab, in_the_air) == "red"
+  wait(100ms)
+  expect gauge_color(tab, in_the_air) == "amber"
+}

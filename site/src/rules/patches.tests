@@ -80,3 +80,16 @@ test "the larger patch comes first, then the earlier, and then the leftmost" {
 test "the root is the atom that has been settled longest, and of two that tie the leftmost" {
   expect listed_of([Line { x: 9000, tilt: 40, ticks: [8, 7, 9, 7, 8] }]) == [(5, 7, 9000 - 3 * 174)]
 }
+
+test "the last tie goes to the lowest, both for a patch's root and between patches" {
+  // These are two upright columns, whose higher atoms came first in the rain.
+  atoms = [20, 19, 18, 17, 16, 10, 9, 8, 7, 6].map(height => {
+    Atom { at: Point { x: 9000, y: 1000 * height }, state: :settled(30) }
+  })
+
+  settlings =
+    Chamber(:ice, 1).settlings + atoms.map(atom => some(Settling { tick: 7, at: atom.at }))
+  patches = costliest_patches(Slice(seed_under(atoms)), settlings)
+  expect patches.map(patch => (patch.atoms, patch.root.at))
+    == [(5, Point { x: 9000, y: 6000 }), (5, Point { x: 9000, y: 16_000 })]
+}
