@@ -178,10 +178,18 @@ test "a fingertip that had cut out gives no heat until the round is 7.5 seconds 
   expect advice_shown(tab) != ["Overheated. Wait for the ring to drain."]
 }
 
+// What the verdict says on each of the real round's tabs. This leaves "Your crystal" showing.
+fn real_tabs(tab: BrowserTab) -> List<List<Text>> {
+  ["Left alone", "Your crystal"].map(name => {
+    tab.click(role(:tab, name))
+    tab.texts(css(".heading, #comparison, [role=tabpanel]"))
+  })
+}
+
 test "a practice sets no best score, and giving up the next one returns to the verdict as it was" {
   set_time_limit(180s)
   tab = ice_41_verdict()
-  yours = tab.texts(css(".heading, #comparison, [role=tabpanel]"))
+  real = real_tabs(tab)
   take_over_at(tab, 0)
   wait(3s + 4s)
   tab.key_down("space")
@@ -200,7 +208,7 @@ test "a practice sets no best score, and giving up the next one returns to the v
     expect tab.screen() == screen and showing_tab(tab) == [name] and tab.is_focused("Watch it grow")
   }
 
-  expect tab.texts(css(".heading, #comparison, [role=tabpanel]")) == yours
+  expect real_tabs(tab) == real
   tab.click(role(:tab, "Practice"))
   expect number_in(tab, css("#score")) == 388
   tab.click("Challenge a friend")

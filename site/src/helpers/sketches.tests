@@ -65,7 +65,8 @@ pub fn afloat(atoms: [Atom]) -> List<Size> {
   found.sorted()
 }
 
-fn is_in_line(atom: Atom) -> Bool {
+// Whether it's a pure atom that isn't turned, and has settled on one of the seed's own sites.
+pub fn is_in_line(atom: Atom) -> Bool {
   site = seed_site((atom.at.x - 500) / 1000, atom.at.y / 866)
   atom == Atom { kind: :pure, at: site, state: :settled(0) }
 }

@@ -1,6 +1,7 @@
 import ../helpers/rounds {
-  Across, Depth, Ticks, atoms_in_grains, boiled, grown, surface_at, undercutting_press,
+  Across, Depth, Player, Ticks, atoms_in_grains, boiled, grown, surface_at, undercutting_press,
 }
+import ../helpers/sketches { is_in_line }
 import ./flaws { find_flaws }
 import ./grains { largest_grain }
 
@@ -119,6 +120,14 @@ test "until heat melts an atom, every atom is just where it would have been if l
       expect touched.field.atoms == alone.field.atoms
     }
   }
+}
+
+test "however a round is played, each pure atom that isn't turned ends on one of the seed's sites" {
+  set_time_limit(120s)
+  player = each(Player.idle, :careful, :sweeping(55), :eventful)
+  atoms = grown(each(Mineral.all), 63, player: player).field.atoms
+  unturned = atoms.filter(atom => atom.lattice_tilt() == 0)
+  expect unturned.size > seed_size and unturned.all(is_in_line)
 }
 
 test "an atom's settling is the latest time that it joined the solid, wherever it has fallen since" {

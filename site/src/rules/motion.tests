@@ -124,6 +124,17 @@ test "a cold atom settles even if the crystal has met the lid from wall to wall"
 
 fn six_full_rows() -> Field { sketch(("o ".repeat(row_length) + "\n").repeat(6)) }
 
+test "a falling drop stops at the surface, though there's a hole further down" {
+  column = each(0..row_length)
+  drop = Drop { kind: :pure, temper: each(rain.Temper.all), aims: (500, 500), tilt: 25 }
+  var field = six_full_rows()
+  id = field.atoms.size
+  field.put(3 * row_length + column, seed_site(0, 30), :caught)
+  field.add(Atom { at: seed_site(column, 12), state: :falling })
+  atom = at_rest(field, id, 0, drop: drop)
+  expect atom.is_settled() and atom.at.y == seed_site(0, 6).y
+}
+
 test "an atom that's too warm to settle rests on a flat crystal, and never gets below its top row" {
   (heat, dice) = (each(grip(2), 500, boiling_heat), each(180..180 + row_length))
   var field = six_full_rows(), rng = random.new(dice)
