@@ -1,7 +1,7 @@
 // Ways to show a finished crystal to someone else.
 import browser
 import widgets/toasts
-import ./picture/gems { Stamps }
+import ./picture/easel { Easel }
 import ./picture/specimen { still_seconds }
 import ./rules/crystal { Crystal }
 import ./rules/minerals { Mineral }
@@ -17,9 +17,8 @@ pub fn save_picture(crystal: Crystal) {
   canvas.width = picture_pixels
   canvas.height = picture_pixels
   if canvas.get_context("2d", will_read_frequently: true) is some(pen) {
-    var stamps = Stamps(avoids_gpu: true)
-    stamps.fit(picture_pixels)
-    specimen.draw(pen, edit stamps, crystal, still_seconds)
+    var easel = Easel(pen, avoids_gpu: true)
+    specimen.draw(edit easel, crystal, still_seconds)
   }
 
   match await canvas.blob("image/png") {

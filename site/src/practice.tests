@@ -1,6 +1,9 @@
 // Taking over, and the practice that follows.
 import test_tabs { BrowserTab, css, open_blank_tab, role, wait }
-import ./helpers/page { advice_shown, figures, glimpse, ice_41_verdict, is_in_view, is_warm, mineral_notes, number_in, press_at, rows, slide_to, started_on_a_phone, take_over_at, time_shown }
+import ./helpers/page {
+  advice_shown, figures, glimpse, ice_41_verdict, is_in_view, is_warm, mineral_notes, number_in,
+  press_at, rows, slide_to, started_on_a_phone, take_over_at, time_shown,
+}
 import ./rules/geometry { Point, seed_site }
 
 with test_tabs

@@ -5,7 +5,7 @@ import ./demo { prefers_stillness }
 import ./game
 import ./hand
 import ./marks { PatchPins, RootMark }
-import ./picture/gems { Stamps }
+import ./picture/easel { Easel }
 import ./picture/ring
 import ./picture/scene { Scene }
 import ./picture/specimen { still_seconds }
@@ -67,14 +67,13 @@ var are_stamps_wiped = false
 fn animate(canvas: HTMLCanvasElement) {
   pen = canvas.get_context("2d", alpha: false) else return
   canvas.on_contextrestored(_ => @are_stamps_wiped = true)
-  var stamps = Stamps(), scene = Scene(), last_frame = 0.0, seconds_on_show = 0.0, rounds_seen = 0
+  var easel = Easel(pen), scene = Scene(), last_frame = 0.0, seconds_on_show = 0.0, rounds_seen = 0
   loop {
     now = await Window.next_frame()
     seconds = (now - last_frame) / 1000.0
     last_frame = now
     fit_to_screen(canvas)
-    if @are_stamps_wiped { (stamps, @are_stamps_wiped) = (Stamps(), false) }
-    stamps.fit(canvas.width)
+    if @are_stamps_wiped { (easel, @are_stamps_wiped) = (Easel(pen), false) }
 
     // A slice is counted up when it's new, and not on coming back to it.
     if rounds_seen != game.rounds_finished {
@@ -84,20 +83,20 @@ fn animate(canvas: HTMLCanvasElement) {
     match game.phase {
       :menu => {
         flaws = demo.round.survey.flaws
-        scene.show(pen, edit stamps, demo.round.chamber(), flaws, demo.pilot.at, seconds)
+        scene.show(edit easel, demo.round.chamber(), flaws, demo.pilot.at, seconds)
       }
       :playing | :paused if game.count > 0 => {
         scene = Scene()
         chamber = game.round.chamber()
-        scene.show(pen, edit stamps, chamber, game.round.survey.flaws, none, seconds)
+        scene.show(edit easel, chamber, game.round.survey.flaws, none, seconds)
 
         // The old round's press is forgotten, and a new one gives no heat yet.
         lifted = Fingertip { ..chamber.tip, at: none }
-        if hand.at is some(at) { ring.draw(pen, edit stamps, lifted, at, is_too_hot: false) }
+        if hand.at is some(at) { ring.draw(edit easel, lifted, at, is_too_hot: false) }
       }
       :playing | :paused => {
         flaws = game.round.survey.flaws
-        scene.show(pen, edit stamps, game.round.chamber(), flaws, hand.at, seconds)
+        scene.show(edit easel, game.round.chamber(), flaws, hand.at, seconds)
       }
       :finished => if game.outcome is some(outcome) {
         seconds_on_show = if prefers_stillness() {
@@ -106,13 +105,13 @@ fn animate(canvas: HTMLCanvasElement) {
           seconds_on_show + seconds
         }
 
-        specimen.draw(pen, edit stamps, outcome.crystal(game.showing), seconds_on_show)
+        specimen.draw(edit easel, outcome.crystal(game.showing), seconds_on_show)
       }
       :watching => if playback.replay is some(replay) {
         // A new scene has every atom just where it is, with nothing left of the moment before.
         if not playback.is_running { scene = Scene() }
         played = seconds * F64(playback.speed.quarters) / 4.0
-        scene.show(pen, edit stamps, replay.chamber, replay.survey.flaws, replay.press(), played)
+        scene.show(edit easel, replay.chamber, replay.survey.flaws, replay.press(), played)
       }
     }
   }

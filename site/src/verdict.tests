@@ -1,5 +1,7 @@
 import test_tabs { TestColor, css, role, wait }
-import ./helpers/page { color_of, ice_7_verdict, mineral_notes, number_in, press_at, started, tally }
+import ./helpers/page {
+  color_of, ice_7_verdict, mineral_notes, number_in, press_at, started, tally,
+}
 import ./helpers/rounds { grown }
 import ./rules/geometry { Point, seed_site }
 import ./rules/minerals { Mineral }

@@ -17,15 +17,6 @@ pub fn spot_of(point: Point) -> Spot {
   Spot { x: F64(point.x) / F64(spacing), y: F64(side - point.y) / F64(spacing) }
 }
 
-// Starts a new picture of an empty chamber.
-pub fn clear(pen: CanvasRenderingContext2D) {
-  scale = F64(pen.canvas.width) / width
-  pen.set_transform(scale, 0, 0, scale, 0, 0)
-  pen.global_alpha = 1
-  pen.fill_style = backdrop
-  pen.fill_rect(0, 0, width, width)
-}
-
 // Strokes part of a circle, clockwise from its top. The ends are fractions of a turn.
 pub fn stroke_arc(
   pen: CanvasRenderingContext2D,

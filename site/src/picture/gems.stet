@@ -1,39 +1,15 @@
-// Each look that an atom can have is painted once, and then stamped wherever it's needed.
+// Paints each look that an atom can have, on a small canvas that the easel uses as a stamp.
 import browser
 import math { tau }
 import ../rules/geometry { Tilt }
 import ./colors { Color }
-import ./frame { Spot }
 
 pub type Look = gem(Color, Tilt) | bead(Color) | glow(Color) | streak(Color)
 
 // A look is painted in a square that runs this far each way from its middle.
 const radius = 32.0
 
-// `pixels` is a stamp's width.
-pub type Stamps { pixels: Int = 0, avoids_gpu: Bool, painted: Map<Look, HTMLCanvasElement> = Map() }
-
-// Stamps that avoid the GPU outlast a reset of the graphics, but are slower to put on the screen.
-pub fn Stamps.new(avoids_gpu: Bool = false) -> Stamps { Stamps { avoids_gpu } }
-
-// Stamps look sharpest when they're a little larger than they're drawn.
-pub fn Stamps.fit(edit self, canvas_width: Int) {
-  pixels = 8 + canvas_width / 24
-  if pixels != @pixels { self = Stamps { pixels, avoids_gpu: @avoids_gpu } }
-}
-
-pub fn Stamps.stamp(
-  edit self,
-  pen: CanvasRenderingContext2D,
-  look: Look,
-  center: Spot,
-  width: F64,
-) {
-  if not @painted.has(look) { @painted[look] = paint(look, @pixels, @avoids_gpu) }
-  pen.draw_image(@painted[look], center.x - width / 2.0, center.y - width / 2.0, width, width)
-}
-
-fn paint(look: Look, pixels: Int, avoids_gpu: Bool) -> HTMLCanvasElement {
+pub fn paint(look: Look, pixels: Int, avoids_gpu: Bool) -> HTMLCanvasElement {
   canvas = document.create_element("canvas")
   canvas.width = pixels
   canvas.height = pixels

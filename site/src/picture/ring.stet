@@ -3,8 +3,8 @@ import browser
 import ../rules/fingertip { Fingertip, max_fever, red_line }
 import ../rules/geometry { Point, spacing }
 import ./colors
+import ./easel { Easel }
 import ./frame { spot_of, stroke_arc }
-import ./gems { Stamps }
 
 const reach: F64 = F64(fingertip.radius) / F64(spacing)
 
@@ -12,26 +12,25 @@ const reach: F64 = F64(fingertip.radius) / F64(spacing)
 const gauge_radius: F64 = reach + 0.45
 
 // `hover` is where to draw it, whether or not it's pressed.
-pub fn draw(
-  pen: CanvasRenderingContext2D,
-  edit stamps: Stamps,
-  tip: Fingertip,
-  hover: Point,
-  is_too_hot: Bool,
-) {
+pub fn draw(edit easel: Easel, tip: Fingertip, hover: Point, is_too_hot: Bool) {
   center = spot_of(hover)
   if tip.at is not none {
-    pen.global_composite_operation = :lighter
-    pen.global_alpha = if tip.is_scorching() { 0.9 } else { 0.5 }
-    stamps.stamp(pen, :glow(colors.warm), center, 4.0 * reach)
-    pen.global_composite_operation = :source_over
+    easel.pen.global_composite_operation = :lighter
+    easel.pen.global_alpha = if tip.is_scorching() { 0.9 } else { 0.5 }
+    easel.stamp(:glow(colors.warm), center, 4.0 * reach)
+    easel.pen.global_composite_operation = :source_over
   }
 
-  pen.global_alpha = if tip.has_cut_out { 0.4 } else { 0.9 }
-  pen.stroke_style = if tip.has_cut_out { colors.frost.css() } else { colors.warm.css(lighter: 22) }
-  pen.line_width = 0.07
-  stroke_arc(pen, center, reach)
-  if tip.fever > 0 { draw_gauge(pen, tip, center, is_too_hot) }
+  easel.pen.global_alpha = if tip.has_cut_out { 0.4 } else { 0.9 }
+  easel.pen.stroke_style = if tip.has_cut_out {
+    colors.frost.css()
+  } else {
+    colors.warm.css(lighter: 22)
+  }
+
+  easel.pen.line_width = 0.07
+  stroke_arc(easel.pen, center, reach)
+  if tip.fever > 0 { draw_gauge(easel.pen, tip, center, is_too_hot) }
 }
 
 fn draw_gauge(pen: CanvasRenderingContext2D, tip: Fingertip, center: frame.Spot, is_too_hot: Bool) {

@@ -8,8 +8,8 @@ import ../rules/heat { Heat, boiling_heat, exposure }
 import ../rules/skyline { Skyline }
 import ../rules/warning { is_too_hot }
 import ./colors { Color }
+import ./easel { Easel }
 import ./frame { Spot, gem_width, spot_of, stroke_arc }
-import ./gems { Stamps }
 import ./ring
 
 // An atom jumps to its site in one tick. Its sprite glides after it, and glints as it locks in.
@@ -25,18 +25,15 @@ pub fn Scene.new() -> Scene { Scene {} }
 // Draws a frame, `seconds` after the last. `hover` is where the fingertip is, pressed or not.
 pub fn Scene.show(
   edit self,
-  pen: CanvasRenderingContext2D,
-  edit stamps: Stamps,
+  edit easel: Easel,
   chamber: Chamber,
   flaws: Flaws,
   hover: Point?,
   seconds: F64,
 ) {
   @follow(chamber, seconds)
-  @draw(pen, edit stamps, chamber, flaws)
-  if hover is some(at) {
-    ring.draw(pen, edit stamps, chamber.tip, at, is_too_hot(chamber))
-  }
+  @draw(edit easel, chamber, flaws)
+  if hover is some(at) { ring.draw(edit easel, chamber.tip, at, is_too_hot(chamber)) }
 }
 
 fn Scene.follow(edit self, chamber: Chamber, seconds: F64) {
@@ -54,28 +51,22 @@ fn Scene.follow(edit self, chamber: Chamber, seconds: F64) {
   }
 }
 
-fn Scene.draw(
-  self,
-  pen: CanvasRenderingContext2D,
-  edit stamps: Stamps,
-  chamber: Chamber,
-  flaws: Flaws,
-) {
-  frame.clear(pen)
-  draw_lid(pen)
+fn Scene.draw(self, edit easel: Easel, chamber: Chamber, flaws: Flaws) {
+  easel.clear()
+  draw_lid(easel.pen)
   skyline = Skyline(chamber.field.atoms)
   for id, atom in chamber.field.atoms {
     if not atom.is_settled() { continue }
-    pen.global_alpha = brightness(skyline.depth_of(atom.at))
-    draw_settled(pen, edit stamps, chamber, id, @sprites[id])
+    easel.pen.global_alpha = brightness(skyline.depth_of(atom.at))
+    draw_settled(edit easel, chamber, id, @sprites[id])
   }
 
-  @mark_flaws(pen, edit stamps, chamber, flaws, skyline)
+  @mark_flaws(edit easel, chamber, flaws, skyline)
   for id, atom in chamber.field.atoms {
-    if not atom.is_settled() { draw_loose(pen, edit stamps, chamber, id, @sprites[id].spot) }
+    if not atom.is_settled() { draw_loose(edit easel, chamber, id, @sprites[id].spot) }
   }
 
-  @draw_glow(pen, edit stamps, chamber.heats)
+  @draw_glow(edit easel, chamber.heats)
 }
 
 // The crystal dims just as the fingertip's heat fades, so what's bright can still be mended.
@@ -90,71 +81,52 @@ fn draw_lid(pen: CanvasRenderingContext2D) {
   pen.fill_rect(0, 0, frame.width, 5)
 }
 
-fn draw_settled(
-  pen: CanvasRenderingContext2D,
-  edit stamps: Stamps,
-  chamber: Chamber,
-  id: Size,
-  sprite: Sprite,
-) {
+fn draw_settled(edit easel: Easel, chamber: Chamber, id: Size, sprite: Sprite) {
   tilt = chamber.field.atoms[id].lattice_tilt()
-    else return stamps.stamp(pen, :bead(colors.impurity), sprite.spot, 0.98)
+    else return easel.stamp(:bead(colors.impurity), sprite.spot, 0.98)
 
   color = colors.of_tilt(chamber.mineral, tilt)
-  stamps.stamp(pen, :gem(color.mottled(id), tilt), sprite.spot, gem_width)
+  easel.stamp(:gem(color.mottled(id), tilt), sprite.spot, gem_width)
 
   // A stray atom keeps some of its color when it's hot, so that it can still be picked out.
   blush = min(1.0, 1.8 * hotness(chamber.heats[id])) * if tilt == 0 { 0.9 } else { 0.5 }
   for (tint, strength) in [(colors.warm, blush), (colors.white, 0.55 * sprite.glint)] {
     if strength < 0.02 { continue }
-    pen.global_alpha = strength
-    stamps.stamp(pen, :gem(tint, tilt), sprite.spot, gem_width)
+    easel.pen.global_alpha = strength
+    easel.stamp(:gem(tint, tilt), sprite.spot, gem_width)
   }
 }
 
 fn hotness(heat: Heat) -> F64 { min(1.0, F64(heat) / F64(boiling_heat)) }
 
-fn Scene.mark_flaws(
-  self,
-  pen: CanvasRenderingContext2D,
-  edit stamps: Stamps,
-  chamber: Chamber,
-  flaws: Flaws,
-  skyline: Skyline,
-) {
-  pen.stroke_style = "white"
-  pen.line_width = 0.1
+fn Scene.mark_flaws(self, edit easel: Easel, chamber: Chamber, flaws: Flaws, skyline: Skyline) {
+  easel.pen.stroke_style = "white"
+  easel.pen.line_width = 0.1
   for hole in flaws.holes {
-    pen.global_alpha = brightness(skyline.depth_of(hole)).powi(2)
-    stroke_arc(pen, spot_of(hole), 0.28)
+    easel.pen.global_alpha = brightness(skyline.depth_of(hole)).powi(2)
+    stroke_arc(easel.pen, spot_of(hole), 0.28)
   }
 
   for id in flaws.mismatches {
-    pen.global_alpha = brightness(skyline.depth_of(chamber.field.atoms[id].at)).powi(2)
-    stamps.stamp(pen, :bead(colors.white), @sprites[id].spot, 0.24)
+    easel.pen.global_alpha = brightness(skyline.depth_of(chamber.field.atoms[id].at)).powi(2)
+    easel.stamp(:bead(colors.white), @sprites[id].spot, 0.24)
   }
 }
 
-fn draw_loose(
-  pen: CanvasRenderingContext2D,
-  edit stamps: Stamps,
-  chamber: Chamber,
-  id: Size,
-  spot: Spot,
-) {
+fn draw_loose(edit easel: Easel, chamber: Chamber, id: Size, spot: Spot) {
   atom = chamber.field.atoms[id]
   color = loose_color(chamber, atom, chamber.heats[id])
   if atom.state == :falling {
-    pen.global_alpha = 1
-    stamps.stamp(pen, :streak(color), spot - Spot { x: 0.0, y: 1.2 }, 2.4)
+    easel.pen.global_alpha = 1
+    easel.stamp(:streak(color), spot - Spot { x: 0.0, y: 1.2 }, 2.4)
   }
 
-  pen.global_alpha = 1
+  easel.pen.global_alpha = 1
   if atom.is_drop() and atom.kind == :pure {
     tumble = (id * 7 + chamber.ticks) % 20 * 3
-    stamps.stamp(pen, :gem(color, tumble), spot, 0.72)
+    easel.stamp(:gem(color, tumble), spot, 0.72)
   } else {
-    stamps.stamp(pen, :bead(color), spot, if atom.state == :molten { 0.9 } else { 0.7 })
+    easel.stamp(:bead(color), spot, if atom.state == :molten { 0.9 } else { 0.7 })
   }
 }
 
@@ -168,13 +140,13 @@ fn loose_color(chamber: Chamber, atom: Atom, heat: Heat) -> Color {
   }
 }
 
-fn Scene.draw_glow(self, pen: CanvasRenderingContext2D, edit stamps: Stamps, heats: [Heat]) {
-  pen.global_composite_operation = :lighter
+fn Scene.draw_glow(self, edit easel: Easel, heats: [Heat]) {
+  easel.pen.global_composite_operation = :lighter
   for id, heat in heats {
     if heat < 100 { continue }
-    pen.global_alpha = 0.16 * hotness(heat)
-    stamps.stamp(pen, :glow(colors.warm), @sprites[id].spot, 3.2)
+    easel.pen.global_alpha = 0.16 * hotness(heat)
+    easel.stamp(:glow(colors.warm), @sprites[id].spot, 3.2)
   }
 
-  pen.global_composite_operation = :source_over
+  easel.pen.global_composite_operation = :source_over
 }

@@ -6,8 +6,8 @@ import ../rules/crystal { Crystal }
 import ../rules/geometry { Point, steps }
 import ../rules/slice { Slice }
 import ./colors { Color }
+import ./easel { Easel }
 import ./frame { Spot, gem_width, spot_of, stroke_arc }
-import ./gems { Stamps }
 
 // How long the count takes.
 const counting_seconds = 1.8
@@ -16,62 +16,50 @@ const counting_seconds = 1.8
 pub const still_seconds = 3.0
 
 // `seconds` is how long the slice has been on show.
-pub fn draw(pen: CanvasRenderingContext2D, edit stamps: Stamps, crystal: Crystal, seconds: F64) {
+pub fn draw(edit easel: Easel, crystal: Crystal, seconds: F64) {
   slice = crystal.slice
-  frame.clear(pen)
-  draw_leftovers(pen, edit stamps, slice)
+  easel.clear()
+  draw_leftovers(edit easel, slice)
   for rank, grain in slice.other_grains {
     color = colors.of_grain(slice.shades[rank])
-    for id in grain { stamp_atom(pen, edit stamps, slice, id, color.mottled(id)) }
+    for id in grain { stamp_atom(edit easel, slice, id, color.mottled(id)) }
   }
 
   counted =
     (F64(slice.survey.score()) * seconds / counting_seconds).to_int_clamped(0, slice.survey.score())
-  draw_largest(pen, edit stamps, slice, counted, seconds)
-  pen.global_alpha = ((seconds - counting_seconds) * 2.0).clamp(0.0, 1.0)
-  draw_outline(pen, slice)
-  draw_caption(pen, crystal, counted)
+  draw_largest(edit easel, slice, counted, seconds)
+  easel.pen.global_alpha = ((seconds - counting_seconds) * 2.0).clamp(0.0, 1.0)
+  draw_outline(easel.pen, slice)
+  draw_caption(easel.pen, crystal, counted)
 }
 
-fn draw_leftovers(pen: CanvasRenderingContext2D, edit stamps: Stamps, slice: Slice) {
+fn draw_leftovers(edit easel: Easel, slice: Slice) {
   for atom in slice.atoms {
     if atom.lattice_tilt() is not none { continue }
     color = if atom.kind == :impurity { colors.impurity } else { colors.frost }
-    stamps.stamp(pen, :bead(color), spot_of(atom.at), if atom.is_settled() { 0.9 } else { 0.7 })
+    easel.stamp(:bead(color), spot_of(atom.at), if atom.is_settled() { 0.9 } else { 0.7 })
   }
 
-  pen.stroke_style = colors.white.css(opacity: 0.35)
-  pen.line_width = 0.08
-  for hole in slice.survey.flaws.holes { stroke_arc(pen, spot_of(hole), 0.24) }
+  easel.pen.stroke_style = colors.white.css(opacity: 0.35)
+  easel.pen.line_width = 0.08
+  for hole in slice.survey.flaws.holes { stroke_arc(easel.pen, spot_of(hole), 0.24) }
 }
 
-fn stamp_atom(
-  pen: CanvasRenderingContext2D,
-  edit stamps: Stamps,
-  slice: Slice,
-  id: Size,
-  color: Color,
-) {
+fn stamp_atom(edit easel: Easel, slice: Slice, id: Size, color: Color) {
   atom = slice.atoms[id]
   tilt = atom.lattice_tilt() else panic("a grain has only atoms of a lattice")
-  stamps.stamp(pen, :gem(color, tilt), spot_of(atom.at), gem_width)
+  easel.stamp(:gem(color, tilt), spot_of(atom.at), gem_width)
 }
 
-fn draw_largest(
-  pen: CanvasRenderingContext2D,
-  edit stamps: Stamps,
-  slice: Slice,
-  counted: Int,
-  seconds: F64,
-) {
+fn draw_largest(edit easel: Easel, slice: Slice, counted: Int, seconds: F64) {
   color = colors.of_mineral(slice.mineral)
   for order, id in slice.survey.grain {
-    pen.global_alpha = if order < counted { 1.0 } else { 0.35 }
-    stamp_atom(pen, edit stamps, slice, id, color.mottled(id))
+    easel.pen.global_alpha = if order < counted { 1.0 } else { 0.35 }
+    stamp_atom(edit easel, slice, id, color.mottled(id))
     shine = sheen(spot_of(slice.atoms[id].at), seconds)
     if order < counted and shine > 0.02 {
-      pen.global_alpha = shine
-      stamp_atom(pen, edit stamps, slice, id, colors.white)
+      easel.pen.global_alpha = shine
+      stamp_atom(edit easel, slice, id, colors.white)
     }
   }
 }
