@@ -20,7 +20,8 @@ pub fn Easel.new(pen: CanvasRenderingContext2D, avoids_gpu: Bool = false) -> Eas
 pub fn Easel.clear(edit self) {
   // Stamps look sharpest when they're a little larger than they're drawn.
   pixels = 8 + @pen.canvas.width / 24
-  if pixels != @stamp_pixels { (@stamps, @stamp_pixels) = (Map(), pixels) }
+  if pixels != @stamp_pixels { @drop_stamps() }
+  @stamp_pixels = pixels
 
   scale = F64(@pen.canvas.width) / frame.width
   @pen.set_transform(scale, 0, 0, scale, 0, 0)
@@ -33,3 +34,6 @@ pub fn Easel.stamp(edit self, look: Look, center: Spot, width: F64) {
   if not @stamps.has(look) { @stamps[look] = gems.paint(look, @stamp_pixels, @avoids_gpu) }
   @pen.draw_image(@stamps[look], center.x - width / 2.0, center.y - width / 2.0, width, width)
 }
+
+// Each stamp is painted again when it's next needed.
+pub fn Easel.drop_stamps(edit self) { @stamps.clear() }

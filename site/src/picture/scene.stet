@@ -3,14 +3,12 @@ import browser
 import ../rules/atom { Atom }
 import ../rules/chamber { Chamber }
 import ../rules/flaws { Flaws }
-import ../rules/geometry { Point }
 import ../rules/heat { Heat, boiling_heat, exposure }
 import ../rules/skyline { Skyline }
-import ../rules/warning { is_too_hot }
 import ./colors { Color }
 import ./easel { Easel }
 import ./frame { Spot, gem_width, spot_of, stroke_arc }
-import ./ring
+import ./ring { Ring }
 
 // An atom jumps to its site in one tick. Its sprite glides after it, and glints as it locks in.
 data Sprite { spot: Spot, glint: F64 = 0.0 }
@@ -22,18 +20,21 @@ pub type Scene { sprites: List<Sprite> = [] }
 
 pub fn Scene.new() -> Scene { Scene {} }
 
-// Draws a frame, `seconds` after the last. `hover` is where the fingertip is, pressed or not.
+// The next frame has every atom just where it is, with nothing left of the moment before.
+pub fn Scene.forget_motion(edit self) { @sprites.clear() }
+
+// Draws a frame, `seconds` after the last.
 pub fn Scene.show(
   edit self,
   edit easel: Easel,
   chamber: Chamber,
   flaws: Flaws,
-  hover: Point?,
+  fingertip: Ring?,
   seconds: F64,
 ) {
   @follow(chamber, seconds)
   @draw(edit easel, chamber, flaws)
-  if hover is some(at) { ring.draw(edit easel, chamber.tip, at, is_too_hot(chamber)) }
+  if fingertip is some(shown) { shown.draw(edit easel) }
 }
 
 fn Scene.follow(edit self, chamber: Chamber, seconds: F64) {
