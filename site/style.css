@@ -5,7 +5,7 @@
 :root {
   --radius: 10px;
   --font-heading: "Iowan Old Style", "Palatino Linotype", Palatino, Georgia, serif;
-  --stray: hsl(310 74% 58%);
+  --crooked: hsl(310 74% 58%);
   --impurity: hsl(76 95% 56%);
   --hexagon: polygon(50% 0, 93% 25%, 93% 75%, 50% 100%, 7% 75%, 7% 25%);
   --line: rgb(160 190 255 / 0.16);
@@ -74,7 +74,7 @@ canvas.playing { cursor: crosshair; touch-action: none; }
   font-size: clamp(0.8rem, 2vmin, 1.05rem);
   text-align: center;
 }
-.advice .count { width: 2em; padding: 0; border-radius: 50%; color: var(--mineral); font-size: 6.5cqw; line-height: 2; }
+.advice .countdown { width: 2em; padding: 0; border-radius: 50%; color: var(--mineral); font-size: 6.5cqw; line-height: 2; }
 .advice .hot { border-color: #ff5a52; background: rgb(90 14 12 / 0.85); }
 
 .stage .corner { position: absolute; top: 0.5rem; left: 0.5rem; margin: 0; padding: 0.1rem 0.6rem; border-radius: 1rem; background: var(--mineral); color: #05070f; font-size: 0.85rem; font-weight: 600; pointer-events: none; }
@@ -189,7 +189,7 @@ canvas.playing { cursor: crosshair; touch-action: none; }
 .swatch { flex: none; width: 1.15rem; height: 1.15rem; border-radius: 50%; }
 .swatch.mismatch {
   border-radius: 0;
-  background: radial-gradient(circle, #fff 16%, var(--stray) 20%);
+  background: radial-gradient(circle, #fff 16%, var(--crooked) 20%);
   clip-path: var(--hexagon);
   rotate: 20deg;
 }

@@ -64,5 +64,5 @@ await test("every screen looks the same after a reset, and so does a saved pictu
     await game.click("Stop")
     await check("a stopped replay")
     await game.click("Take over from here")
-    await check("a practice's count")
+    await check("a practice's countdown")
   }))

@@ -65,7 +65,7 @@ data Bookmark { button: Text = "", scroll: Int = 0 }
 var bookmark = Bookmark {}
 
 pub live is_practicing = @phase is :playing | :paused and @round.recording.is_practice
-pub live count = @round.count.ceil_div(ticks_per_second)
+pub live countdown = @round.countdown_ticks.ceil_div(ticks_per_second)
 pub live seconds_left = @round.chamber().ticks_left().ceil_div(ticks_per_second)
 
 pub fn random_rain() -> Int { Random.below(1_000_000) }
@@ -122,7 +122,7 @@ pub fn return_to_verdict() {
   Window.scroll("html", 0, @bookmark.scroll)
 }
 
-// A press that's already held is kept, and works as soon as the count ends.
+// A press that's already held is kept, and works as soon as the countdown ends.
 pub fn take_over() {
   playback.stop()
   replay = playback.replay else return

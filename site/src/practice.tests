@@ -37,7 +37,7 @@ test "a round can be taken over only while its clock had time left, all in view 
   expect not tab.overflows_horizontally(css("html, [role=tablist]"))
 }
 
-test "a practice waits for a count of three, which can be paused, and hands off is the same 380" {
+test "a practice waits for its countdown, which can be paused, and hands off is the same 380" {
   set_time_limit(120s)
   tab = ice_41_verdict()
   expect tabs(tab) == ["Your crystal", "Left alone"]
@@ -47,8 +47,8 @@ test "a practice waits for a count of three, which can be paused, and hands off 
   wait(250ms)
   picture = glimpse(tab)
   tab.click("Take over from here")
-  for count in ["3", "2", "1"] {
-    expect advice_shown(tab) == [count] and tab.texts(css(".corner")) == ["Practice"]
+  for number in ["3", "2", "1"] {
+    expect advice_shown(tab) == [number] and tab.texts(css(".corner")) == ["Practice"]
     wait(500ms)
     tab.press("p")
     wait(5s)
@@ -84,7 +84,7 @@ test "taking over a replay that's playing starts from the time that it shows" {
   expect (figures(tab), glimpse(tab)) == taken
 }
 
-test "a press that's held during the count works as soon as it ends, and no sooner" {
+test "a press that's held during the countdown works as soon as it ends, and no sooner" {
   set_time_limit(120s)
   tab = ice_41_verdict()
   for way in ["mouse", "finger", "keys"] {
@@ -112,7 +112,7 @@ test "a press that's held during the count works as soon as it ends, and no soon
   }
 }
 
-test "the keys take over from where the fingertip had last pressed, and can aim during the count" {
+test "the keys take over from where the fingertip had last pressed, and can aim in the countdown" {
   set_time_limit(120s)
   tab = started_on_a_phone()
   (first, second) = (seed_site(20, 25), seed_site(10, 25))
@@ -156,7 +156,7 @@ test "a practice's fingertip outlasts a pause with the mouse resting on the cham
   expect is_warm(tab, seed_site(20, 25))
 }
 
-test "a press that began before the count is still held when it ends" {
+test "a press that began before the countdown is still held when it ends" {
   set_time_limit(120s)
   tab = ice_41_verdict()
   tab.click("Watch it grow")
@@ -236,7 +236,7 @@ test "a real round's New best stays on its own tabs, and the next real round dro
 
   tab.store(:local, "records", `{"best":{"ice":1}}`)
   for button in route.split(',') { tab.click(button) }
-  expect time_shown(tab) == "66" and tab.count(css(".corner, .count")) == 0
+  expect time_shown(tab) == "66" and tab.count(css(".corner, .countdown")) == 0
   wait(70s)
   expect tabs(tab) == ["Your crystal", "Left alone"] and tab.is_visible("New best")
 }

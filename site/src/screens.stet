@@ -31,7 +31,7 @@ fn Screens.draw_demo(edit self, edit easel: Easel, seconds: F64) {
 
 fn Screens.draw_round(edit self, edit easel: Easel, seconds: F64) {
   chamber = game.round.chamber()
-  is_waiting = game.count > 0
+  is_waiting = game.countdown > 0
   if is_waiting { @scene.forget_motion() }
 
   // In a practice's countdown, the old round's press is forgotten and a new one gives no heat yet.

@@ -9,7 +9,7 @@ import ./playback
 
 live advice: Advice? = match game.phase {
   :menu => :demo
-  :playing if game.count > 0 => none
+  :playing if game.countdown > 0 => none
   :playing => advice_for(game.round.chamber())
   :paused | :finished | :watching => none
 }
@@ -50,7 +50,7 @@ pub view Stage() {
     }
     if game.is_practicing { <p class="corner">"Practice"</p> }
     <div class="advice" role="status">
-      if game.phase == :playing and game.count > 0 { <p class="count">{game.count}</p> }
+      if game.phase == :playing and game.countdown > 0 { <p class="countdown">{game.countdown}</p> }
       if @advice is some(shown) { <p class.hot={shown.is_warning}>{shown.text}</p> }
     </div>
   </div>

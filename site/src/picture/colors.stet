@@ -29,7 +29,7 @@ pub table of_mineral(mineral: Mineral) -> Color {
   :sapphire => Color { hue: 219, saturation: 88, lightness: 59 }
 }
 
-// While the crystal grows, a stray patch is somewhere from violet to rose, by its angle.
+// While the crystal grows, a crooked patch is somewhere from violet to rose, by its angle.
 pub fn of_tilt(mineral: Mineral, tilt: Tilt) -> Color {
   if tilt == 0 { return of_mineral(mineral) }
   Color { hue: 262 + tilt * 8 / 5, saturation: 74, lightness: 58 }
@@ -41,7 +41,7 @@ pub fn of_melt(hotness: F64) -> Color {
   Color { hue: 4 + 3 * step, saturation: 100, lightness: 48 + 3 * step }
 }
 
-// In a finished slice, the lesser grains run from violet to amber, well clear of the largest. There
+// In a finished slice, the other grains run from violet to amber, well clear of the largest. There
 // are five hues, ordered so that the first few differ most, and then each again paler and darker.
 pub fn of_grain(shade: Shade) -> Color {
   (hue, lightness) = [(276, 54), (3, 50), (309, 46), (36, 54), (342, 50)][shade % 5]

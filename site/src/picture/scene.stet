@@ -89,7 +89,7 @@ fn draw_settled(edit easel: Easel, chamber: Chamber, id: Size, sprite: Sprite) {
   color = colors.of_tilt(chamber.mineral, tilt)
   easel.stamp(:gem(color.mottled(id), tilt), sprite.spot, gem_width)
 
-  // A stray atom keeps some of its color when it's hot, so that it can still be picked out.
+  // A crooked atom keeps some of its color when it's hot, so that it can still be picked out.
   blush = min(1.0, 1.8 * hotness(chamber.heats[id])) * if tilt == 0 { 0.9 } else { 0.5 }
   for (tint, strength) in [(colors.warm, blush), (colors.white, 0.55 * sprite.glint)] {
     if strength < 0.02 { continue }

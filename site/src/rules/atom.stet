@@ -40,6 +40,9 @@ pub fn Atom.lattice_tilt(self) -> Tilt? {
 // Whether it's part of a lattice that's turned away from the seed's.
 pub fn Atom.is_crooked(self) -> Bool { @lattice_tilt() is some(tilt) and tilt != 0 }
 
+// Whether it's part of the seed's lattice. An impurity is neither this nor crooked.
+pub fn Atom.is_anchor(self) -> Bool { @lattice_tilt() == 0 }
+
 pub fn Atom.touches(self, other: Atom) -> Bool {
   @is_settled() and other.is_settled() and @at.is_within(touching_distance, other.at)
 }

@@ -32,7 +32,7 @@ pub fn Autopilot.steer(edit self, chamber: Chamber) -> Point? {
     :dabbing(target, ticks) => {
       @at = toward(@at, target)
       if not @at.is_within(2 * spacing, target) { return none }
-      is_done = ticks == 0 or is_too_hot(chamber, @at)
+      is_done = ticks == 0 or should_lift(chamber, @at)
       @plan = if is_done { :resting(reaction_time) } else { :dabbing(target, ticks - 1) }
       return @at
     }
@@ -49,17 +49,19 @@ fn toward(from: Point, to: Point) -> Point {
   })
 }
 
-fn is_too_hot(chamber: Chamber, at: Point) -> Bool {
+// This is later than the player's warning, and looks only at the atoms near the press. Making the
+// two alike would change how the demo plays.
+fn should_lift(chamber: Chamber, at: Point) -> Bool {
   chamber.tip.is_scorching()
     or chamber.field.near(at, 2 * spacing).any(id => chamber.heats[id] > boiling_heat)
 }
 
-// Stray patches come first, since they spread. After that, it's whatever is deepest and nearest.
+// Crooked patches come first, since they spread. After that, it's whatever is deepest and nearest.
 fn worst_flaw(chamber: Chamber, from: Point) -> Point? {
   (atoms, flaws) = (chamber.field.atoms, find_flaws(chamber.field))
   skyline = Skyline(atoms)
-  strays = flaws.mismatches.filter(id => atoms[id].lattice_tilt() != 0).map(id => atoms[id].at)
-  (strays + flaws.holes + flaws.impurities.map(id => atoms[id].at))
+  crooked = flaws.mismatches.filter(id => atoms[id].is_crooked()).map(id => atoms[id].at)
+  (crooked + flaws.holes + flaws.impurities.map(id => atoms[id].at))
     .filter(at => skyline.depth_of(at) < deepest_target)
-    .min_by(at => (at.x - from.x).abs() / 4 + at.y - if strays.has(at) { 3 * spacing } else { 0 })
+    .min_by(at => (at.x - from.x).abs() / 4 + at.y - if crooked.has(at) { 3 * spacing } else { 0 })
 }

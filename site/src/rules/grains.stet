@@ -51,7 +51,7 @@ pub fn largest_grain(field: Field) -> List<Size> {
 }
 
 // Every grain but the one that scores, largest first.
-pub fn lesser_grains(field: Field, largest: [Size]) -> List<List<Size>> {
+pub fn other_grains(field: Field, largest: [Size]) -> List<List<Size>> {
   proved require largest == largest_grain(field)
   claim every grain in result {
     grain.size > 0 and is_connected(field.atoms, grain) and is_whole(field.atoms, grain)

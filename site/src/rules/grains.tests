@@ -78,8 +78,8 @@ test "the grains share out the pure, settled atoms, and the largest matches a pl
   }
 
   largest = largest_grain(field)
-  lesser = lesser_grains(field, largest)
-  expect (largest + lesser.flat_map(grain => grain)).sorted() == in_lattices
+  others = other_grains(field, largest)
+  expect (largest + others.flat_map(grain => grain)).sorted() == in_lattices
   expect largest.size == max(plain_score(in_line), min(1, in_lattices.size))
-  expect lesser.all(grain => 1 <= grain.size <= largest.size)
+  expect others.all(grain => 1 <= grain.size <= largest.size)
 }

@@ -168,7 +168,7 @@ fn jostle(field: Field, atom: Atom, heat: Heat, edit rng: Rng) -> Move {
 fn try_settling(field: Field, from: Point, heat: Heat) -> Move? {
   site = try warm_site(from, open_sites(field, from, rolling_reach))
 
-  // A stray patch takes atoms back only when it's nearly cold, so the seed's lattice gets first
+  // A crooked patch takes atoms back only when it's nearly cold, so the seed's lattice gets first
   // pick.
   holds = heat < if site.tilt == 0 { grip(site.bonds) } else { gentle_heat }
   if holds { settle_at(site) } else { none }

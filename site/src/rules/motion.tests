@@ -40,12 +40,12 @@ test "a careful drop often lands askew on an impurity, and never on sound crysta
   expect least <= askew <= most
 }
 
-test "warmth turns a stray atom back into line" {
-  stray = """
+test "warmth turns a crooked atom back into line" {
+  crooked = """
      o o / o o
     o o o o o o
     """
-  expect at_rest(sketch(stray), 8, 250) == Atom { at: seed_site(2, 1), state: :settled(0) }
+  expect at_rest(sketch(crooked), 8, 250) == Atom { at: seed_site(2, 1), state: :settled(0) }
 }
 
 test "warmth sends an impurity to the lid, and only boiling sends a pure atom there" {

@@ -21,7 +21,7 @@ test "a slice lists its three largest crooked patches, with the times that they 
 test "neither a crooked grain that scores nor the seed's grain is listed" {
   chamber = grown(:sapphire, 5)
   slice = Slice(chamber)
-  expect slice.survey.score() == 324 and slice.atoms[slice.survey.grain[0]].lattice_tilt() != 0
+  expect slice.survey.score() == 324 and slice.atoms[slice.survey.grain[0]].is_crooked()
   expect slice.other_grains[0].size == 232 and slice.other_grains[0].has(0)
   expect rows(patches_of(chamber)) == "101 at 10.9, 62 at 11.3, 5 at 15.7"
 }

@@ -43,13 +43,13 @@ pub fn adrift_atoms(field: Field) -> List<Size> {
   // Every settled atom but an anchor is taken to be loose, until it has a neighbor that isn't. The
   // oldest are checked first, since the rest mostly stand on them.
   all_ids: List<Size> = List.filled_by(field.atoms.size, id => id)
-  var is_loose = field.atoms.map(atom => atom.is_settled() and atom.lattice_tilt() != 0)
+  var is_loose = field.atoms.map(atom => atom.is_settled() and not atom.is_anchor())
   var unchecked = all_ids.reversed()
   while unchecked.pop() is some(id) {
     invariant is_loose.size == field.atoms.size
     invariant every other in unchecked { other < field.atoms.size }
     invariant every other, atom in field.atoms {
-      if is_loose[other] { atom.is_settled() and atom.lattice_tilt() != 0 }
+      if is_loose[other] { atom.is_settled() and not atom.is_anchor() }
     }
 
     // A loose atom that has been checked has only loose neighbors.

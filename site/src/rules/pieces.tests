@@ -50,7 +50,7 @@ fn is_within_reach_of_the_seed(chamber: Chamber, reach: Int) -> Bool {
 
 test "a crooked patch or a lone impurity falls whole, in small steps, until it touches the seed" {
   impurity: List<Atom> = [Atom { kind: :impurity, at: mid_air, state: :settled(0) }]
-  (piece, bonds, strays, impurities) = each((rosette(mid_air, 30), 12, 7, 0), (impurity, 0, 0, 1))
+  (piece, bonds, crooked, impurities) = each((rosette(mid_air, 30), 12, 7, 0), (impurity, 0, 0, 1))
   var chamber = seed_under(piece)
   for _ in 0..120 {
     before = copy chamber.field.atoms
@@ -64,7 +64,7 @@ test "a crooked patch or a lone impurity falls whole, in small steps, until it t
   expect is_within_reach_of_the_seed(chamber, 1300)
     and not is_within_reach_of_the_seed(chamber, 800)
   slice = Slice(chamber)
-  expect (slice.survey.score(), slice.atoms_in_other_grains()) == (90, strays)
+  expect (slice.survey.score(), slice.atoms_in_other_grains()) == (90, crooked)
   expect slice.survey.flaws.impurities.size == impurities
 }
 

@@ -23,7 +23,7 @@ test "left alone, mismatch spreads upward until it has most of the surface" {
   var low = 0, high = 0
   for rain_number in 0..3 {
     for atom in grown(:ice, rain_number).field.atoms {
-      if atom.lattice_tilt() is none | some(0) { continue }
+      if not atom.is_crooked() { continue }
       if 3000 <= atom.at.y < 7000 { low += 1 }
       if 17_000 <= atom.at.y < 21_000 { high += 1 }
     }

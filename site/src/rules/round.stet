@@ -10,8 +10,8 @@ import ./tenths { ticks_per_tenth }
 pub type Round {
   pub readonly recording: Recording,
   pub readonly survey: Survey,
-  // The ticks that are left of the count that a practice begins with.
-  pub readonly count: Size = 0,
+  // What's left of the countdown that a practice begins with.
+  pub readonly countdown_ticks: Size = 0,
 }
 
 pub fn Round.new(mineral: Mineral, rain_number: Int) -> Round {
@@ -19,34 +19,38 @@ pub fn Round.new(mineral: Mineral, rain_number: Int) -> Round {
   Round { survey: Survey(recording.chamber.field), recording }
 }
 
-// A practice that goes on from this moment of an earlier round, after a count of three.
+// A practice that goes on from this moment of an earlier round, after a countdown from three.
 pub fn Round.practice(earlier: Recording, ticks: Size) -> Round {
-  claim identical(result.recording, earlier.taken_over(ticks)) and result.count == 180
+  claim identical(result.recording, earlier.taken_over(ticks)) and result.countdown_ticks == 180
 
   recording = earlier.taken_over(ticks)
-  Round { survey: Survey(recording.chamber.field), recording, count: 3 * ticks_per_second }
+  Round {
+    survey: Survey(recording.chamber.field),
+    recording,
+    countdown_ticks: 3 * ticks_per_second,
+  }
 }
 
 pub fn Round.chamber(self) -> read Chamber { @recording.chamber }
 
 pub fn Round.tick(edit self, press: Point?) {
-  // The count changes nothing in the chamber, and a practice never turns into a real round.
-  claim if old @count > 0 {
-    @count == old @count - 1 and identical(@recording, old @recording)
+  // The countdown changes nothing in the chamber, and a practice never turns into a real round.
+  claim if old @countdown_ticks > 0 {
+    @countdown_ticks == old @countdown_ticks - 1 and identical(@recording, old @recording)
   }
 
   claim @recording.is_practice == old @recording.is_practice
 
   // The figures are never more than five ticks old.
-  claim if old @count == 0 and not (old self).chamber().is_finished() {
-    @count == 0
+  claim if old @countdown_ticks == 0 and not (old self).chamber().is_finished() {
+    @countdown_ticks == 0
       and @chamber().ticks == (old self).chamber().ticks + 1
       and @recording.presses == old @recording.presses + [press]
   }
 
   claim if @chamber().ticks % 6 == 0 { @survey == Survey(@chamber().field) }
 
-  if @count > 0 { @count -= 1 } else { @recording.tick(press) }
+  if @countdown_ticks > 0 { @countdown_ticks -= 1 } else { @recording.tick(press) }
   if @chamber().ticks % ticks_per_tenth == 0 { @survey = Survey(@chamber().field) }
 }
 

@@ -18,14 +18,14 @@ test "a long stall counts as a quarter of a second" {
   expect pacer.ticks_due(60_000.0) == 15
 }
 
-// A practice whose count is over.
-fn counted_in(earlier: Recording, ticks: Size) -> Round {
+// A practice whose countdown is over.
+fn after_countdown(earlier: Recording, ticks: Size) -> Round {
   var round = Round.practice(earlier, ticks)
-  while round.count > 0 { round.tick(none) }
+  while round.countdown_ticks > 0 { round.tick(none) }
   round
 }
 
-test "for a count of three seconds nothing moves, warms or cools, and then a held press works" {
+test "for a countdown of three seconds nothing moves, warms or cools, and then a held press works" {
   recording = eventful()
   var round = Round.practice(recording, 400)
   expect round.chamber().heats.any(heat => heat > 0)
@@ -39,12 +39,12 @@ test "for a count of three seconds nothing moves, warms or cools, and then a hel
 }
 
 test "taking over at 20 seconds grows the same 380 hands off, and 585 with the demo's player" {
-  var idle = counted_in(recorded(:ice, 41), 1200)
+  var idle = after_countdown(recorded(:ice, 41), 1200)
   expect idle.chamber().ticks_left() == 46 * 60
   while not idle.chamber().is_finished() { idle.tick(none) }
   expect are_alike(idle.chamber(), grown(:ice, 41)) and idle.survey.score() == 380
 
-  var played = counted_in(idle.recording, 1200), pilot = Autopilot()
+  var played = after_countdown(idle.recording, 1200), pilot = Autopilot()
   while not played.chamber().is_finished() { played.tick(pilot.steer(played.chamber())) }
   crystal = Crystal(played.recording)
   expect crystal.score() == 585 and crystal.slice.grade().title == "Fine and clear"
@@ -59,7 +59,7 @@ test "a fingertip that had cut out is still overheated when it's taken over" {
     recording.tick(if recording.chamber.ticks < 240 { seed_site(15, 1) } else { none })
   }
 
-  var round = counted_in(recording, 240)
+  var round = after_countdown(recording, 240)
   while round.chamber().ticks < 450 {
     round.tick(seed_site(15, 1))
     expect round.chamber().tip.has_cut_out and round.chamber().tip.at is none
@@ -70,7 +70,7 @@ test "a fingertip that had cut out is still overheated when it's taken over" {
 }
 
 fn repeated_from(earlier: Recording, ticks: Size) -> Recording {
-  var round = counted_in(earlier, ticks)
+  var round = after_countdown(earlier, ticks)
   while not round.chamber().is_finished() { round.tick(eventful_press(round.chamber().ticks)) }
   round.recording
 }

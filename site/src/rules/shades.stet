@@ -1,4 +1,4 @@
-// Gives each lesser grain of a slice a shade, so that grains which touch can be told apart.
+// Gives each of a slice's other grains a shade, so that grains which touch can be told apart.
 import ./atom { Atom, touching_distance }
 
 pub const shade_count = 15

@@ -43,7 +43,7 @@ fn appeal(site: Site, from: Point) -> Int {
   site.bonds * 600 - site.at.y / 2 - from.squared_distance(site.at) / (4 * spacing)
 }
 
-// A cold atom can't get under a roof, and catches on the ragged edge of a stray patch sooner than
+// A cold atom can't get under a roof, and catches on the ragged edge of a crooked patch sooner than
 // on the seed's lattice. That's why those patches fan out as they climb.
 pub fn cold_site(field: Field, from: Point, sites: [Site]) -> Site? {
   sites

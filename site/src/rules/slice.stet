@@ -2,7 +2,7 @@
 import ./atom { Atom }
 import ./chamber { Chamber }
 import ./flaws { Flaws }
-import ./grains { is_connected, is_whole, lesser_grains, times_listed }
+import ./grains { is_connected, is_whole, other_grains, times_listed }
 import ./minerals { Mineral }
 import ./shades { Shade, shades_for, tells_apart }
 import ./survey { Survey }
@@ -53,10 +53,16 @@ pub fn Slice.new(chamber: Chamber) -> Slice {
   }
 
   survey = Survey(chamber.field)
-  other_grains = lesser_grains(chamber.field, survey.grain)
+  others = other_grains(chamber.field, survey.grain)
   proof pure_atoms_add_up(chamber.field.atoms)
-  shades = shades_for(chamber.field.atoms, other_grains)
-  Slice { mineral: chamber.mineral, atoms: chamber.field.atoms, survey, other_grains, shades }
+  shades = shades_for(chamber.field.atoms, others)
+  Slice {
+    mineral: chamber.mineral,
+    atoms: chamber.field.atoms,
+    survey,
+    other_grains: others,
+    shades,
+  }
 }
 
 proof fn pure_atoms_add_up(atoms: [Atom]) {
