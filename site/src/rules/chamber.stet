@@ -6,9 +6,9 @@ import ./fingertip { Fingertip }
 import ./geometry { Point, row_length, seed_site, side, spacing }
 import ./heat { Heat, boiling_heat, buried_depth, grip, next_heat }
 import ./minerals { Mineral }
-import ./motion { falling_speed, next_move }
+import ./motion { next_move }
 import ./pieces { adrift_atoms, is_anchored, let_pieces_fall, stays_anchored }
-import ./rain { Drop, forecast }
+import ./rain { Drop, falling_speed, forecast }
 import ./skyline { Skyline }
 
 pub const ticks_per_second = 60

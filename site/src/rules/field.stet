@@ -1,6 +1,7 @@
 // All the atoms in the chamber, filed by where they are so that neighbors are quick to find. An
 // atom's id is its position in the list, and never changes.
 import ./atom { Atom, State, are_bonded, is_bond, touching_distance }
+import ./counting { lists_each_once }
 import ./geometry { Point, side, spacing }
 
 // Two settled atoms are always further apart than this.
@@ -114,6 +115,23 @@ pub fn Field.bonded_to(self, id: Size) -> List<Size> {
 
   atom = @atoms[id]
   @near(atom.at, touching_distance).filter(other => are_bonded(atom, @atoms[other]))
+}
+
+// The settled atoms that an atom at this site would touch.
+pub fn Field.neighbors_of(self, site: Point) -> List<Size> {
+  claim result.size == @atoms.count(atom => is_solid_within(1300, site, atom))
+  claim every id in result { id < @atoms.size and is_solid_within(1300, site, @atoms[id]) }
+  claim every id, atom in @atoms {
+    if is_solid_within(1300, site, atom) { result.has(id) }
+  }
+
+  found = @near(site, touching_distance).filter(id => @atoms[id].is_settled())
+  proof lists_each_once(@atoms, found, atom => is_solid_within(1300, site, atom))
+  found
+}
+
+pub spec fn is_solid_within(reach: Size, site: Point, atom: Atom) -> Bool {
+  atom.is_settled() and site.lies_within(reach, atom.at)
 }
 
 // Whether an atom could settle here without overlapping the solid.

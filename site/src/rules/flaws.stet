@@ -1,8 +1,7 @@
 // Finds flaws by looking at the atoms as they stand. Nothing is marked as a flaw when it lands, so
 // a flaw is gone the moment that its neighbors say so.
 import ./atom { Atom, are_bonded, is_bond, is_on_a_face, touching_distance }
-import ./counting { lists_each_once }
-import ./field { Field, clearance }
+import ./field { Field, clearance, is_solid_within }
 import ./geometry { Point, Tilt, row_height, spacing, steps }
 
 // Under a ledge, an empty site needs this many neighbors to be a hole, and not just a nook.
@@ -41,10 +40,6 @@ spec fn is_blocked(atoms: [Atom], x: Int, y: Int) -> Bool {
     atom.is_settled()
       and (x - atom.at.x) * (x - atom.at.x) + (y - atom.at.y) * (y - atom.at.y) <= 800 * 800
   }
-}
-
-spec fn is_solid_within(reach: Size, site: Point, atom: Atom) -> Bool {
-  atom.is_settled() and site.lies_within(reach, atom.at)
 }
 
 pub fn find_flaws(field: Field) -> Flaws {
@@ -179,7 +174,7 @@ fn is_hole(field: Field, site: Point) -> Bool {
 pub fn is_tight(field: Field, site: Point) -> Bool {
   claim result == has_a_roof_and_rim(field.atoms, site)
 
-  is_roofed(field, site) and neighbors_of(field, site).size >= least_rim
+  is_roofed(field, site) and field.neighbors_of(site).size >= least_rim
 }
 
 // Whether there's no room in the row above, straight up or on either slant. That's so at the top of
@@ -194,21 +189,5 @@ fn is_capped(field: Field, site: Point) -> Bool {
 
 // Whether a neighbor hangs over this site, so that the rain can't get in.
 pub fn is_roofed(field: Field, site: Point) -> Bool {
-  neighbors_of(field, site).any(id => field.atoms[id].at.y - site.y > spacing * 3 / 4)
-}
-
-// The settled atoms that an atom at this site would touch.
-pub fn neighbors_of(field: Field, site: Point) -> List<Size> {
-  claim result.size == field.atoms.count(atom => is_solid_within(1300, site, atom))
-  claim every id in result {
-    id < field.atoms.size and is_solid_within(1300, site, field.atoms[id])
-  }
-
-  claim every id, atom in field.atoms {
-    if is_solid_within(1300, site, atom) { result.has(id) }
-  }
-
-  found = field.near(site, touching_distance).filter(id => field.atoms[id].is_settled())
-  proof lists_each_once(field.atoms, found, atom => is_solid_within(1300, site, atom))
-  found
+  field.neighbors_of(site).any(id => field.atoms[id].at.y - site.y > spacing * 3 / 4)
 }

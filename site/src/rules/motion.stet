@@ -2,18 +2,16 @@
 import random { Rng }
 import ./atom { Atom, State }
 import ./field { Field }
-import ./flaws { neighbors_of }
 import ./geometry { Point, spacing }
 import ./heat { Heat, Luck, boils, grip, is_crooked_in_a_tie, luck_range, shakes_loose }
 import ./pieces { touches_the_solid }
-import ./rain { Drop }
+import ./rain { Drop, falling_speed }
 import ./sites {
   Site, cold_site, hasty_site, is_strained, longest_reach, nearest_reachable_site, open_sites,
   rolling_reach, warm_site,
 }
 
 // Speeds are in lengths a tick.
-pub const falling_speed = 190
 const sinking_speed = 45
 const rising_speed = 170
 const seeking_speed = 90
@@ -114,7 +112,7 @@ pub proof fn more_bonds_never_move_sooner(
 
 // A drop falls straight down until it meets the solid.
 fn fall(field: Field, from: Point, heat: Heat, drop: Drop, edit rng: Rng) -> Move {
-  if neighbors_of(field, from).is_empty() {
+  if field.neighbors_of(from).is_empty() {
     return Move { to: Point { ..from, y: from.y - falling_speed }.kept_inside(), state: :falling }
   }
 
@@ -149,7 +147,7 @@ fn jostle(field: Field, atom: Atom, heat: Heat, edit rng: Rng) -> Move {
     return Move { to: atom.at, state: :rising }
   }
 
-  is_trying = rng.below(4) == 0 and not neighbors_of(field, atom.at).is_empty()
+  is_trying = rng.below(4) == 0 and not field.neighbors_of(atom.at).is_empty()
   if is_trying and try_settling(field, atom.at, heat) is some(move) { return move }
 
   // It has stopped trembling, or the crystal has closed around it.

@@ -2,9 +2,8 @@
 // stays put if it has an anchor, which is a pure atom on the seed's lattice.
 import ./atom { Atom }
 import ./field { Field, is_clear_below, is_lowered }
-import ./flaws { neighbors_of }
 import ./geometry { Point, row_length, seed_site, spacing }
-import ./motion { falling_speed }
+import ./rain { falling_speed }
 
 pub spec fn is_neighbor(at: Point, atom: Atom) -> Bool {
   atom.is_settled() and at.lies_within(1300, atom.at)
@@ -66,7 +65,7 @@ pub fn adrift_atoms(field: Field) -> List<Size> {
     }
 
     if not is_loose[id] { continue }
-    neighbors = neighbors_of(field, field.atoms[id].at)
+    neighbors = field.neighbors_of(field.atoms[id].at)
     if neighbors.all(neighbor => is_loose[neighbor]) { continue }
     is_loose[id] = false
     unchecked.extend(neighbors)

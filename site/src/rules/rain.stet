@@ -5,6 +5,9 @@ import ./atom { Kind }
 import ./geometry { Tilt, side, spacing }
 import ./minerals { Mineral }
 
+// This is in lengths a tick. A piece that has been cut off falls just as fast.
+pub const falling_speed = 190
+
 // How a drop will behave if it lands cold.
 pub type Temper = careful | hasty | twisted
 

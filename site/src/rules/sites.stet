@@ -1,6 +1,6 @@
 // Where a loose atom can join the solid, and which of those places it prefers.
 import ./field { Field, clearance }
-import ./flaws { holes_beside, is_lodged_impurity, is_roofed, is_tight, neighbors_of }
+import ./flaws { holes_beside, is_lodged_impurity, is_roofed, is_tight }
 import ./geometry { Point, Tilt, side, spacing, steps }
 import ./pieces { touches_the_solid }
 
@@ -88,7 +88,7 @@ fn can_drop_to(field: Field, site: Point, height: Int) -> Bool {
 
 // Whether this site rests on an impurity, or on the rim of a tight hole.
 pub fn is_strained(field: Field, site: Point) -> Bool {
-  neighbors_of(field, site).any(id => {
+  field.neighbors_of(site).any(id => {
     field.atoms[id].at.y < site.y
       and (is_lodged_impurity(field, id)
         or holes_beside(field, id).any(hole => is_tight(field, hole)))
