@@ -78,11 +78,7 @@ pub fn all_grains(field: Field) -> List<List<Size>> {
     grain.size > 0 and is_connected(field.atoms, grain) and is_whole(field.atoms, grain)
   }
 
-  claim every id, atom in field.atoms {
-    atom.lattice_tilt() is none or any grain in result { grain.has(id) }
-  }
-
-  // No two overlap, so their sizes count each atom of a lattice once.
+  // Each atom of a lattice is in exactly one, so their sizes count it once.
   claim every id, atom in field.atoms {
     times_listed(result, id) == if atom.lattice_tilt() is none { 0 } else { 1 }
   }

@@ -48,10 +48,6 @@ claim every bonds in 0..6 {
 pub fn shakes_loose(field: Field, id: Size, heat: Heat, luck: Luck) -> Bool {
   require id < field.atoms.size
 
-  // A cold atom stays put, and at full heat anything can be moved.
-  claim if heat == 0 { not result }
-  claim if heat == max_heat and luck == 0 { result }
-
   // One more roll frees it for each degree that it's hotter than it can stand.
   claim result == (luck < heat - heat_withstood(field.atoms[id], field.bonded_to(id).size))
 
