@@ -217,10 +217,7 @@ canvas.playing { cursor: crosshair; touch-action: none; }
 /* A short window keeps the whole chamber in view, and packs the panel more tightly. */
 @media (max-height: 46rem) {
   .game { --edge: 0.6rem; --figure: 2.6rem; row-gap: 0.75rem; }
-  .game > header { align-items: center; }
-  h1 { font-size: 1.35rem; }
   .panel { gap: 0.7rem; }
-  .legend li { padding: 0.35rem 0; }
 }
 
 /* On an upright, squarish or narrow screen, the panel goes below the chamber. */
@@ -233,8 +230,12 @@ canvas.playing { cursor: crosshair; touch-action: none; }
   }
 
   .stage { position: relative; top: 0; }
+  .panel { gap: 0.75rem; }
+}
+
+/* Both of those have a smaller title, and tighter lists. */
+@media (max-height: 46rem), (max-aspect-ratio: 6/5), (width < 30rem) {
   .game > header { align-items: center; }
   h1 { font-size: 1.35rem; }
-  .panel { gap: 0.75rem; }
   .legend li { padding: 0.35rem 0; }
 }

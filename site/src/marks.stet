@@ -1,18 +1,20 @@
 // Marks that lie over the canvas, and so are never in a saved picture.
+import colors as style_colors
 import ./picture/colors
 import ./rules/crystal { Crystal }
 import ./rules/geometry { Point, side }
+import ./rules/shades { shade_count }
+
+// A style can't take plain text, so each shade is parsed, once, as the page is built.
+const shade_colors = List.filled_by(shade_count, shade => {
+  style_colors.parse(colors.of_grain(shade).css()) else panic("css gives a color")
+})
 
 // The number and the color that a listed patch has both in its row and in the slice.
 pub view PatchNumber(crystal: Crystal, row: Size) {
-  color = colors.of_grain(crystal.slice.shades[crystal.patches[row].rank])
+  color = shade_colors[crystal.slice.shades[crystal.patches[row].rank]]
 
-  <span
-    class="patch-number"
-    style.border-color="hsl({color.hue} {color.saturation}% {color.lightness}%)"
-  >
-    {row + 1}
-  </span>
+  <span class="patch-number" style.border-color="{color}">{row + 1}</span>
 }
 
 pub view PatchPins(crystal: Crystal) {
