@@ -262,6 +262,9 @@ scripted players and not with people.
 - site/src/picture/ draws on the canvas.
 - site/src/ has the state (game, playback, hand, demo and records) and the views.
 
+Claims and spec functions write their figures out, such as 1300 for `touching_distance`, so that a
+slip in one of the code's constants isn't made in its check too.
+
 It uses Stet's look, icons, dialog, tabs, toasts and shortcuts. The keys that are held down to steer
 are handled by hand, since shortcuts only hears presses. The four tallies are a legend with nothing
 to sort or filter, so they're a list and not an extra/data_table. For the same reason, the three

@@ -20,7 +20,8 @@
 
 body { background: #05070f; }
 
-/* The chamber is as large a square as fits beside the panel. */
+/* The chamber is as large a square as fits beside the panel. It leaves at least 16rem of the width
+   for the panel, the gap and the edges, so that the panel's words fit in a narrow window. */
 .game {
   --ring: var(--mineral);
   --edge: 1.5rem;
@@ -220,7 +221,8 @@ canvas.playing { cursor: crosshair; touch-action: none; }
   .panel { gap: 0.7rem; }
 }
 
-/* On an upright, squarish or narrow screen, the panel goes below the chamber. */
+/* On an upright, squarish or narrow screen, the panel goes below the chamber. The chamber leaves
+   16rem of the height for the title and the top of the panel, but won't shrink past 22rem for it. */
 @media (max-aspect-ratio: 6/5), (width < 30rem) {
   .game {
     --figure: 2.4rem;

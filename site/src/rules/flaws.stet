@@ -14,8 +14,7 @@ pub spec fn is_lattice_site(atoms: [Atom], site: Point) -> Bool {
 }
 
 // Whether this place is empty, and either has an atom over it and at least four neighbors, or has
-// no room in the row above. The figures are written out, so that a slip in one of the code's
-// constants isn't made here too.
+// no room in the row above.
 pub spec fn is_enclosed(atoms: [Atom], site: Point) -> Bool {
   site.is_inside()
     and not (any atom in atoms { is_solid_within(800, site, atom) })

@@ -41,13 +41,14 @@ pub fn Round.tick(edit self, press: Point?) {
 
   claim @recording.is_practice == old @recording.is_practice
 
-  // The figures are never more than five ticks old.
+  // After the countdown, each tick moves the chamber on and records its press.
   claim if old @countdown_ticks == 0 and not (old self).chamber().is_finished() {
     @countdown_ticks == 0
       and @chamber().ticks == (old self).chamber().ticks + 1
       and @recording.presses == old @recording.presses + [press]
   }
 
+  // The figures are never more than five ticks old.
   claim if @chamber().ticks % 6 == 0 { @survey == Survey(@chamber().field) }
 
   if @countdown_ticks > 0 { @countdown_ticks -= 1 } else { @recording.tick(press) }

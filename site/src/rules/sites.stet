@@ -43,15 +43,16 @@ fn appeal(site: Site, from: Point) -> Int {
   site.bonds * 600 - site.at.y / 2 - from.squared_distance(site.at) / (4 * spacing)
 }
 
-// A cold atom can't get under a roof, and catches on the ragged edge of a crooked patch sooner than
-// on the seed's lattice. That's why those patches fan out as they climb.
+// A cold drop's usual choice, which is never a covered site. It still takes one if it has no other,
+// or if `hasty_site` picks one. It catches on the ragged edge of a crooked patch sooner than on the
+// seed's lattice, which is why those patches fan out as they climb.
 pub fn cold_site(field: Field, from: Point, sites: [Site]) -> Site? {
   sites
     .filter(site => not is_roofed(field, site.at))
     .max_by(site => appeal(site, from) + if site.tilt == 0 { 0 } else { 500 })
 }
 
-// A hasty atom sticks out over a gap, which leaves a hole below it.
+// A hasty atom sticks out over a gap, which leaves a hole below it. The site may itself be covered.
 pub fn hasty_site(sites: [Site]) -> Site? {
   sites.first_where(site => site.bonds <= 2 and sites.any(below => would_roof(site, below)))
 }

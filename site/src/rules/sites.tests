@@ -25,7 +25,7 @@ const roofed_pit = """
   o o o o o o
   """
 
-test "only a warm atom gets into a hole" {
+test "a warm atom prefers a covered hole, and a cold one's usual choice is an open site" {
   (field, from) = (sketch(roofed_pit), seed_site(3, 2))
   sites = sites_by(field, from)
   expect warm_site(from, sites)?.at == seed_site(2, 1)
