@@ -42,7 +42,7 @@ test "the warning and the red gauge come in time to lift, and a replay has that 
   }
 }
 
-test "after scorching, the warning goes on lifting, and the gauge is red until it has drained" {
+test "after scorching, lifting ends the warning, but the gauge is red until it has drained" {
   tab = started("/?mineral=ice&rain=41", frame_rate: 20)
   in_the_air = Point { x: 15_250, y: 20_000 }
 
